@@ -1,0 +1,48 @@
+// The drum: eight frames, and which slot each one is in.
+
+pub const slot_count = 8
+
+// Slot 0 is at the top, and the rest follow clockwise.
+pub type Slot = Int where 0 <= it < slot_count
+
+pub fn opposite(slot: Slot) -> Slot { (slot + slot_count / 2) % slot_count }
+
+// The frames look alike, so each has a lettered tag.
+pub table Frame | letter: Str {
+  a             | "A"
+  b             | "B"
+  c             | "C"
+  d             | "D"
+  e             | "E"
+  f             | "F"
+  g             | "G"
+  h             | "H"
+}
+
+// One way to load the drum. `frames` has the frame in each slot.
+pub type Load { pub readonly frames: [Frame; 8] }
+  // Every frame is in a slot, and no frame is in two.
+  claim every frame: Frame { @frames.has(frame) }
+  claim every later in 0..slot_count {
+    every earlier in 0..later { @frames[earlier] != @frames[later] }
+  }
+
+pub fn Load.alphabetical() -> Load { Load { frames: [:a, :b, :c, :d, :e, :f, :g, :h] } }
+
+pub fn Load.slot_of(self, frame: Frame) -> Slot {
+  claim @frames[result] == frame
+
+  @frames.find(frame) else panic("every frame is in a slot")
+}
+
+pub fn Load.swap(edit self, first: Slot, second: Slot) {
+  claim @frames[first] == old @frames[second] and @frames[second] == old @frames[first]
+  claim every slot in 0..slot_count {
+    slot == first or slot == second or @frames[slot] == old @frames[slot]
+  }
+
+  @frames.swap(first, second)
+}
+
+// The letters, clockwise from the top.
+pub fn Load.letters(self) -> Text { @frames.map(frame => frame.letter).join("") }

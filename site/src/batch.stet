@@ -1,0 +1,53 @@
+// The puzzles, from the easiest to the hardest.
+import ./pull { Weight, heaviest, lightest }
+
+// - `par` is the most trial spins that still earn three jars.
+// - `odd_pairs` is the fewest pairs of opposite frames that start out unequal.
+// - `reach` is how many kilograms of pull the chart has room for.
+pub table Batch | title: Str   | par: Int | odd_pairs: Int | reach: Int {
+  clover        | "Clover"     | 2        | 2              | 4
+  linden        | "Linden"     | 2        | 2              | 6
+  lavender      | "Lavender"   | 3        | 3              | 4
+  chestnut      | "Chestnut"   | 3        | 3              | 7
+  wildflower    | "Wildflower" | 4        | 3              | 11
+}
+
+// Frames come in four pairs of equal weight, since nothing else can balance.
+pub type Pairs = [Weight; 4]
+
+// The weights that the player is told of. Wildflower's are a secret, and differ from deal to deal.
+pub table Batch.pairs(self) -> Pairs? {
+  :clover     => [1, 1, 1, 3]
+  :linden     => [1, 1, 3, 3]
+  :lavender   => [1, 2, 2, 3]
+  :chestnut   => [1, 2, 3, 4]
+  :wildflower => none
+}
+
+pub table Batch.riddle(self) -> Str {
+  :clover     => "Two heavy frames hide among six light ones."
+  :linden     => "Four frames are heavy and four are light."
+  :lavender   => "Two are light, two are heavy, and four are in between."
+  :chestnut   => "Four weights, and two frames of each."
+  :wildflower => "Nobody weighed these. The lightest pair is 1 kg, and none is over 5."
+}
+
+// The weights that a frame of this batch might have, from the lightest.
+pub fn Batch.possible_weights(self) -> List<Weight> {
+  var weights = List<Weight>()
+  for weight in lightest..=heaviest {
+    if @frames_weighing(weight) != 0 { weights.push(weight) }
+  }
+
+  weights
+}
+
+// This is none if it's a secret.
+pub fn Batch.frames_weighing(self, weight: Weight) -> Int? {
+  2 * (try @pairs()).count(other => other == weight)
+}
+
+expect Batch.clover.possible_weights() == [1, 3]
+expect Batch.wildflower.possible_weights() == [1, 2, 3, 4, 5]
+expect Batch.lavender.frames_weighing(2) == 4
+expect Batch.wildflower.frames_weighing(2) is none

@@ -1,0 +1,42 @@
+// In this deal D and F weigh 3 kg, and the rest weigh 1.
+fn clover() -> Game { Game(:clover, 7) }
+
+test "a trial records the load and its pull, and a repeat isn't counted" {
+  var game = clover()
+  pull = Pull { north: 0, north_east: -2, east: 0, south_east: 2 }
+  expect game.trial_spin() == pull
+  game.swap(0, 1)
+  expect game.current_trial() is none
+  game.swap(0, 1)
+  expect game.trial_spin() == pull
+  expect game.trials == [Trial { load: Load.alphabetical(), pull }]
+  expect game.revealed() is none
+}
+
+test "a balanced run is harvested, and then nothing moves" {
+  var game = clover()
+  game.swap(5, 7)
+  expect game.run_at_full_speed().is_balanced()
+  game.swap(0, 3)
+  _ = game.trial_spin()
+  expect game.stage == :harvested and game.jars() == 3
+  expect game.load.letters() == "ABCDEHGF" and game.trials.is_empty()
+}
+
+test "an unbalanced run walks off, and shows the weights" {
+  var game = clover()
+  _ = game.run_at_full_speed()
+  expect game.stage == :walked_off and game.jars() == 0
+  expect game.revealed()?.weights.kilograms == [1, 1, 1, 3, 1, 3, 1, 1]
+}
+
+test "every deal can be won" (batch: Batch, seed: Seed) {
+  var game = Game(batch, seed)
+  expect not game.trial_spin().is_balanced()
+  game.rearrange(game.deal.solution)
+  _ = game.run_at_full_speed()
+  expect game.stage == :harvested
+}
+
+expect [0, 2, 3, 5, 6, 40].map(count => jars_for(:clover, count)) == [3, 3, 2, 2, 1, 1]
+expect [4, 5, 7, 8].map(count => jars_for(:wildflower, count)) == [3, 2, 2, 1]

@@ -62,6 +62,12 @@ pub fn Pull.is_balanced(self) -> Bool {
   @north == 0 and @north_east == 0 and @east == 0 and @south_east == 0
 }
 
+// How far the frame in this slot outweighs the one across from it.
+pub fn Pull.toward(self, slot: Slot) -> Int {
+  excess = [@north, @north_east, @east, @south_east][slot % 4]
+  if slot < 4 { excess } else { -excess }
+}
+
 // The pull as an arrow. One kilogram too many in one slot gives an arrow of length 1.
 pub fn Pull.arrow(self) -> Vector {
   slant = (0.5).sqrt()

@@ -1,0 +1,100 @@
+// What the beekeeper can tell from the trials. None of it looks at the hidden weights.
+import ./drum { Frame, Load, Slot, opposite, slot_count }
+import ./game { Trial }
+import ./pull { Pull, Weights }
+
+// `first` weighs `difference` kilograms more than `second`, which may be zero or less.
+pub data Comparison { first: Frame, second: Frame, difference: Int }
+
+// If two trials differ by a single swap, the change in the pull weighs one frame against the other.
+pub fn compare(before: Trial, after: Trial) -> Comparison? {
+  // Whatever the weights are, if they gave these two pulls, the comparison is true of them.
+  claim if result is some(found) {
+    every weights: Weights {
+      if weights.pull(before.load) == before.pull and weights.pull(after.load) == after.pull {
+        weights.of(found.first) - weights.of(found.second) == found.difference
+      }
+    }
+  }
+
+  (from, to) = try single_swap(before.load, after.load)
+  change = after.pull.toward(to) - before.pull.toward(to)
+
+  // A swap straight across the drum counts at both ends of one tug of war.
+  difference = if to == opposite(from) { change / 2 } else { change }
+  Comparison { first: before.load.frames[from], second: before.load.frames[to], difference }
+}
+
+// The two slots whose swap turns one load into the other.
+fn single_swap(before: Load, after: Load) -> (Slot, Slot)? {
+  claim if result is some((from, to)) {
+    from != to
+      and after.frames[to] == before.frames[from]
+      and after.frames[from] == before.frames[to]
+      and every slot: Slot {
+        slot == from or slot == to or after.frames[slot] == before.frames[slot]
+      }
+  }
+
+  from = try Frame.all.filter_map(frame => moved_from(frame, before, after)).first()
+  to = after.slot_of(before.frames[from])
+  var swapped = copy before
+  swapped.swap(from, to)
+  if from != to and swapped == after { (from, to) } else { none }
+}
+
+fn moved_from(frame: Frame, before: Load, after: Load) -> Slot? {
+  slot = before.slot_of(frame)
+  if after.frames[slot] == frame { none } else { slot }
+}
+
+// Compares a trial with the latest one before it that's a single swap away, and gives that one's
+// place in the list too.
+pub fn latest_comparison(trials: [Trial], index: Int) -> (Int, Comparison)? {
+  for earlier in reverse 0..index {
+    if compare(trials[earlier], trials[index]) is some(found) { return (earlier, found) }
+  }
+
+  none
+}
+
+pub fn Comparison.sentence(self) -> Text {
+  (first, second) = (@first.letter, @second.letter)
+  if @difference == 0 { return "{first} and {second} weigh the same." }
+  (heavier, lighter) = if @difference > 0 { (first, second) } else { (second, first) }
+  "{heavier} is {@difference.abs()} kg heavier than {lighter}."
+}
+
+// How strongly the drum pulled and which way, as in "2.83 kg toward E".
+pub fn describe(trial: Trial) -> Text {
+  if trial.pull.is_balanced() { return "No wobble at all" }
+  "{trial.pull.arrow().length().to_fixed(2)} kg {direction(trial)}"
+}
+
+fn direction(trial: Trial) -> Text {
+  place = trial.pull.arrow().turns() * F64(slot_count)
+  letter_at = trial.load.frames.map(frame => frame.letter)
+  nearest = place.round().to_int_clamped(0, slot_count)
+  offset = place - F64(nearest)
+  near = letter_at[nearest % slot_count]
+  far = letter_at[(nearest + if offset > 0.0 { 1 } else { -1 }).floor_mod(slot_count)]
+  if offset.is_near(0.0, rounding) { return "toward {near}" }
+  if offset.abs().is_near(0.5, rounding) {
+    return "midway between {min(near, far)} and {max(near, far)}"
+  }
+
+  "toward {near}, leaning to {far}"
+}
+
+const rounding = 0.000001
+
+// Two well-chosen trials link every frame to every other, so a careful reader needs no more. Any
+// two sets of weights that agree on both differ by the same amount in every frame.
+pub proof fn two_trials_are_enough(real: Weights, guessed: Weights, second: Load) {
+  require second.frames == [Frame.a, Frame.b, Frame.c, Frame.d, Frame.f, Frame.g, Frame.h, Frame.e]
+  require real.pull(Load.alphabetical()) == guessed.pull(Load.alphabetical())
+  require real.pull(second) == guessed.pull(second)
+  claim every frame: Frame {
+    real.of(frame) - guessed.of(frame) == real.of(:a) - guessed.of(:a)
+  }
+}

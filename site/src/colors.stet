@@ -1,0 +1,16 @@
+// The colors that the canvas and the rest of the page share.
+import ./drum { Frame }
+
+pub const ink = "#3b2614"
+pub const paper = "#fffaec"
+
+pub table tag_color(frame: Frame) -> Literal {
+  :a => "#bf3b2f"
+  :b => "#b25c0a"
+  :c => "#5c7a1c"
+  :d => "#13796c"
+  :e => "#2569b0"
+  :f => "#6a4cb5"
+  :g => "#b03880"
+  :h => "#55504b"
+}

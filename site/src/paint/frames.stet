@@ -1,0 +1,54 @@
+// The frames, under their gingham covers.
+import browser
+import ../colors
+import ../layout { frame_depth, frame_width }
+import ../scene { ShownFrame }
+import ../vector { Vector }
+import ./shapes { Pen, box, disc, fill, label, origin, placed, ring, stroke }
+
+const cloth_width = frame_width - 16.0
+const cloth_depth = frame_depth - 16.0
+const check_size = 12.0
+
+pub fn paint(pen: Pen, shown: ShownFrame) {
+  placed(pen, shown.position, shown.position.turns(), () => {
+    paint_wood(pen)
+    paint_cover(pen)
+  })
+
+  paint_tag(pen, shown)
+}
+
+fn paint_wood(pen: Pen) {
+  box(pen, origin, frame_width, frame_depth, 7.0)
+  fill(pen, "#d9a862")
+  stroke(pen, "#6d4518", 3.0)
+
+  // The top bar sticks out at each end, to hang the frame by.
+  box(pen, Vector { y: 5.0 - frame_depth / 2.0 }, frame_width + 34.0, 15.0, 5.0)
+  fill(pen, "#e6bb79")
+  stroke(pen, "#6d4518", 3.0)
+}
+
+fn paint_cover(pen: Pen) {
+  (left, top) = (-cloth_width / 2.0, 3.0 - cloth_depth / 2.0)
+  box(pen, Vector { y: 3.0 }, cloth_width, cloth_depth, 5.0)
+  fill(pen, "#fbf2dc")
+  stroke(pen, "rgb(90 56 16 / 0.6)", 2.0)
+  pen.fill_style = "rgb(222 160 50 / 0.27)"
+  for i in 0..6 {
+    pen.fill_rect(left + F64(2 * i + 1) * check_size, top, check_size, cloth_depth)
+  }
+
+  for i in 0..4 {
+    pen.fill_rect(left, top + F64(2 * i + 1) * check_size, cloth_width, check_size)
+  }
+}
+
+// The tag stays upright, however the frame is turned.
+fn paint_tag(pen: Pen, shown: ShownFrame) {
+  disc(pen, shown.position + Vector { x: 2.0, y: 4.0 }, 39.0, "rgb(60 30 0 / 0.3)")
+  disc(pen, shown.position, 36.0, colors.tag_color(shown.frame))
+  stroke(pen, colors.paper, 4.0)
+  label(pen, shown.frame.letter, shown.position, 44, "white")
+}

@@ -1,0 +1,76 @@
+// The extractor itself: its legs, its steel drum and the basket that turns inside.
+import browser
+import ../drum { slot_count }
+import ../layout {
+  chart_radius, frame_depth, frame_width, rim_radius, slot_radius, slot_turns, wall_radius,
+}
+import ../vector { Vector }
+import ./shapes { Pen, box, circle, disc, fill, line, origin, placed, ring, stroke }
+
+pub const leg_turns = [0.208, 0.542, 0.875]
+pub const foot_radius = 494.0
+
+const enamel = "#2f6b5e"
+const wire = "#98a1a6"
+
+pub fn paint_drum(pen: Pen) {
+  paint_shadow(pen)
+  for turns in leg_turns { placed(pen, origin, turns, () => paint_leg(pen)) }
+  paint_rim(pen)
+
+  inside = pen.create_radial_gradient(0, 0, chart_radius, 0, 0, wall_radius)
+  inside.add_color_stop(0, "#23262a")
+  inside.add_color_stop(0.75, "#3a3f44")
+  inside.add_color_stop(1, "#1b1d20")
+  pen.fill_style = inside
+  circle(pen, origin, wall_radius)
+  pen.fill()
+}
+
+fn paint_shadow(pen: Pen) {
+  shade = pen.create_radial_gradient(22, 30, rim_radius - 40.0, 22, 30, rim_radius + 50.0)
+  shade.add_color_stop(0, "rgb(20 8 0 / 0.65)")
+  shade.add_color_stop(1, "rgb(20 8 0 / 0)")
+  pen.fill_style = shade
+  circle(pen, Vector { x: 22.0, y: 30.0 }, rim_radius + 50.0)
+  pen.fill()
+}
+
+fn paint_leg(pen: Pen) {
+  foot = Vector { y: -foot_radius }
+  box(pen, Vector { y: -rim_radius }, 74.0, 104.0, 30.0)
+  fill(pen, enamel)
+  stroke(pen, "#193c34", 4.0)
+  disc(pen, foot, 11.0, "#c9d0d3")
+  ring(pen, foot, 11.0, "#193c34", 3.0)
+}
+
+fn paint_rim(pen: Pen) {
+  steel = pen.create_conic_gradient(0.8, 0, 0)
+  for i, shade in [
+    "#8d969c", "#e9edee", "#9aa3a9", "#d5dadc", "#ffffff", "#b3bbbf", "#7f888e", "#cfd5d8",
+    "#8d969c",
+  ] {
+    steel.add_color_stop(F64(i) / 8.0, shade)
+  }
+
+  pen.fill_style = steel
+  circle(pen, origin, rim_radius)
+  pen.fill()
+  stroke(pen, "#4a5156", 3.0)
+  ring(pen, origin, rim_radius - 9.0, "rgb(255 255 255 / 0.5)", 3.0)
+}
+
+pub fn paint_basket(pen: Pen) {
+  ring(pen, origin, wall_radius - 18.0, wire, 4.0)
+  for slot in 0..slot_count {
+    spoke = Vector.toward(slot_turns(slot) + 1.0 / 16.0)
+    line(pen, spoke * chart_radius, spoke * (wall_radius - 18.0), wire, 6.0)
+    disc(pen, spoke * (wall_radius - 18.0), 8.0, "#c9d0d3")
+    placed(pen, origin, slot_turns(slot), () => {
+      box(pen, Vector { y: -slot_radius }, frame_width + 8.0, frame_depth + 8.0, 12.0)
+      fill(pen, "rgb(0 0 0 / 0.35)")
+      stroke(pen, "#6c757b", 3.0)
+    })
+  }
+}

@@ -1,0 +1,5 @@
+// The game that's being played, and what the player can do to it.
+import ./deal { seed_count }
+import ./game { Game }
+
+pub var game = Game(:clover, Random.below(seed_count))

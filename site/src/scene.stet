@@ -1,0 +1,10 @@
+// All that one picture shows. The canvas is painted again only when this changes.
+import ./drum { Frame }
+import ./vector { Vector }
+
+pub data Scene { frames: List<ShownFrame>, chart: Chart }
+
+pub data ShownFrame { frame: Frame, position: Vector }
+
+// `reach` is the pull at the chart's outermost ring, in kilograms.
+pub data Chart { reach: Int }

@@ -1,0 +1,12 @@
+.stage {
+  position: relative;
+  container-type: size;
+  overflow: hidden;
+  background: #6b4526;
+}
+
+canvas {
+  position: absolute;
+  width: 100%;
+  height: 100%;
+}

@@ -4,7 +4,10 @@ import ./vector { Vector }
 
 pub data Scene { frames: List<ShownFrame>, chart: Chart }
 
-pub data ShownFrame { frame: Frame, position: Vector }
+// A `target` is the frame that a dragged one would swap with.
+pub type Stance = resting | target | lifted
+
+pub data ShownFrame { frame: Frame, position: Vector, stance: Stance }
 
 // `reach` is the pull at the chart's outermost ring, in kilograms.
 pub data Chart { reach: Int }

@@ -1,10 +1,12 @@
 // The canvas, and the loop that keeps it painted.
 import browser
 import ./drum { Frame }
-import ./layout
+import ./glide { Glide }
+import ./hand
 import ./paint/picture
 import ./play
-import ./scene { Chart, Scene, ShownFrame }
+import ./scene { Chart, Scene, ShownFrame, Stance }
+import ./slots { SlotButtons }
 import ./vector { Vector }
 
 pub view Stage() {
@@ -14,24 +16,41 @@ pub view Stage() {
       aria-label="The extractor, seen from above"
       on.mount={await keep_painted(element)}
     ></canvas>
+    <SlotButtons/>
   </div>
 }
 
-fn current_scene() -> Scene {
-  load = play.game.load
-  frames =
-    Frame.all.map(frame => ShownFrame { frame, position: layout.slot_center(load.slot_of(frame)) })
+fn current_scene(glide: Glide) -> Scene {
+  frames = Frame.all.map(frame => ShownFrame {
+    frame,
+    position: glide.position(frame),
+    stance: stance_of(frame),
+  })
+
   Scene { frames, chart: Chart { reach: play.game.batch.reach } }
+}
+
+fn stance_of(frame: Frame) -> Stance {
+  slot = play.game.load.slot_of(frame)
+  if hand.lifted == slot { :lifted } else if hand.target == slot { :target } else { :resting }
 }
 
 fn keep_painted(canvas: HTMLCanvasElement) {
   pen = canvas.get_context("2d") else return
+  var glide = Glide(play.game.load)
   var painted: (Scene, Vector)? = none
+  var last_frame = await Window.next_frame()
   loop {
-    (scene, size) = (current_scene(), fit_to_screen(canvas))
+    (scene, size) = (current_scene(glide), fit_to_screen(canvas))
     if painted != (scene, size) { picture.paint(pen, scene, size) }
     painted = (scene, size)
-    _ = await Window.next_frame()
+
+    now = await Window.next_frame()
+    glide.advance(play.game.load, (now - last_frame) / 1000.0)
+    last_frame = now
+    if hand.grip is some(grip) and grip.position is some(position) {
+      glide.hold(play.game.load.frames[grip.slot], position)
+    }
   }
 }
 

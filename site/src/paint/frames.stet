@@ -12,11 +12,20 @@ const check_size = 12.0
 
 pub fn paint(pen: Pen, shown: ShownFrame) {
   placed(pen, shown.position, shown.position.turns(), () => {
+    if shown.stance == :lifted { pen.scale(1.13, 1.13) }
+    if shown.stance != :resting { paint_halo(pen) }
     paint_wood(pen)
     paint_cover(pen)
   })
 
   paint_tag(pen, shown)
+}
+
+fn paint_halo(pen: Pen) {
+  for spread in [50.0, 36.0, 22.0] {
+    box(pen, origin, frame_width + spread, frame_depth + spread, spread / 2.0 + 6.0)
+    fill(pen, "rgb(255 205 70 / 0.4)")
+  }
 }
 
 fn paint_wood(pen: Pen) {

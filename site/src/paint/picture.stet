@@ -19,5 +19,5 @@ pub fn paint(pen: Pen, scene: Scene, size: Vector) {
   machine.paint_drum(pen)
   machine.paint_basket(pen)
   chart.paint(pen, scene.chart)
-  for shown in scene.frames { frames.paint(pen, shown) }
+  for shown in scene.frames.sorted_by(shown => Int(shown.stance)) { frames.paint(pen, shown) }
 }

@@ -1,0 +1,74 @@
+// The player's hand, which swaps two frames by choosing each in turn or by dragging one to the
+// other.
+import ./drum { Slot }
+import ./layout
+import ./play
+import ./vector { Vector }
+
+// A press becomes a drag once it has gone this many pixels.
+const drag_threshold = 8.0
+
+// `start` is in pixels on the screen, and `position` is in the picture.
+pub data Grip { pointer: Int, slot: Slot, start: Vector, position: Vector? = none }
+
+// The slot whose frame is waiting for a second one to swap with.
+pub var chosen: Slot? = none
+pub var grip: Grip? = none
+
+// A browser follows a drag with a click, which mustn't choose the frame.
+var has_dragged = false
+
+pub live lifted: Slot? = if @grip is some(grip) and grip.position is not none {
+  grip.slot
+} else {
+  @chosen
+}
+
+pub live target: Slot? = if @grip?.position is some(position) {
+  layout.slot_near(position)
+} else {
+  none
+}
+
+pub fn choose(slot: Slot) {
+  first = @chosen
+  let_go()
+  if first is some(other) { play.swap(other, slot) } else { @chosen = slot }
+}
+
+pub fn let_go() {
+  @chosen = none
+  @grip = none
+}
+
+pub fn click(slot: Slot, event: PointerEvent) {
+  is_by_keyboard = event.click_count == 0
+  if is_by_keyboard or not @has_dragged { choose(slot) }
+}
+
+pub fn press(slot: Slot, event: PointerEvent) {
+  if event.button != 0 or @grip is not none { return }
+  @grip = Grip { pointer: event.id, slot, start: on_screen(event) }
+  @has_dragged = false
+}
+
+pub fn drag(event: PointerEvent) {
+  held = @grip else return
+  moved = on_screen(event) - held.start
+  if held.pointer != event.id or (moved.length() < drag_threshold and not @has_dragged) { return }
+
+  // The event's element is a slot's button, whose size in the picture is known.
+  position = layout.slot_center(held.slot) + moved * (layout.button_size / event.width)
+  @grip = Grip { ..held, position }
+  @chosen = none
+  @has_dragged = true
+}
+
+pub fn release(event: PointerEvent) {
+  held = @grip else return
+  if held.pointer != event.id { return }
+  if @target is some(slot) { play.swap(held.slot, slot) }
+  @grip = none
+}
+
+fn on_screen(event: PointerEvent) -> Vector { Vector { x: event.client_x, y: event.client_y } }

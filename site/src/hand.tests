@@ -1,0 +1,64 @@
+import test_tabs { BrowserTab, TestColor, css, open_tab, wait }
+import ./player { color_at, frame, letters, swap }
+
+with test_tabs
+
+fn chosen_count(tab: BrowserTab) -> Int { tab.count(css(".slot[aria-pressed=true]")) }
+
+test "choosing two frames swaps them, on the canvas too" {
+  tab = open_tab("/")
+  swap(tab, "A", "C")
+  expect letters(tab) == "CBADEFGH" and chosen_count(tab) == 0
+  wait(1s)
+
+  // These are beside the letters, on C's green tag and on A's red one.
+  expect color_at(tab, -27.0, -345.0) == TestColor { r: 0x5c, g: 0x7a, b: 0x1c, a: 255 }
+  expect color_at(tab, 318.0, 0.0) == TestColor { r: 0xbf, g: 0x3b, b: 0x2f, a: 255 }
+}
+
+test "choosing a frame twice puts it back" {
+  tab = open_tab("/")
+  tab.click(frame("B"))
+  expect chosen_count(tab) == 1
+  tab.click(frame("B"))
+  expect letters(tab) == "ABCDEFGH" and chosen_count(tab) == 0
+}
+
+test "dragging one frame onto another swaps them, whatever was chosen before" {
+  tab = open_tab("/")
+  tab.click(frame("H"))
+  tab.drag(frame("B"), frame("E"))
+  expect letters(tab) == "AECDBFGH" and chosen_count(tab) == 0
+  swap(tab, "A", "H")
+  expect letters(tab) == "HECDBFGA"
+}
+
+test "a frame that's dropped on the chart goes home" {
+  tab = open_tab("/")
+  tab.drag(frame("B"), css(".slots"))
+  expect letters(tab) == "ABCDEFGH" and chosen_count(tab) == 0
+}
+
+test "a touch that's interrupted swaps nothing, and a second finger is ignored" {
+  tab = open_tab("/")
+  tab.finger_down(frame("A"), 70.0, 70.0)
+  tab.finger_move(frame("C"), 70.0, 70.0)
+  tab.cancel_touch()
+  expect letters(tab) == "ABCDEFGH"
+
+  tab.finger_down(frame("A"), 70.0, 70.0)
+  tab.finger_move(frame("C"), 70.0, 70.0)
+  tab.finger_down(frame("G"), 70.0, 70.0, finger: 2)
+  tab.finger_move(frame("F"), 70.0, 70.0, finger: 2)
+  tab.finger_up(finger: 2)
+  tab.finger_up()
+  expect letters(tab) == "CBADEFGH"
+}
+
+test "the keyboard can swap, even straight after a drag" {
+  tab = open_tab("/")
+  tab.drag(frame("A"), frame("B"))
+  tab.press_in(frame("G"), "enter")
+  tab.press_in(frame("H"), "space")
+  expect letters(tab) == "BACDEFHG"
+}

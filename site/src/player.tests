@@ -1,0 +1,31 @@
+// Steps and questions that the page's tests share.
+import test_tabs { BrowserTab, TestColor, css }
+
+const places = [
+  "top", "top right", "right", "bottom right", "bottom", "bottom left", "left", "top left",
+]
+
+// The button of the frame with this letter.
+pub fn frame(letter: Str) -> Text { css(".slot[aria-label^='{letter},']") }
+
+pub fn swap(tab: BrowserTab, first: Str, second: Str) {
+  tab.click(frame(first))
+  tab.click(frame(second))
+}
+
+// The frames' letters, clockwise from the top.
+pub fn letters(tab: BrowserTab) -> Text {
+  var found = ""
+  for place in places {
+    found.add(tab.name_of(css(".slot[aria-label$=', {place}']")).first_bytes(1))
+  }
+
+  found
+}
+
+// The canvas's color at a point of the picture, which is 1,020 units across with the hub at 0, 0.
+pub fn color_at(tab: BrowserTab, x: F64, y: F64) -> TestColor {
+  canvas = tab.bounding_box(css("canvas"))
+  scale = min(canvas.width, canvas.height) / 1020.0
+  tab.color_at(css("canvas"), canvas.width / 2.0 + x * scale, canvas.height / 2.0 + y * scale)
+}

@@ -1,0 +1,36 @@
+// A clear button lies over each slot in the picture, for the pointer, the keyboard and screen
+// readers.
+import ./drum { Slot, slot_count }
+import ./hand
+import ./layout { button_size, scene_size }
+import ./play
+
+const places = [
+  "top", "top right", "right", "bottom right", "bottom", "bottom left", "left", "top left",
+]
+
+pub view SlotButtons() {
+  <div class="slots" role="group" aria-label="Frames. Choose two to swap them.">
+    for slot in 0..slot_count { <SlotButton slot={slot}/> }
+  </div>
+}
+
+view SlotButton(slot: Slot) {
+  live center = layout.slot_center(slot)
+
+  <button
+    class="plain slot"
+    aria-label="{play.game.load.frames[slot].letter}, {places[slot]}"
+    aria-pressed={hand.chosen == slot}
+    style.left="{50.0 + percent(@center.x)}%"
+    style.top="{50.0 + percent(@center.y)}%"
+    style.width="{percent(button_size)}%"
+    on.click={hand.click(slot, event)}
+    on.pointerdown={hand.press(slot, event)}
+    on.pointermove={hand.drag(event)}
+    on.pointerup={hand.release(event)}
+    on.pointercancel={hand.let_go()}
+  ></button>
+}
+
+fn percent(length: F64) -> F64 { (100.0 * length / scene_size).round_to(2) }

@@ -4,6 +4,7 @@
 
 :root {
   --font-heading: "Iowan Old Style", "Palatino Linotype", Palatino, Georgia, "Liberation Serif", serif;
+  --font-size: 15px;
   --radius: 10px;
   --ink: #3b2614;
   --faint-ink: #76592f;
@@ -35,6 +36,10 @@ body {
   background: var(--dark-wood);
 }
 
+h1, h2, p {
+  margin: 0;
+}
+
 h1 {
   margin-inline-end: auto;
   font-size: 1.45rem;
@@ -42,7 +47,9 @@ h1 {
 }
 
 h2 {
-  font-size: 1.15rem;
+  font-family: var(--font-heading);
+  font-size: 1.2rem;
+  font-weight: 700;
 }
 
 main {

@@ -1,5 +1,5 @@
 // The page: the extractor on one side, and the beekeeper's bench on the other.
-import ./play
+import ./controls { Controls }
 import ./stage { Stage }
 
 view Page() {
@@ -10,10 +10,7 @@ view Page() {
     <main>
       <Stage/>
       <div class="bench">
-        <section>
-          <h2>"{play.game.batch.title} honey"</h2>
-          <p>{play.game.batch.riddle()}</p>
-        </section>
+        <Controls/>
       </div>
     </main>
   </div>

@@ -30,7 +30,14 @@ pub live target: Slot? = if @grip?.position is some(position) {
   none
 }
 
+task let_go_for_a_spin {
+  restart on play.can_move
+
+  let_go()
+}
+
 pub fn choose(slot: Slot) {
+  if not play.can_move { return }
   first = @chosen
   let_go()
   if first is some(other) { play.swap(other, slot) } else { @chosen = slot }
@@ -47,7 +54,7 @@ pub fn click(slot: Slot, event: PointerEvent) {
 }
 
 pub fn press(slot: Slot, event: PointerEvent) {
-  if event.button != 0 or @grip is not none { return }
+  if not play.can_move or event.button != 0 or @grip is not none { return }
   @grip = Grip { pointer: event.id, slot, start: on_screen(event) }
   @has_dragged = false
 }

@@ -1,9 +1,23 @@
 // Steps and questions that the page's tests share.
-import test_tabs { BrowserTab, TestColor, css }
+import test_tabs { BrowserTab, TestColor, css, open_tab, wait }
 
 const places = [
   "top", "top right", "right", "bottom right", "bottom", "bottom left", "left", "top left",
 ]
+
+// Few frames a second keep the tests quick, and the page moves by the clock anyway.
+pub fn open_deal(batch: Str, seed: Int) -> BrowserTab {
+  tab = open_tab("/?batch={batch}&deal={seed}")
+  tab.set_frame_rate(5)
+  tab
+}
+
+pub fn trial(tab: BrowserTab) {
+  tab.click("Trial spin")
+  wait(3.5s)
+}
+
+pub fn advice_of(tab: BrowserTab) -> List<Text> { tab.texts(css(".advice > *")) }
 
 // The button of the frame with this letter.
 pub fn frame(letter: Str) -> Text { css(".slot[aria-label^='{letter},']") }

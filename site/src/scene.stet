@@ -1,13 +1,57 @@
 // All that one picture shows. The canvas is painted again only when this changes.
 import ./drum { Frame }
+import ./game { Game }
+import ./motion { Pose, Spin }
+import ./reading
 import ./vector { Vector }
 
-pub data Scene { frames: List<ShownFrame>, chart: Chart }
+pub data Scene { pose: Pose, frames: List<ShownFrame>, chart: Chart }
 
 // A `target` is the frame that a dragged one would swap with.
 pub type Stance = resting | target | lifted
 
 pub data ShownFrame { frame: Frame, position: Vector, stance: Stance }
 
-// `reach` is the pull at the chart's outermost ring, in kilograms.
-pub data Chart { reach: Int }
+// Everything on the chart is measured in kilograms of pull.
+// - `reach` is the outermost ring.
+// - `current` is the loop of the load that's in the drum, and `others` are those of other loads.
+// - `compared` is the tip of the trial that's one swap from the current one.
+pub data Chart {
+  reach: Int,
+  current: Trace? = none,
+  others: List<Trace> = [],
+  compared: Vector? = none,
+}
+
+// `drawn` is how much of the loop the pen has been round, from 0 to 1.
+pub data Trace { number: Int, tip: Vector, drawn: F64 = 1.0 }
+
+// More loops than this would be a tangle.
+const recent_loops = 5
+
+pub fn chart_for(game: Game, spin: Spin?) -> Chart {
+  index = game.current_trial()
+  var chart = Chart { reach: game.batch.reach }
+  for other in max(0, game.trials.size - recent_loops)..game.trials.size {
+    if other != index { chart.others.push(trace_of(game, other)) }
+  }
+
+  if spin is some(running) {
+    number = (index else game.trials.size) + 1
+    chart.current = Trace {
+      number,
+      tip: running.pull,
+      drawn: running.between(0.3, motion.trial_seconds - 0.2),
+    }
+  } else if index is some(current) {
+    chart.current = trace_of(game, current)
+    chart.compared = reading.latest_comparison(game.trials, current)
+      .map(((earlier, _)) => trace_of(game, earlier).tip)
+  }
+
+  chart
+}
+
+fn trace_of(game: Game, index: Int) -> Trace {
+  Trace { number: index + 1, tip: game.trials[index].pull.arrow() }
+}

@@ -22,6 +22,7 @@ view SlotButton(slot: Slot) {
     class="plain slot"
     aria-label="{play.game.load.frames[slot].letter}, {places[slot]}"
     aria-pressed={hand.chosen == slot}
+    disabled={not play.can_move}
     style.left="{50.0 + percent(@center.x)}%"
     style.top="{50.0 + percent(@center.y)}%"
     style.width="{percent(button_size)}%"

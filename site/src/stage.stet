@@ -3,9 +3,10 @@ import browser
 import ./drum { Frame }
 import ./glide { Glide }
 import ./hand
+import ./motion { Pose }
 import ./paint/picture
 import ./play
-import ./scene { Chart, Scene, ShownFrame, Stance }
+import ./scene { Scene, ShownFrame, Stance }
 import ./slots { SlotButtons }
 import ./vector { Vector }
 
@@ -27,7 +28,11 @@ fn current_scene(glide: Glide) -> Scene {
     stance: stance_of(frame),
   })
 
-  Scene { frames, chart: Chart { reach: play.game.batch.reach } }
+  Scene {
+    pose: play.spin?.pose() else Pose {},
+    frames,
+    chart: scene.chart_for(play.game, play.spin),
+  }
 }
 
 fn stance_of(frame: Frame) -> Stance {
@@ -41,9 +46,9 @@ fn keep_painted(canvas: HTMLCanvasElement) {
   var painted: (Scene, Vector)? = none
   var last_frame = await Window.next_frame()
   loop {
-    (scene, size) = (current_scene(glide), fit_to_screen(canvas))
-    if painted != (scene, size) { picture.paint(pen, scene, size) }
-    painted = (scene, size)
+    (shown, size) = (current_scene(glide), fit_to_screen(canvas))
+    if painted != (shown, size) { picture.paint(pen, shown, size) }
+    painted = (shown, size)
 
     now = await Window.next_frame()
     glide.advance(play.game.load, (now - last_frame) / 1000.0)

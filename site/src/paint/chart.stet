@@ -1,36 +1,104 @@
 // The paper chart on the hub, which stays still while the basket turns around it.
 import browser
+import math { tau }
 import ../colors
 import ../drum { slot_count }
 import ../layout { chart_radius, slot_turns }
-import ../scene { Chart }
+import ../scene { Chart, Trace }
 import ../vector { Vector }
-import ./shapes { Pen, disc, label, line, origin, ring, stroke }
+import ../wobble
+import ./shapes { Pen, box, disc, fill, label, line, origin, path, ring, stroke }
 
-const ruled_radius = chart_radius - 18.0
+const ruled_radius = chart_radius - 22.0
 const ruling = "rgb(150 110 60 / 0.3)"
+const faded_ink = "#b39463"
 
 pub fn paint(pen: Pen, chart: Chart) {
   disc(pen, origin, chart_radius + 13.0, "rgb(0 0 0 / 0.35)")
   disc(pen, origin, chart_radius, colors.paper)
   stroke(pen, "#c79a3e", 11.0)
-  paint_ruling(pen, chart.reach)
-  disc(pen, origin, 5.0, colors.ink)
+
+  kilogram = ruled_radius / F64(chart.reach)
+  paint_ruling(pen, chart.reach, kilogram)
+  paint_scale(pen, chart.reach, kilogram)
+  for trace in chart.others { paint_faded(pen, trace.tip * kilogram) }
+  if chart.current is some(trace) { paint_current(pen, trace, trace.tip * kilogram) }
+  for trace in chart.others {
+    paint_number(pen, trace.number, trace.tip * kilogram, "#94764a")
+  }
+
+  if chart.current is some(trace) and trace.drawn >= 1.0 {
+    if chart.compared is some(from) { paint_change(pen, from * kilogram, trace.tip * kilogram) }
+    color = if trace.tip == origin { colors.steady } else { colors.loop_ink }
+    paint_number(pen, trace.number, trace.tip * kilogram, color)
+  }
 }
 
 // There's a ring for each kilogram, and a spoke toward each slot.
-fn paint_ruling(pen: Pen, reach: Int) {
+fn paint_ruling(pen: Pen, reach: Int, kilogram: F64) {
   for slot in 0..slot_count {
     line(pen, origin, Vector.toward(slot_turns(slot)) * (chart_radius - 6.0), ruling, 2.0)
   }
 
-  labeled_every = if reach > 7 { 3 } else if reach > 4 { 2 } else { 1 }
-  for kilograms in 1..=reach { ring(pen, origin, radius_of(kilograms, reach), ruling, 2.0) }
-  for kilograms in labeled_every..=reach by labeled_every {
-    place = Vector.toward(1.0 / 16.0) * radius_of(kilograms, reach)
-    disc(pen, place, 14.0, colors.paper)
-    label(pen, "{kilograms}", place, 22, "#8d6c3f")
+  for count in 1..=reach { ring(pen, origin, F64(count) * kilogram, ruling, 2.0) }
+  disc(pen, origin, 4.0, colors.ink)
+}
+
+fn paint_scale(pen: Pen, reach: Int, kilogram: F64) {
+  step = if reach > 7 { 3 } else if reach > 4 { 2 } else { 1 }
+  for count in step..=reach by step {
+    place = Vector.toward(1.0 / 16.0) * (F64(count) * kilogram)
+    box(pen, place, 46.0, 22.0, 8.0)
+    fill(pen, colors.paper)
+    label(pen, "{count} kg", place, 18, "#9a7c50")
   }
 }
 
-fn radius_of(kilograms: Int, reach: Int) -> F64 { ruled_radius * F64(kilograms) / F64(reach) }
+fn paint_faded(pen: Pen, tip: Vector) {
+  path(pen, wobble.loop_to(tip))
+  fill(pen, "rgb(200 160 90 / 0.1)")
+  stroke(pen, faded_ink, 2.5)
+}
+
+fn paint_current(pen: Pen, trace: Trace, tip: Vector) {
+  if trace.tip == origin { return paint_steady(pen, trace.drawn) }
+
+  points = wobble.loop_to(tip)
+  last = (trace.drawn * F64(points.size - 1)).to_int_clamped(0, points.size - 1)
+  path(pen, points[..last + 1])
+  fill(pen, "rgb(247 178 30 / {0.7 * trace.drawn * trace.drawn})")
+  stroke(pen, colors.loop_ink, 6.0)
+  if trace.drawn < 1.0 { paint_stylus(pen, points[last]) }
+}
+
+// With nothing to pull it aside, the pen just circles the hub.
+fn paint_steady(pen: Pen, drawn: F64) {
+  radius = 30.0
+  pen.begin_path()
+  pen.arc(0, 0, radius, -tau / 4.0, (drawn - 0.25) * tau)
+  stroke(pen, colors.steady, 6.0)
+  if drawn < 1.0 { paint_stylus(pen, Vector.toward(drawn) * radius) }
+}
+
+fn paint_stylus(pen: Pen, nib: Vector) {
+  pivot = Vector.toward(0.3125) * chart_radius
+  line(pen, pivot + Vector { x: 4.0, y: 8.0 }, nib, "rgb(0 0 0 / 0.15)", 7.0)
+  line(pen, pivot, nib, "#8a6a25", 7.0)
+  disc(pen, pivot, 14.0, "#8a6a25")
+  disc(pen, nib, 8.0, colors.ink)
+}
+
+// An arrow shows how one swap moved the pull. It stops short of the numbers at its ends.
+fn paint_change(pen: Pen, from: Vector, to: Vector) {
+  if (to - from).length() < 50.0 { return }
+  along = Vector.toward((to - from).turns())
+  head = to - along * 22.0
+  line(pen, from + along * 19.0, head, colors.ink, 3.0)
+  path(pen, [head - along.turned(0.08) * 15.0, head, head - along.turned(-0.08) * 15.0])
+  stroke(pen, colors.ink, 3.0)
+}
+
+fn paint_number(pen: Pen, number: Int, tip: Vector, color: Str) {
+  disc(pen, tip, 16.0, color)
+  label(pen, "{number}", tip, 20, "white")
+}

@@ -1,11 +1,13 @@
 // The extractor itself: its legs, its steel drum and the basket that turns inside.
 import browser
+import math { tau }
 import ../drum { slot_count }
 import ../layout {
   chart_radius, frame_depth, frame_width, rim_radius, slot_radius, slot_turns, wall_radius,
 }
+import ../motion { Pose }
 import ../vector { Vector }
-import ./shapes { Pen, box, circle, disc, fill, line, origin, placed, ring, stroke }
+import ./shapes { Pen, box, circle, disc, fill, line, origin, placed, ring, scatter, stroke }
 
 pub const leg_turns = [0.208, 0.542, 0.875]
 pub const foot_radius = 494.0
@@ -72,5 +74,16 @@ pub fn paint_basket(pen: Pen) {
       fill(pen, "rgb(0 0 0 / 0.35)")
       stroke(pen, "#6c757b", 3.0)
     })
+  }
+}
+
+// Streaks of light that thicken as the basket speeds up.
+pub fn paint_blur(pen: Pen, pose: Pose) {
+  if pose.speed <= 0.0 { return }
+  for i in 0..26 {
+    start = (pose.turns + scatter(i)) * tau
+    pen.begin_path()
+    pen.arc(0, 0, chart_radius + 24.0 + F64(i) * 6.0, start, start + 0.3 + pose.speed * 1.2)
+    stroke(pen, "rgb(255 240 205 / {pose.speed * 0.3})", 5.0)
   }
 }

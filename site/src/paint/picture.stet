@@ -1,13 +1,13 @@
 // Paints a scene, from the floor up.
 import browser
 import ../layout { scene_size }
-import ../scene { Scene }
+import ../scene { Scene, ShownFrame }
 import ../vector { Vector }
 import ./chart
 import ./floor
 import ./frames
 import ./machine
-import ./shapes { Pen }
+import ./shapes { Pen, origin, placed }
 
 // `size` is the canvas's, in its own pixels.
 pub fn paint(pen: Pen, scene: Scene, size: Vector) {
@@ -16,8 +16,16 @@ pub fn paint(pen: Pen, scene: Scene, size: Vector) {
   pen.line_cap = :round
   pen.line_join = :round
   floor.paint(pen, size / (2.0 * scale))
+  placed(pen, scene.pose.offset, 0.0, () => paint_extractor(pen, scene))
+}
+
+fn paint_extractor(pen: Pen, scene: Scene) {
   machine.paint_drum(pen)
-  machine.paint_basket(pen)
+  placed(pen, origin, scene.pose.turns, () => machine.paint_basket(pen))
   chart.paint(pen, scene.chart)
-  for shown in scene.frames.sorted_by(shown => Int(shown.stance)) { frames.paint(pen, shown) }
+  for shown in scene.frames.sorted_by(shown => Int(shown.stance)) {
+    frames.paint(pen, ShownFrame { ..shown, position: shown.position.turned(scene.pose.turns) })
+  }
+
+  machine.paint_blur(pen, scene.pose)
 }

@@ -1,0 +1,68 @@
+import test_tabs { css, open_tab, wait }
+import ./player { advice_of, color_at, frame, letters, open_deal, swap, trial }
+
+with test_tabs
+
+// In clover's deal 7, D and F weigh 3 kg and the rest weigh 1.
+test "a trial says how hard the drum pulled and which way, once it has stopped" {
+  tab = open_deal("clover", 7)
+  expect tab.is_visible("0 trials · par 2")
+  tab.click("Trial spin")
+  wait(1s)
+  expect advice_of(tab) == ["Spinning…", "Watch the pen on the chart."]
+  expect tab.is_visible("0 trials · par 2")
+  wait(2s)
+  expect advice_of(tab)[0] == "2.83 kg toward E"
+  expect tab.is_visible("1 trial · par 2")
+}
+
+test "the loop on the chart reaches as far as the pull, and only on that side" {
+  tab = open_deal("clover", 7)
+  trial(tab)
+
+  // A kilogram is 56 units on clover's chart, so the tip is 158 below the hub.
+  expect color_at(tab, -10.0, 90.0).b < 120 and color_at(tab, -8.0, 130.0).b < 120
+  for (x, y) in [(-10.0, 190.0), (-10.0, -90.0), (90.0, 10.0), (-90.0, 10.0)] {
+    expect color_at(tab, x, y).b > 230
+  }
+
+  // Now the heavy frames are at the right and the bottom right, and the old loop has faded.
+  swap(tab, "F", "C")
+  trial(tab)
+  expect color_at(tab, 130.0, 54.0).b < 120 and color_at(tab, -10.0, 90.0).b > 200
+}
+
+test "one swap between trials weighs the two frames" {
+  tab = open_deal("clover", 7)
+  trial(tab)
+  swap(tab, "F", "A")
+  expect advice_of(tab)[0] == "This load hasn't been tried"
+  trial(tab)
+  expect advice_of(tab) == [
+    "1.53 kg midway between B and C",
+    "That's one swap from trial 1, and the change shows that F is 2 kg heavier than A.",
+  ]
+}
+
+test "spinning the same load again, or pressing twice, counts once" {
+  tab = open_deal("clover", 7)
+  tab.double_click("Trial spin")
+  wait(3s)
+  trial(tab)
+  expect tab.is_visible("1 trial · par 2")
+}
+
+test "frames can't be moved while the drum spins, and a chosen one is put back" {
+  tab = open_deal("clover", 7)
+  tab.click(frame("A"))
+  tab.click("Trial spin")
+  expect tab.is_disabled(frame("B"))
+  wait(3s)
+  tab.click(frame("B"))
+  expect letters(tab) == "ABCDEFGH"
+}
+
+test "a link that names no deal opens an ordinary game" {
+  tab = open_tab(each("/?batch=clover&deal=-1", "/?batch=nettle&deal=7", "/?batch=linden"))
+  expect tab.is_visible("Clover honey")
+}

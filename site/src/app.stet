@@ -1,6 +1,7 @@
 // The page: the extractor on one side, and the beekeeper's bench on the other.
 import ./controls { Controls }
 import ./stage { Stage }
+import ./trial_log { TrialLog }
 
 view Page() {
   <div class="honey-house light">
@@ -11,6 +12,7 @@ view Page() {
       <Stage/>
       <div class="bench">
         <Controls/>
+        <TrialLog/>
       </div>
     </main>
   </div>

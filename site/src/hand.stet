@@ -30,8 +30,8 @@ pub live target: Slot? = if @grip?.position is some(position) {
   none
 }
 
-task let_go_for_a_spin {
-  restart on play.can_move
+task let_go_when_the_drum_changes {
+  restart on play.can_move, play.game.load
 
   let_go()
 }

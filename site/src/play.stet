@@ -2,7 +2,7 @@
 import router
 import ./batch { Batch }
 import ./deal { Seed, seed_count }
-import ./drum { Slot }
+import ./drum { Load, Slot }
 import ./game { Game }
 import ./motion { Spin }
 
@@ -22,6 +22,10 @@ fn linked_game() -> Game? {
 
 pub fn swap(first: Slot, second: Slot) {
   if @can_move { @game.swap(first, second) }
+}
+
+pub fn rearrange(load: Load) {
+  if @can_move { @game.rearrange(load) }
 }
 
 // The result goes on record only when the drum stops, so the page doesn't give it away early.

@@ -1,0 +1,33 @@
+import test_tabs { css }
+import ./player { advice_of, letters, open_deal, swap, trial }
+
+with test_tabs
+
+// In chestnut's deal 7, A to H weigh 3, 2, 2, 1, 3, 1, 4 and 4 kg.
+test "the log keeps each trial's load, pull and comparison, newest first" {
+  tab = open_deal("chestnut", 7)
+  expect tab.is_visible("Each spin's loop will be kept here.")
+  trial(tab)
+  swap(tab, "B", "G")
+  trial(tab)
+  expect tab.texts(css(".log strong"))
+    == ["2. 4.24 kg toward A", "1. 4.43 kg toward H, leaning to G"]
+  expect tab.texts(css(".comparison")) == ["G is 2 kg heavier than B."]
+  expect tab.texts(css(".log li:first-child text")).join("") == "AGCDEFBH"
+  expect not tab.is_visible("Each spin's loop will be kept here.")
+
+  // The middle point is the tip, which is 4.24 of chestnut's 7 kg along a radius of 38.
+  points = tab.attribute(css(".log li:first-child .loop"), "points") else ""
+  expect points.split(' ').list()[30] == "0.0,-23.0"
+}
+
+test "an earlier load can be put back, without another spin" {
+  tab = open_deal("chestnut", 7)
+  trial(tab)
+  swap(tab, "B", "G")
+  swap(tab, "A", "G")
+  tab.click("Load trial 1 again")
+  expect letters(tab) == "ABCDEFGH"
+  expect advice_of(tab)[0] == "4.43 kg toward H, leaning to G"
+  expect tab.is_visible("In the drum") and tab.is_visible("1 trial · par 3")
+}

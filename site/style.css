@@ -11,6 +11,7 @@
   --paper: #fffaec;
   --bench: #f6e9c9;
   --ruling: #e3cf9f;
+  --pencil: #27559b;
   --honey: #f5b21b;
   --dark-wood: #2c1a0c;
 }
@@ -67,6 +68,11 @@ main {
 
 /* On a narrow or upright screen, the bench goes under the extractor and the whole page scrolls. */
 @media (max-width: 640px), (orientation: portrait) {
+  :root {
+    --stage-height: min(100vw, 54svh);
+    scroll-padding-top: var(--stage-height);
+  }
+
   .honey-house {
     height: auto;
     min-height: 100dvh;
@@ -82,10 +88,11 @@ main {
   }
 
   main {
-    grid-template: min(100vw, 62svh) auto / minmax(0, 1fr);
+    display: block;
   }
 
   .bench {
     padding: 0.75rem;
+    overflow-y: visible;
   }
 }

@@ -1,12 +1,13 @@
 // What the beekeeper says about the load that's in the drum.
-import ./game { Game }
+import ./game { Game, Trial }
+import ./notes { Notes }
 import ./reading
 
 pub data Advice { headline: Text, detail: Text }
 
 pub const while_spinning = Advice { headline: "Spinning…", detail: "Watch the pen on the chart." }
 
-pub fn advice_for(game: Game) -> Advice {
+pub fn advice_for(game: Game, notes: Notes) -> Advice {
   if game.trials.is_empty() {
     return Advice {
       headline: "Which frames are heavy?",
@@ -16,10 +17,17 @@ pub fn advice_for(game: Game) -> Advice {
 
   index = game.current_trial() else return Advice {
     headline: "This load hasn't been tried",
-    detail: "Check it with a trial spin or, if you're sure of it, go to full speed.",
+    detail: "{prediction(game, notes)}Give it a trial spin, or go to full speed if you're sure.",
   }
 
   Advice { headline: reading.describe(game.trials[index]), detail: next_step(game, index) }
+}
+
+fn prediction(game: Game, notes: Notes) -> Text {
+  if notes.is_blank() { return "" }
+  imagined = Trial { load: game.load, pull: notes.predict(game.load) }
+  if imagined.pull.is_balanced() { return "Your notes predict no wobble at all. " }
+  "Your notes predict {reading.describe(imagined)}. "
 }
 
 fn next_step(game: Game, index: Int) -> Text {

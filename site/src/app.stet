@@ -1,5 +1,6 @@
 // The page: the extractor on one side, and the beekeeper's bench on the other.
 import ./controls { Controls }
+import ./notebook { Notebook }
 import ./stage { Stage }
 import ./trial_log { TrialLog }
 
@@ -12,6 +13,7 @@ view Page() {
       <Stage/>
       <div class="bench">
         <Controls/>
+        <Notebook/>
         <TrialLog/>
       </div>
     </main>

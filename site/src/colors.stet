@@ -4,6 +4,7 @@ import ./drum { Frame }
 pub const ink = "#3b2614"
 pub const paper = "#fffaec"
 pub const loop_ink = "#b4500a"
+pub const pencil = "#27559b"
 pub const steady = "#2c7a3f"
 
 pub table tag_color(frame: Frame) -> Literal {

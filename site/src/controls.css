@@ -44,6 +44,7 @@
 .actions button {
   flex: 1;
   align-items: center;
+  padding-block: 0;
   height: 2.9rem;
   border: none;
   font-size: 1rem;

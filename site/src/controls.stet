@@ -5,7 +5,11 @@ import ./play
 
 pub view Controls() {
   live batch = play.game.batch
-  live said = if play.spin is none { advice.advice_for(play.game) } else { advice.while_spinning }
+  live said = if play.spin is none {
+    advice.advice_for(play.game, play.notes)
+  } else {
+    advice.while_spinning
+  }
 
   <section class="controls">
     <div class="batch">

@@ -2,11 +2,14 @@
 import router
 import ./batch { Batch }
 import ./deal { Seed, seed_count }
-import ./drum { Load, Slot }
+import ./drum { Frame, Load, Slot }
 import ./game { Game }
 import ./motion { Spin }
+import ./notes { Notes }
+import ./pull { Weight }
 
 pub var game = linked_game() else Game(:clover, Random.below(seed_count))
+pub var notes = Notes.blank()
 
 // This is none while the drum is at rest.
 pub var spin: Spin? = none
@@ -27,6 +30,9 @@ pub fn swap(first: Slot, second: Slot) {
 pub fn rearrange(load: Load) {
   if @can_move { @game.rearrange(load) }
 }
+
+pub fn pencil_in(frame: Frame, weight: Weight) { @notes.toggle(frame, weight) }
+pub fn clear_notes() { @notes = Notes.blank() }
 
 // The result goes on record only when the drum stops, so the page doesn't give it away early.
 pub action trial_spin() {

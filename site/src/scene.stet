@@ -2,6 +2,8 @@
 import ./drum { Frame }
 import ./game { Game }
 import ./motion { Pose, Spin }
+import ./notes { Notes }
+import ./pull { Weight }
 import ./reading
 import ./vector { Vector }
 
@@ -10,17 +12,19 @@ pub data Scene { pose: Pose, frames: List<ShownFrame>, chart: Chart }
 // A `target` is the frame that a dragged one would swap with.
 pub type Stance = resting | target | lifted
 
-pub data ShownFrame { frame: Frame, position: Vector, stance: Stance }
+pub data ShownFrame { frame: Frame, position: Vector, stance: Stance, guess: Weight? }
 
 // Everything on the chart is measured in kilograms of pull.
 // - `reach` is the outermost ring.
 // - `current` is the loop of the load that's in the drum, and `others` are those of other loads.
 // - `compared` is the tip of the trial that's one swap from the current one.
+// - `predicted` is the pull that the player's notes give for the load.
 pub data Chart {
   reach: Int,
   current: Trace? = none,
   others: List<Trace> = [],
   compared: Vector? = none,
+  predicted: Vector? = none,
 }
 
 // `drawn` is how much of the loop the pen has been round, from 0 to 1.
@@ -29,9 +33,10 @@ pub data Trace { number: Int, tip: Vector, drawn: F64 = 1.0 }
 // More loops than this would be a tangle.
 const recent_loops = 5
 
-pub fn chart_for(game: Game, spin: Spin?) -> Chart {
+pub fn chart_for(game: Game, notes: Notes, spin: Spin?) -> Chart {
   index = game.current_trial()
   var chart = Chart { reach: game.batch.reach }
+  if not notes.is_blank() { chart.predicted = notes.predict(game.load).arrow() }
   for other in max(0, game.trials.size - recent_loops)..game.trials.size {
     if other != index { chart.others.push(trace_of(game, other)) }
   }

@@ -26,12 +26,13 @@ fn current_scene(glide: Glide) -> Scene {
     frame,
     position: glide.position(frame),
     stance: stance_of(frame),
+    guess: play.notes.guess(frame),
   })
 
   Scene {
     pose: play.spin?.pose() else Pose {},
     frames,
-    chart: scene.chart_for(play.game, play.spin),
+    chart: scene.chart_for(play.game, play.notes, play.spin),
   }
 }
 

@@ -37,16 +37,46 @@ li.current {
   gap: 0.15rem;
 }
 
+.ordinal {
+  display: inline-block;
+  min-width: 1.35rem;
+  margin-inline-end: 0.15rem;
+  border-radius: 1rem;
+  font-size: 0.85rem;
+  line-height: 1.35rem;
+  text-align: center;
+  color: white;
+  background: #80633a;
+}
+
+.current .ordinal {
+  background: #b4500a;
+}
+
 .foot {
   display: flex;
-  align-items: baseline;
-  justify-content: space-between;
+  flex-wrap: wrap;
+  align-items: center;
+  gap: 0 0.5rem;
   font-size: 0.9rem;
 }
 
 .foot small {
   font-size: inherit;
   color: var(--faint-ink);
+}
+
+.verdict {
+  display: inline-flex;
+  align-items: center;
+  gap: 0.2rem;
+  margin-inline-start: auto;
+  color: #a3281e;
+}
+
+.verdict.fits {
+  font-weight: 700;
+  color: #256b36;
 }
 
 text {
@@ -72,4 +102,11 @@ text {
   fill: none;
   stroke: #2c7a3f;
   stroke-width: 2.5;
+}
+
+.predicted {
+  fill: none;
+  stroke: var(--pencil);
+  stroke-width: 1.5;
+  stroke-dasharray: 3 2.5;
 }

@@ -1,4 +1,5 @@
 // Every trial so far, with the newest first.
+import icons { Icon }
 import ./colors
 import ./game { Trial }
 import ./layout
@@ -32,7 +33,7 @@ view Entry(index: Int, trial: Trial) {
   <li class.current={@is_current}>
     <Dial trial={trial}/>
     <div class="findings">
-      <strong>"{index + 1}. {reading.describe(trial)}"</strong>
+      <strong><span class="ordinal">"{index + 1}"</span>" {reading.describe(trial)}"</strong>
       if reading.latest_comparison(play.game.trials, index) is some((_, comparison)) {
         <p class="comparison">{comparison.sentence()}</p>
       }
@@ -49,9 +50,17 @@ view Entry(index: Int, trial: Trial) {
             "Load again"
           </button>
         }
+        if not play.notes.is_blank() { <Verdict fits={play.notes.fit(trial)}/> }
       </div>
     </div>
   </li>
+}
+
+view Verdict(fits: Bool) {
+  <span class="verdict" class.fits={fits}>
+    <Icon name={if fits { icons.check } else { icons.x }}/>
+    if fits { "Your notes fit" } else { "Your notes don't fit" }
+  </span>
 }
 
 view Dial(trial: Trial) {
@@ -74,6 +83,10 @@ view Dial(trial: Trial) {
       <circle class="steady" r="6"/>
     } else {
       <polygon class="loop" points={loop_points(trial.pull.arrow() * @kilogram)}/>
+    }
+    if not play.notes.is_blank() {
+      predicted = play.notes.predict(trial.load).arrow()
+      <polygon class="predicted" points={loop_points(predicted * @kilogram)}/>
     }
   </svg>
 }

@@ -10,8 +10,7 @@ test "the log keeps each trial's load, pull and comparison, newest first" {
   trial(tab)
   swap(tab, "B", "G")
   trial(tab)
-  expect tab.texts(css(".log strong"))
-    == ["2. 4.24 kg toward A", "1. 4.43 kg toward H, leaning to G"]
+  expect tab.texts(css(".log strong")) == ["2 4.24 kg toward A", "1 4.43 kg toward H, leaning to G"]
   expect tab.texts(css(".comparison")) == ["G is 2 kg heavier than B."]
   expect tab.texts(css(".log li:first-child text")).join("") == "AGCDEFBH"
   expect not tab.is_visible("Each spin's loop will be kept here.")

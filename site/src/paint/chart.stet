@@ -7,9 +7,10 @@ import ../layout { chart_radius, slot_turns }
 import ../scene { Chart, Trace }
 import ../vector { Vector }
 import ../wobble
-import ./shapes { Pen, box, disc, fill, label, line, origin, path, ring, stroke }
+import ./shapes { Pen, box, circle, disc, fill, label, line, origin, path, ring, stroke }
 
 const ruled_radius = chart_radius - 22.0
+const steady_radius = 30.0
 const ruling = "rgb(150 110 60 / 0.3)"
 const faded_ink = "#b39463"
 
@@ -23,6 +24,7 @@ pub fn paint(pen: Pen, chart: Chart) {
   paint_scale(pen, chart.reach, kilogram)
   for trace in chart.others { paint_faded(pen, trace.tip * kilogram) }
   if chart.current is some(trace) { paint_current(pen, trace, trace.tip * kilogram) }
+  if chart.predicted is some(tip) { paint_predicted(pen, tip * kilogram) }
   for trace in chart.others {
     paint_number(pen, trace.number, trace.tip * kilogram, "#94764a")
   }
@@ -71,13 +73,24 @@ fn paint_current(pen: Pen, trace: Trace, tip: Vector) {
   if trace.drawn < 1.0 { paint_stylus(pen, points[last]) }
 }
 
+// Wild guesses can predict more than the chart has room for, so this is cut off at its edge.
+fn paint_predicted(pen: Pen, tip: Vector) {
+  pen.save()
+  circle(pen, origin, chart_radius - 6.0)
+  pen.clip()
+  pen.set_line_dash([10, 11])
+  if tip == origin { circle(pen, origin, steady_radius) } else { path(pen, wobble.loop_to(tip)) }
+  stroke(pen, colors.pencil, 4.5)
+  disc(pen, tip, 8.0, colors.pencil)
+  pen.restore()
+}
+
 // With nothing to pull it aside, the pen just circles the hub.
 fn paint_steady(pen: Pen, drawn: F64) {
-  radius = 30.0
   pen.begin_path()
-  pen.arc(0, 0, radius, -tau / 4.0, (drawn - 0.25) * tau)
+  pen.arc(0, 0, steady_radius, -tau / 4.0, (drawn - 0.25) * tau)
   stroke(pen, colors.steady, 6.0)
-  if drawn < 1.0 { paint_stylus(pen, Vector.toward(drawn) * radius) }
+  if drawn < 1.0 { paint_stylus(pen, Vector.toward(drawn) * steady_radius) }
 }
 
 fn paint_stylus(pen: Pen, nib: Vector) {

@@ -60,4 +60,15 @@ fn paint_tag(pen: Pen, shown: ShownFrame) {
   disc(pen, shown.position, 36.0, colors.tag_color(shown.frame))
   stroke(pen, colors.paper, 4.0)
   label(pen, shown.frame.letter, shown.position, 44, "white")
+  if shown.guess is some(weight) {
+    paint_chip(pen, shown.position, "{weight} kg?", colors.pencil)
+  }
+}
+
+fn paint_chip(pen: Pen, tag: Vector, text: Str, color: Str) {
+  center = tag + Vector { y: 48.0 }
+  box(pen, center, 96.0, 38.0, 19.0)
+  fill(pen, color)
+  stroke(pen, colors.paper, 3.0)
+  label(pen, text, center, 25, "white")
 }

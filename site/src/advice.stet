@@ -1,13 +1,24 @@
 // What the beekeeper says about the load that's in the drum.
+import ./drum { Load, opposite, slot_count }
 import ./game { Game, Trial }
+import ./motion { Run }
 import ./notes { Notes }
+import ./pull { Weights }
 import ./reading
 
 pub data Advice { headline: Text, detail: Text }
 
-pub const while_spinning = Advice { headline: "Spinning…", detail: "Watch the pen on the chart." }
+pub table during(run: Run) -> Advice {
+  :trial => Advice { headline: "Spinning…", detail: "Watch the pen on the chart." }
+  else   => Advice { headline: "Full speed…", detail: "Stand back!" }
+}
 
 pub fn advice_for(game: Game, notes: Notes) -> Advice {
+  if game.revealed() is some(deal) {
+    if game.stage == :harvested { return praise(game, deal.weights) }
+    return mismatches(game.load, deal.weights)
+  }
+
   if game.trials.is_empty() {
     return Advice {
       headline: "Which frames are heavy?",
@@ -40,4 +51,30 @@ fn next_step(game: Game, index: Int) -> Text {
   }
 
   "The loop points to the heavy side. Drag one frame onto another, or pick two, to swap them."
+}
+
+fn praise(game: Game, weights: Weights) -> Advice {
+  trials = game.trials.size.with_noun("trial", "trials")
+  aim = if game.jars() == 3 {
+    "That's as good as it gets."
+  } else {
+    "Do it in {game.batch.par} for all three jars."
+  }
+
+  Advice {
+    headline: "A golden run!",
+    detail: "You spun out {weights.total()} kg of honey after {trials}. {aim}",
+  }
+}
+
+fn mismatches(load: Load, weights: Weights) -> Advice {
+  var pairs = List<Text>()
+  for slot in 0..slot_count / 2 {
+    (near, far) = (load.frames[slot], load.frames[opposite(slot)])
+    if weights.of(near) != weights.of(far) {
+      pairs.push("{near.letter} ({weights.of(near)} kg) and {far.letter} ({weights.of(far)} kg)")
+    }
+  }
+
+  Advice { headline: "It walked off!", detail: "These pairs didn't match: {pairs.join("; ")}." }
 }

@@ -1,4 +1,5 @@
 // The page: the extractor on one side, and the beekeeper's bench on the other.
+import widgets/dialog
 import ./controls { Controls }
 import ./notebook { Notebook }
 import ./stage { Stage }
@@ -17,5 +18,6 @@ view Page() {
         <TrialLog/>
       </div>
     </main>
+    <dialog.ConfirmDialog/>
   </div>
 }

@@ -32,6 +32,8 @@ pub table Batch.riddle(self) -> Str {
   :wildflower => "Nobody weighed these. The lightest pair is 1 kg, and none is over 5."
 }
 
+pub fn Batch.next(self) -> Batch? { Batch.all.get(Int(self) + 1) }
+
 // The weights that a frame of this batch might have, from the lightest.
 pub fn Batch.possible_weights(self) -> List<Weight> {
   var weights = List<Weight>()

@@ -25,11 +25,29 @@
 
 /* It's tall enough for the longest advice, so the buttons stay where they are. */
 .advice {
+  --jar-height: 2.6rem;
+  display: flex;
+  justify-content: space-between;
+  gap: 0.75rem;
   min-height: 5.9rem;
   padding: 0.6rem 0.85rem;
   border: 1px solid var(--ruling);
   border-radius: var(--radius);
   background: var(--paper);
+}
+
+.advice :global(.jars) {
+  align-self: center;
+}
+
+.advice.harvested {
+  border-color: #dc9a12;
+  background: #fff0b8;
+}
+
+.advice.walked_off {
+  border-color: #d08a78;
+  background: #fde7de;
 }
 
 .advice strong {
@@ -62,9 +80,14 @@
   box-shadow: none;
 }
 
-.trial-button {
+.green {
   color: white;
   background: #2f6b5e;
+}
+
+.golden {
+  color: var(--ink);
+  background: linear-gradient(#ffd35c, #f0a510);
 }
 
 /* On a phone the buttons come first, so that they're in view with the drum. */

@@ -1,14 +1,16 @@
 // The batch's riddle, the beekeeper's advice, and the buttons that spin the drum.
 import icons { Icon }
+import widgets/dialog
 import ./advice
+import ./jars { JarRow }
 import ./play
 
 pub view Controls() {
   live batch = play.game.batch
-  live said = if play.spin is none {
-    advice.advice_for(play.game, play.notes)
+  live said = if play.spin is some(spin) {
+    advice.during(spin.run)
   } else {
-    advice.while_spinning
+    advice.advice_for(play.game, play.notes)
   }
 
   <section class="controls">
@@ -17,15 +19,56 @@ pub view Controls() {
       <p class="tally">"{play.game.trials.size.with_noun("trial", "trials")} · par {@batch.par}"</p>
       <p class="riddle">{@batch.riddle()}</p>
     </div>
-    <div class="advice" role="status">
-      <strong>{@said.headline}</strong>
-      <p>{@said.detail}</p>
+    <div class="advice {play.game.stage.name}" role="status">
+      <div>
+        <strong>{@said.headline}</strong>
+        <p>{@said.detail}</p>
+      </div>
+      if play.game.stage == :harvested { <JarRow full={play.game.jars()}/> }
     </div>
     <div class="actions">
-      <button class="trial-button" aria-disabled={not play.can_move} on.click={play.trial_spin()}>
-        <Icon name={icons.rotate_cw}/>
-        "Trial spin"
-      </button>
+      if play.game.is_over() { <NextButtons/> } else { <SpinButtons/> }
     </div>
   </section>
+}
+
+// These stay focusable while the drum spins, so that the keyboard doesn't lose its place.
+view SpinButtons() {
+  <button class="green" aria-disabled={not play.can_move} on.click={play.trial_spin()}>
+    <Icon name={icons.rotate_cw}/>
+    "Trial spin"
+  </button>
+  <button class="golden" aria-disabled={not play.can_run} on.click={ask_to_run()}>
+    <Icon name={icons.sparkles}/>
+    "Full speed"
+  </button>
+}
+
+view NextButtons() {
+  live batch = play.game.batch
+
+  if play.game.stage == :harvested and @batch.next() is some(next) {
+    <button class="green" on.click={play.start(@batch)}>"Deal again"</button>
+    <button class="golden" autofocus on.click={play.start(next)}>"On to {next.name}"</button>
+  } else {
+    <button class="golden" autofocus on.click={play.start(@batch)}>"Try a new deal"</button>
+  }
+}
+
+action ask_to_run() {
+  skip if running
+
+  if not play.can_run { return }
+  if play.game.current_trial() is some(index) and not play.game.trials[index].pull.is_balanced() {
+    is_sure = await dialog.confirm(
+      "This load wobbled in trial {index + 1}",
+      detail: "At full speed the extractor will walk off, and that's the end of this deal.",
+      accept: "Run it anyway",
+      decline: "Keep testing",
+      is_destructive: true,
+    )
+    if not is_sure { return }
+  }
+
+  play.run_at_full_speed()
 }

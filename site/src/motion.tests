@@ -1,11 +1,24 @@
 test "the drum sways toward its heavy side, by as much as it pulls" {
   // Halfway through, the basket has made a turn and a half, so the heavy side is on the left.
-  pose = Spin { pull: Vector { x: 2.0 }, seconds: 1.3 }.pose()
-  expect (pose.offset - Vector { x: -12.0 }).length() < 0.001
-  expect Spin { pull: Vector {}, seconds: 1.3 }.pose().offset.length() == 0.0
+  pose = Spin { run: :trial, pull: Vector { x: 2.0 }, seconds: 1.3 }.pose()
+  expect (pose.sway - Vector { x: -12.0 }).length() < 0.001
 }
 
 test "a trial ends with everything where it started" {
-  pose = Spin { pull: Vector { x: 2.0, y: 3.0 }, seconds: trial_seconds + 0.01 }.pose()
-  expect pose.turns == 3.0 and pose.offset.length() == 0.0
+  pose = Spin { run: :trial, pull: Vector { x: 2.0, y: 3.0 }, seconds: 2.61 }.pose()
+  expect pose.turns == 3.0 and (pose.stand + pose.sway).length() == 0.0
+}
+
+test "a balanced drum never stirs, and an unbalanced one walks the way that it pulls" {
+  for tenths in 0..=70 {
+    pose = Spin { run: :harvest, pull: Vector {}, seconds: F64(tenths) / 10.0 }.pose()
+    expect pose.stand.length() == 0.0 and pose.sway.length() == 0.0
+  }
+
+  stand = Spin { run: :walk, pull: Vector { x: -0.2 }, seconds: 5.0 }.pose().stand
+  expect (stand - Vector { x: -520.0 }).length() < 0.001
+}
+
+test "a trial never lifts the covers" {
+  expect Spin { run: :trial, pull: Vector {}, seconds: F64(each(0..=3)) }.uncovered() == 0.0
 }

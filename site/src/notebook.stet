@@ -36,7 +36,7 @@ fn hint() -> Text {
   if fitting == trials.size {
     "{score} But equal frames that have always been opposite could weigh anything."
   } else {
-    "{score} Change them until the dashed loop lies on the golden one. A blank counts as 1 kg."
+    "{score} Change them until each dashed loop lies on its golden one. A blank counts as 1 kg."
   }
 }
 

@@ -6,7 +6,7 @@ import ./drum { Frame, Load, Slot }
 import ./game { Game }
 import ./motion { Spin }
 import ./notes { Notes }
-import ./pull { Weight }
+import ./pull { Weight, Weights }
 
 pub var game = linked_game() else Game(:clover, Random.below(seed_count))
 pub var notes = Notes.blank()
@@ -14,7 +14,13 @@ pub var notes = Notes.blank()
 // This is none while the drum is at rest.
 pub var spin: Spin? = none
 
+// The frames' weights, from the moment that a full-speed run begins to shake their covers off.
+pub var revealed: Weights? = none
+
 pub live can_move = @spin is none and not @game.is_over()
+
+// Without a trial, a run could only be a blind guess.
+pub live can_run = @can_move and not @game.trials.is_empty()
 
 // A link such as ?batch=clover&deal=7 names one deal.
 fn linked_game() -> Game? {
@@ -34,28 +40,48 @@ pub fn rearrange(load: Load) {
 pub fn pencil_in(frame: Frame, weight: Weight) { @notes.toggle(frame, weight) }
 pub fn clear_notes() { @notes = Notes.blank() }
 
-// The result goes on record only when the drum stops, so the page doesn't give it away early.
-pub action trial_spin() {
-  skip if running
+pub fn start(batch: Batch) {
+  play_out.stop()
+  @spin = none
+  @revealed = none
+  @game = Game(batch, Random.below(seed_count))
+  @notes = Notes.blank()
+}
 
+pub fn trial_spin() {
   if not @can_move { return }
   var next = copy @game
   pull = next.trial_spin()
-  await play_out(Spin { pull: pull.arrow() })
-  @game = next
-  @spin = none
+  play_out(Spin { run: :trial, pull: pull.arrow() }, next)
 }
 
-fn play_out(start: Spin) {
-  @spin = start
+pub fn run_at_full_speed() {
+  if not @can_run { return }
+  var next = copy @game
+  pull = next.run_at_full_speed()
+  @revealed = next.revealed()?.weights
+  play_out(
+    Spin { run: if pull.is_balanced() { :harvest } else { :walk }, pull: pull.arrow() },
+    next,
+  )
+}
+
+// The outcome is shown only when the drum stops, so that the page doesn't give it away early.
+action play_out(first: Spin, outcome: Game) {
+  skip if running
+
+  @spin = first
   var seconds = 0.0
   var last_frame = await Window.next_frame()
-  while seconds < motion.trial_seconds {
+  while seconds < first.run.seconds {
     now = await Window.next_frame()
 
     // A hidden tab gets no frames, so a long gap counts as a short one.
     seconds += min(now - last_frame, 250.0) / 1000.0
     last_frame = now
-    @spin = Spin { ..start, seconds }
+    @spin = Spin { ..first, seconds }
   }
+
+  @game = outcome
+  @spin = none
 }

@@ -5,9 +5,10 @@ const places = [
   "top", "top right", "right", "bottom right", "bottom", "bottom left", "left", "top left",
 ]
 
-// Few frames a second keep the tests quick, and the page moves by the clock anyway.
+// A small window and few frames keep the tests quick, and the page moves by the clock anyway.
 pub fn open_deal(batch: Str, seed: Int) -> BrowserTab {
   tab = open_tab("/?batch={batch}&deal={seed}")
+  tab.resize(760, 640)
   tab.set_frame_rate(5)
   tab
 }
@@ -17,7 +18,12 @@ pub fn trial(tab: BrowserTab) {
   wait(3.5s)
 }
 
-pub fn advice_of(tab: BrowserTab) -> List<Text> { tab.texts(css(".advice > *")) }
+pub fn full_speed(tab: BrowserTab) {
+  tab.click("Full speed")
+  wait(8s)
+}
+
+pub fn advice_of(tab: BrowserTab) -> List<Text> { tab.texts(css(".advice strong, .advice p")) }
 
 // The button of the frame with this letter.
 pub fn frame(letter: Str) -> Text { css(".slot[aria-label^='{letter},']") }

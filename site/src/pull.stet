@@ -13,6 +13,7 @@ pub type Weight = Int where lightest <= it <= heaviest
 pub data Weights { kilograms: [Weight; 8] }
 
 pub fn Weights.of(self, frame: Frame) -> Weight { @kilograms[Int(frame)] }
+pub fn Weights.total(self) -> Int { @kilograms.sum(weight => Int(weight)) }
 
 pub type Excess = Int where lightest - heaviest <= it <= heaviest - lightest
 

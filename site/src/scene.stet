@@ -7,12 +7,20 @@ import ./pull { Weight }
 import ./reading
 import ./vector { Vector }
 
-pub data Scene { pose: Pose, frames: List<ShownFrame>, chart: Chart }
+// After a full-speed run, `spin` stays at its last moment.
+pub data Scene { spin: Spin?, pose: Pose, frames: List<ShownFrame>, chart: Chart }
 
 // A `target` is the frame that a dragged one would swap with.
 pub type Stance = resting | target | lifted
 
-pub data ShownFrame { frame: Frame, position: Vector, stance: Stance, guess: Weight? }
+// `weight` is known only during and after a full-speed run.
+pub data ShownFrame {
+  frame: Frame,
+  position: Vector,
+  stance: Stance,
+  guess: Weight?,
+  weight: Weight?,
+}
 
 // Everything on the chart is measured in kilograms of pull.
 // - `reach` is the outermost ring.
@@ -27,8 +35,9 @@ pub data Chart {
   predicted: Vector? = none,
 }
 
-// `drawn` is how much of the loop the pen has been round, from 0 to 1.
-pub data Trace { number: Int, tip: Vector, drawn: F64 = 1.0 }
+// `drawn` is how much of the loop the pen has been round, from 0 to 1. The full-speed run has no
+// number.
+pub data Trace { number: Int?, tip: Vector, drawn: F64 = 1.0 }
 
 // More loops than this would be a tangle.
 const recent_loops = 5
@@ -42,12 +51,8 @@ pub fn chart_for(game: Game, notes: Notes, spin: Spin?) -> Chart {
   }
 
   if spin is some(running) {
-    number = (index else game.trials.size) + 1
-    chart.current = Trace {
-      number,
-      tip: running.pull,
-      drawn: running.between(0.3, motion.trial_seconds - 0.2),
-    }
+    number = if running.run == :trial { some((index else game.trials.size) + 1) } else { none }
+    chart.current = Trace { number, tip: running.pull, drawn: running.traced() }
   } else if index is some(current) {
     chart.current = trace_of(game, current)
     chart.compared = reading.latest_comparison(game.trials, current)

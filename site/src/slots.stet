@@ -16,11 +16,18 @@ pub view SlotButtons() {
 }
 
 view SlotButton(slot: Slot) {
+  live frame = play.game.load.frames[slot]
+  live weight = if play.game.revealed() is some(deal) {
+    "{deal.weights.of(@frame)} kg, "
+  } else {
+    ""
+  }
+
   live center = layout.slot_center(slot)
 
   <button
     class="plain slot"
-    aria-label="{play.game.load.frames[slot].letter}, {places[slot]}"
+    aria-label="{@frame.letter}, {@weight}{places[slot]}"
     aria-pressed={hand.chosen == slot}
     disabled={not play.can_move}
     style.left="{50.0 + percent(@center.x)}%"

@@ -3,7 +3,7 @@ import browser
 import ./drum { Frame }
 import ./glide { Glide }
 import ./hand
-import ./motion { Pose }
+import ./motion { Pose, Spin }
 import ./paint/picture
 import ./play
 import ./scene { Scene, ShownFrame, Stance }
@@ -27,12 +27,19 @@ fn current_scene(glide: Glide) -> Scene {
     position: glide.position(frame),
     stance: stance_of(frame),
     guess: play.notes.guess(frame),
+    weight: play.revealed?.of(frame),
   })
 
-  Scene {
-    pose: play.spin?.pose() else Pose {},
-    frames,
-    chart: scene.chart_for(play.game, play.notes, play.spin),
+  spin = play.spin else motion.finale(play.game)
+  Scene { spin, pose: pose_in(spin), frames, chart: scene.chart_for(play.game, play.notes, spin) }
+}
+
+fn pose_in(spin: Spin?) -> Pose {
+  running = spin else return Pose {}
+  if Window.matches_media("(prefers-reduced-motion: reduce)") {
+    running.calm_pose()
+  } else {
+    running.pose()
   }
 }
 

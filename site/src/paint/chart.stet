@@ -111,7 +111,8 @@ fn paint_change(pen: Pen, from: Vector, to: Vector) {
   stroke(pen, colors.ink, 3.0)
 }
 
-fn paint_number(pen: Pen, number: Int, tip: Vector, color: Str) {
+fn paint_number(pen: Pen, trial: Int?, tip: Vector, color: Str) {
+  number = trial else return
   disc(pen, tip, 16.0, color)
   label(pen, "{number}", tip, 20, "white")
 }

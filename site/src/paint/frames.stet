@@ -4,21 +4,34 @@ import ../colors
 import ../layout { frame_depth, frame_width }
 import ../scene { ShownFrame }
 import ../vector { Vector }
-import ./shapes { Pen, box, disc, fill, label, origin, placed, ring, stroke }
+import ./shapes { Pen, box, disc, fill, hexagon, label, origin, placed, stroke }
+import ../motion { Spin }
+import ../pull { heaviest }
 
 const cloth_width = frame_width - 16.0
 const cloth_depth = frame_depth - 16.0
+const comb_rows = 5
 const check_size = 12.0
 
-pub fn paint(pen: Pen, shown: ShownFrame) {
+pub fn paint(pen: Pen, shown: ShownFrame, spin: Spin?) {
+  uncovered = spin?.uncovered() else 0.0
   placed(pen, shown.position, shown.position.turns(), () => {
     if shown.stance == :lifted { pen.scale(1.13, 1.13) }
     if shown.stance != :resting { paint_halo(pen) }
     paint_wood(pen)
-    paint_cover(pen)
+    if shown.weight is some(weight) and uncovered > 0.0 {
+      paint_comb(pen, F64(weight) / F64(heaviest))
+    }
+
+    if uncovered < 1.0 { paint_cover(pen, uncovered) }
   })
 
   paint_tag(pen, shown)
+  if shown.weight is some(weight) and uncovered >= 1.0 {
+    paint_chip(pen, shown.position, "{weight} kg", colors.ink)
+  } else if shown.guess is some(weight) {
+    paint_chip(pen, shown.position, "{weight} kg?", colors.pencil)
+  }
 }
 
 fn paint_halo(pen: Pen) {
@@ -39,7 +52,26 @@ fn paint_wood(pen: Pen) {
   stroke(pen, "#6d4518", 3.0)
 }
 
-fn paint_cover(pen: Pen) {
+// Bees fill a comb from the top bar down. `fullness` runs from 0 to 1.
+fn paint_comb(pen: Pen, fullness: F64) {
+  box(pen, Vector { y: 3.0 }, cloth_width, cloth_depth, 5.0)
+  fill(pen, "#8a6230")
+  for row in 0..comb_rows {
+    color = if F64(row) + 0.5 < fullness * F64(comb_rows) { "#ffb000" } else { "#f3e7c8" }
+    columns = 7 - row % 2
+    for column in 0..columns {
+      cell = Vector { x: F64(2 * column + 1 - columns) * 11.0, y: F64(row) * 19.5 - 35.0 }
+      hexagon(pen, cell, 11.0)
+      fill(pen, color)
+    }
+  }
+}
+
+// The cover flies outward and fades as `lifted` goes from 0 to 1.
+fn paint_cover(pen: Pen, lifted: F64) {
+  pen.translate(-160.0 * lifted, -420.0 * lifted)
+  pen.rotate(-2.0 * lifted)
+  pen.global_alpha = 1.0 - lifted * lifted
   (left, top) = (-cloth_width / 2.0, 3.0 - cloth_depth / 2.0)
   box(pen, Vector { y: 3.0 }, cloth_width, cloth_depth, 5.0)
   fill(pen, "#fbf2dc")
@@ -60,9 +92,6 @@ fn paint_tag(pen: Pen, shown: ShownFrame) {
   disc(pen, shown.position, 36.0, colors.tag_color(shown.frame))
   stroke(pen, colors.paper, 4.0)
   label(pen, shown.frame.letter, shown.position, 44, "white")
-  if shown.guess is some(weight) {
-    paint_chip(pen, shown.position, "{weight} kg?", colors.pencil)
-  }
 }
 
 fn paint_chip(pen: Pen, tag: Vector, text: Str, color: Str) {

@@ -32,6 +32,11 @@ pub fn path(pen: Pen, points: [Vector]) {
   for point in points { pen.line_to(point.x, point.y) }
 }
 
+pub fn hexagon(pen: Pen, center: Vector, radius: F64) {
+  path(pen, List.filled_by(6, corner => center + Vector.toward(F64(corner) / 6.0) * radius))
+  pen.close_path()
+}
+
 // A rounded rectangle around `center`.
 pub fn box(pen: Pen, center: Vector, width: F64, height: F64, corner: F64) {
   pen.begin_path()

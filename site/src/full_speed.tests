@@ -1,0 +1,78 @@
+import test_tabs { css, wait }
+import ./player { advice_of, color_at, frame, full_speed, letters, open_deal, swap, trial }
+
+with test_tabs
+
+// In clover's deal 7, D and F weigh 3 kg and the rest weigh 1.
+test "a balanced run gives up all the honey, and three jars within par" {
+  tab = open_deal("clover", 7)
+  expect tab.is_disabled("Full speed")
+  trial(tab)
+  swap(tab, "F", "H")
+  trial(tab)
+  expect advice_of(tab) == ["No wobble at all", "The drum is balanced. Take it up to full speed!"]
+  full_speed(tab)
+  expect advice_of(tab)
+    == ["A golden run!", "You spun out 12 kg of honey after 2 trials. That's as good as it gets."]
+  expect tab.name_of(css(".advice .jars")) == "3 of 3 jars"
+  expect tab.name_of(frame("F")) == "F, 3 kg, top left"
+  expect tab.is_disabled(frame("F"))
+}
+
+test "going over par costs a jar" {
+  tab = open_deal("clover", 7)
+  trial(tab)
+  swap(tab, "A", "B")
+  trial(tab)
+  swap(tab, "F", "H")
+  trial(tab)
+  full_speed(tab)
+  expect advice_of(tab)[1]
+    == "You spun out 12 kg of honey after 3 trials. Do it in 2 for all three jars."
+  expect tab.name_of(css(".advice .jars")) == "2 of 3 jars"
+}
+
+test "an unbalanced run walks off, and says which frames didn't match" {
+  tab = open_deal("clover", 7)
+  trial(tab)
+  swap(tab, "F", "C")
+  tab.click("Full speed")
+  wait(1s)
+  expect advice_of(tab)[0] == "Full speed…" and tab.is_disabled("Trial spin")
+  wait(5s)
+  expect advice_of(tab)
+    == ["It walked off!", "These pairs didn't match: F (3 kg) and G (1 kg); D (3 kg) and H (1 kg)."]
+
+  // It has gone to the right, so there's brown floor where its steel rim was on the left.
+  floor = color_at(tab, -455.0, 0.0)
+  expect floor.r > floor.b + 30
+
+  tab.click("Try a new deal")
+  expect letters(tab) == "ABCDEFGH" and tab.is_visible("0 trials · par 2")
+  wait(1s)
+  rim = color_at(tab, -455.0, 0.0)
+  expect rim.r <= rim.b
+}
+
+test "the page asks before running a load that's known to wobble" {
+  tab = open_deal("clover", 7)
+  trial(tab)
+  tab.click("Full speed")
+  tab.click("Keep testing")
+  expect advice_of(tab)[0] == "2.83 kg toward E"
+  tab.click("Full speed")
+  tab.click("Run it anyway")
+  wait(6s)
+  expect advice_of(tab)[0] == "It walked off!"
+}
+
+test "a win leads to the next batch, with a clean notebook" {
+  tab = open_deal("clover", 7)
+  trial(tab)
+  tab.click("D weighs 3 kg")
+  swap(tab, "F", "H")
+  full_speed(tab)
+  tab.click("On to linden")
+  expect tab.is_visible("Linden honey")
+  expect tab.texts(css(".weight small")) == ["0 of 4", "0 of 4"]
+}

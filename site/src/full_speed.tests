@@ -76,3 +76,13 @@ test "a win leads to the next batch, with a clean notebook" {
   expect tab.is_visible("Linden honey")
   expect tab.texts(css(".weight small")) == ["0 of 4", "0 of 4"]
 }
+
+test "honey reaches the pail in a golden run, and never in a trial" {
+  tab = open_deal("clover", 7)
+  swap(tab, "F", "H")
+  trial(tab)
+  expect color_at(tab, 458.0, 458.0).b > 150
+  full_speed(tab)
+  pail = color_at(tab, 458.0, 458.0)
+  expect pail.r > 220 and pail.b < 60
+}

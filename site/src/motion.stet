@@ -72,4 +72,8 @@ pub fn Spin.uncovered(self) -> F64 {
   if @run == :trial { 0.0 } else { @between(0.9, 2.0) }
 }
 
+pub fn Spin.drained(self) -> F64 {
+  if @run == :harvest { @between(2.0, 6.0) } else { 0.0 }
+}
+
 pub fn Spin.traced(self) -> F64 { @between(0.3, 2.4) }

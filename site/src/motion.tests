@@ -19,6 +19,8 @@ test "a balanced drum never stirs, and an unbalanced one walks the way that it p
   expect (stand - Vector { x: -520.0 }).length() < 0.001
 }
 
-test "a trial never lifts the covers" {
+test "a trial never lifts the covers, and only a balanced run drains the combs" {
   expect Spin { run: :trial, pull: Vector {}, seconds: F64(each(0..=3)) }.uncovered() == 0.0
+  expect Run.all.map(run => Spin { run, pull: Vector {}, seconds: 7.0 }.drained())
+    == [0.0, 0.0, 1.0]
 }

@@ -15,12 +15,13 @@ const check_size = 12.0
 
 pub fn paint(pen: Pen, shown: ShownFrame, spin: Spin?) {
   uncovered = spin?.uncovered() else 0.0
+  drained = spin?.drained() else 0.0
   placed(pen, shown.position, shown.position.turns(), () => {
     if shown.stance == :lifted { pen.scale(1.13, 1.13) }
     if shown.stance != :resting { paint_halo(pen) }
     paint_wood(pen)
     if shown.weight is some(weight) and uncovered > 0.0 {
-      paint_comb(pen, F64(weight) / F64(heaviest))
+      paint_comb(pen, F64(weight) / F64(heaviest) * (1.0 - drained))
     }
 
     if uncovered < 1.0 { paint_cover(pen, uncovered) }

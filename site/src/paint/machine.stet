@@ -16,7 +16,6 @@ const enamel = "#2f6b5e"
 const wire = "#98a1a6"
 
 pub fn paint_drum(pen: Pen) {
-  paint_shadow(pen)
   for turns in leg_turns { placed(pen, origin, turns, () => paint_leg(pen)) }
   paint_rim(pen)
 
@@ -29,7 +28,7 @@ pub fn paint_drum(pen: Pen) {
   pen.fill()
 }
 
-fn paint_shadow(pen: Pen) {
+pub fn paint_shadow(pen: Pen) {
   shade = pen.create_radial_gradient(22, 30, rim_radius - 40.0, 22, 30, rim_radius + 50.0)
   shade.add_color_stop(0, "rgb(20 8 0 / 0.65)")
   shade.add_color_stop(1, "rgb(20 8 0 / 0)")

@@ -3,9 +3,11 @@ import browser
 import ../layout { scene_size }
 import ../scene { Scene, ShownFrame }
 import ../vector { Vector }
+import ./bees
 import ./chart
 import ./floor
 import ./frames
+import ./honey
 import ./machine
 import ./shapes { Pen, origin, placed }
 import ./tracks
@@ -22,19 +24,36 @@ pub fn paint(pen: Pen, scene: Scene, size: Vector) {
   pen.line_join = :round
 
   floor.paint(pen, size / (2.0 * scale) + Vector { x: focus.x.abs(), y: focus.y.abs() })
-  if scene.spin is some(spin) { tracks.paint(pen, spin) }
+  if scene.spin is some(spin) {
+    tracks.paint(pen, spin)
+    honey.paint_rays(pen, spin)
+  }
+
   pose = scene.pose
   placed(pen, pose.stand + pose.sway, pose.twist, () => paint_extractor(pen, scene))
 }
 
 fn paint_extractor(pen: Pen, scene: Scene) {
+  drained = scene.spin?.drained() else 0.0
+  machine.paint_shadow(pen)
+  honey.paint_pail(pen, drained)
   machine.paint_drum(pen)
+  honey.paint_pool(pen, drained)
   placed(pen, origin, scene.pose.turns, () => machine.paint_basket(pen))
   chart.paint(pen, scene.chart)
+  honey.paint_seal(
+    pen,
+    drained,
+    scene.frames.sum(shown => shown.weight.map(weight => Int(weight)) else 0),
+  )
   for shown in scene.frames.sorted_by(shown => Int(shown.stance)) {
     turned = ShownFrame { ..shown, position: shown.position.turned(scene.pose.turns) }
     frames.paint(pen, turned, scene.spin)
   }
 
   machine.paint_blur(pen, scene.pose)
+  if scene.spin is some(spin) {
+    honey.paint_spray(pen, spin, scene.pose)
+    bees.paint(pen, spin)
+  }
 }

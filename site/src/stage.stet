@@ -4,6 +4,7 @@ import ./drum { Frame }
 import ./glide { Glide }
 import ./hand
 import ./motion { Pose, Spin }
+import ./paint/floor { Floor }
 import ./paint/picture
 import ./play
 import ./scene { Scene, ShownFrame, Stance }
@@ -51,11 +52,12 @@ fn stance_of(frame: Frame) -> Stance {
 fn keep_painted(canvas: HTMLCanvasElement) {
   pen = canvas.get_context("2d") else return
   var glide = Glide(play.game.load)
+  var boards = Floor()
   var painted: (Scene, Vector)? = none
   var last_frame = await Window.next_frame()
   loop {
     (shown, size) = (current_scene(glide), fit_to_screen(canvas))
-    if painted != (shown, size) { picture.paint(pen, shown, size) }
+    if painted != (shown, size) { picture.paint(pen, shown, size, edit boards) }
     painted = (shown, size)
 
     now = await Window.next_frame()

@@ -1,13 +1,33 @@
 // The honey house's floor, with the sun coming in at a window.
 import browser
 import ../vector { Vector }
-import ./shapes { Pen, disc, line, path, scatter, stroke }
+import ./camera { Camera }
+import ./shapes { Pen, disc, scatter, stroke }
 
 const plank_width = 132.0
 const plank_length = 760.0
 
-// `corner` is the bottom right corner of what can be seen.
-pub fn paint(pen: Pen, corner: Vector) {
+// The floor is slow to paint and seldom changes, so a copy is kept until the camera moves.
+pub type Floor { kept: OffscreenCanvas, kept_for: Camera? = none }
+
+pub fn Floor.new() -> Floor { Floor { kept: OffscreenCanvas(1, 1) } }
+
+pub fn Floor.paint(edit self, pen: Pen, camera: Camera) {
+  if @kept_for == camera {
+    pen.reset_transform()
+    return pen.draw_image(@kept, 0, 0)
+  }
+
+  camera.aim(pen)
+  paint_boards(pen, camera.corner())
+  @kept.width = pen.canvas.width
+  @kept.height = pen.canvas.height
+  copier = @kept.get_context("2d") else return
+  copier.draw_image(pen.canvas, 0, 0)
+  @kept_for = camera
+}
+
+fn paint_boards(pen: Pen, corner: Vector) {
   rows = (corner.y / plank_width).ceil().to_int_clamped(0, 40)
   columns = (corner.x / plank_length).ceil().to_int_clamped(0, 40)
   for row in -rows..rows {

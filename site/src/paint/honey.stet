@@ -6,7 +6,7 @@ import ../layout { chart_radius, rim_radius, wall_radius }
 import ../motion { Pose, Spin }
 import ../vector { Vector }
 import ./shapes {
-  Pen, box, circle, disc, fill, hexagon, label, line, origin, path, placed, ring, scatter, stroke,
+  Pen, band, box, disc, fill, hexagon, label, line, origin, path, placed, ring, scatter, stroke,
 }
 
 const tap_turns = 0.375
@@ -19,9 +19,8 @@ pub fn paint_rays(pen: Pen, spin: Spin) {
   light = pen.create_radial_gradient(0, 0, rim_radius, 0, 0, 1100)
   light.add_color_stop(0, "rgb(255 205 80 / {0.6 * spin.drained()})")
   light.add_color_stop(1, "rgb(255 205 80 / 0)")
+  band(pen, origin, rim_radius, 1100.0, light)
   pen.fill_style = light
-  circle(pen, origin, 1100.0)
-  pen.fill()
   pen.begin_path()
   for ray in 0..18 {
     start = (F64(ray) / 18.0 + 0.1 * spin.between(0.0, spin.run.seconds)) * tau
@@ -66,10 +65,7 @@ pub fn paint_pool(pen: Pen, drained: F64) {
   gold.add_color_stop(0, "#b95f00")
   gold.add_color_stop(0.7, "#f5a70f")
   gold.add_color_stop(1, "#ffd863")
-  pen.stroke_style = gold
-  pen.line_width = depth
-  circle(pen, origin, wall_radius - depth / 2.0)
-  pen.stroke()
+  band(pen, origin, wall_radius - depth, wall_radius, gold)
 }
 
 // Threads of honey that curve from the combs to the wall.

@@ -7,7 +7,7 @@ import ../layout {
 }
 import ../motion { Pose }
 import ../vector { Vector }
-import ./shapes { Pen, box, circle, disc, fill, line, origin, placed, ring, scatter, stroke }
+import ./shapes { Pen, band, box, disc, fill, line, origin, placed, ring, scatter, stroke }
 
 pub const leg_turns = [0.208, 0.542, 0.875]
 pub const foot_radius = 494.0
@@ -23,18 +23,14 @@ pub fn paint_drum(pen: Pen) {
   inside.add_color_stop(0, "#23262a")
   inside.add_color_stop(0.75, "#3a3f44")
   inside.add_color_stop(1, "#1b1d20")
-  pen.fill_style = inside
-  circle(pen, origin, wall_radius)
-  pen.fill()
+  band(pen, origin, chart_radius, wall_radius, inside)
 }
 
 pub fn paint_shadow(pen: Pen) {
   shade = pen.create_radial_gradient(22, 30, rim_radius - 40.0, 22, 30, rim_radius + 50.0)
   shade.add_color_stop(0, "rgb(20 8 0 / 0.65)")
   shade.add_color_stop(1, "rgb(20 8 0 / 0)")
-  pen.fill_style = shade
-  circle(pen, Vector { x: 22.0, y: 30.0 }, rim_radius + 50.0)
-  pen.fill()
+  band(pen, Vector { x: 22.0, y: 30.0 }, rim_radius - 40.0, rim_radius + 50.0, shade)
 }
 
 fn paint_leg(pen: Pen) {
@@ -55,10 +51,8 @@ fn paint_rim(pen: Pen) {
     steel.add_color_stop(F64(i) / 8.0, shade)
   }
 
-  pen.fill_style = steel
-  circle(pen, origin, rim_radius)
-  pen.fill()
-  stroke(pen, "#4a5156", 3.0)
+  band(pen, origin, wall_radius - 2.0, rim_radius, steel)
+  ring(pen, origin, rim_radius, "#4a5156", 3.0)
   ring(pen, origin, rim_radius - 9.0, "rgb(255 255 255 / 0.5)", 3.0)
 }
 

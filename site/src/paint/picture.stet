@@ -1,11 +1,11 @@
 // Paints a scene, from the floor up.
 import browser
-import ../layout { scene_size }
 import ../scene { Scene, ShownFrame }
 import ../vector { Vector }
 import ./bees
+import ./camera { Camera }
 import ./chart
-import ./floor
+import ./floor { Floor }
 import ./frames
 import ./honey
 import ./machine
@@ -13,17 +13,10 @@ import ./shapes { Pen, origin, placed }
 import ./tracks
 
 // `size` is the canvas's, in its own pixels.
-pub fn paint(pen: Pen, scene: Scene, size: Vector) {
-  // The view pulls back and follows an extractor that's walking off.
-  walked = scene.spin?.walked() else 0.0
-  scale = min(size.x, size.y) / scene_size * (1.0 - 0.3 * walked)
-  focus = scene.pose.stand * (0.65 * walked)
-  middle = size / 2.0 - focus * scale
-  pen.set_transform(scale, 0, 0, scale, middle.x, middle.y)
-  pen.line_cap = :round
-  pen.line_join = :round
-
-  floor.paint(pen, size / (2.0 * scale) + Vector { x: focus.x.abs(), y: focus.y.abs() })
+pub fn paint(pen: Pen, scene: Scene, size: Vector, edit boards: Floor) {
+  camera = Camera(scene, size)
+  boards.paint(pen, camera)
+  camera.aim(pen)
   if scene.spin is some(spin) {
     tracks.paint(pen, spin)
     honey.paint_rays(pen, spin)

@@ -22,6 +22,14 @@ pub fn ring(pen: Pen, center: Vector, radius: F64, color: Str, width: F64) {
   stroke(pen, color, width)
 }
 
+// A gradient is slow to paint, so this fills only the part of a disc that will show.
+pub fn band(pen: Pen, center: Vector, inner: F64, outer: F64, gradient: CanvasGradient) {
+  circle(pen, center, (inner + outer) / 2.0)
+  pen.stroke_style = gradient
+  pen.line_width = outer - inner
+  pen.stroke()
+}
+
 pub fn line(pen: Pen, from: Vector, to: Vector, color: Str, width: F64) {
   path(pen, [from, to])
   stroke(pen, color, width)

@@ -32,7 +32,7 @@ body {
   display: flex;
   align-items: center;
   gap: 0.5rem 1rem;
-  padding: 0.5rem 1.25rem;
+  padding: 0.35rem 1.25rem;
   color: var(--paper);
   background: var(--dark-wood);
 }
@@ -66,6 +66,18 @@ main {
   overflow-y: auto;
 }
 
+@media (max-width: 860px) {
+  .top {
+    flex-wrap: wrap;
+    gap: 0.1rem 0.25rem;
+    padding-inline: 0.75rem;
+  }
+
+  h1 {
+    font-size: 1.1rem;
+  }
+}
+
 /* On a narrow or upright screen, the bench goes under the extractor and the whole page scrolls. */
 @media (max-width: 640px), (orientation: portrait) {
   :root {
@@ -76,15 +88,6 @@ main {
   .honey-house {
     height: auto;
     min-height: 100dvh;
-  }
-
-  .top {
-    flex-wrap: wrap;
-    padding-inline: 0.75rem;
-  }
-
-  h1 {
-    font-size: 1.1rem;
   }
 
   main {

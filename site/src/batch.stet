@@ -1,4 +1,5 @@
 // The puzzles, from the easiest to the hardest.
+import json { Json }
 import ./pull { Weight, heaviest, lightest }
 
 // - `par` is the most trial spins that still earn three jars.
@@ -11,6 +12,8 @@ pub table Batch | title: Str   | par: Int | odd_pairs: Int | reach: Int {
   chestnut      | "Chestnut"   | 3        | 3              | 7
   wildflower    | "Wildflower" | 4        | 3              | 11
 }
+
+pub Batch is Json
 
 // Frames come in four pairs of equal weight, since nothing else can balance.
 pub type Pairs = [Weight; 4]

@@ -1,5 +1,6 @@
 // The game that's being played, and what the player can do to it.
 import router
+import storage
 import ./batch { Batch }
 import ./deal { Seed, seed_count }
 import ./drum { Frame, Load, Slot }
@@ -7,26 +8,42 @@ import ./game { Game }
 import ./motion { Spin }
 import ./notes { Notes }
 import ./pull { Weight, Weights }
+import ./shelf { Shelf }
 
+// The game as the page shows it.
 pub var game = linked_game() else Game(:clover, Random.below(seed_count))
 pub var notes = Notes.blank()
 
-// This is none while the drum is at rest.
+// These are none while the drum is at rest. A spin's outcome is fixed when it starts, but isn't
+// shown until it stops.
 pub var spin: Spin? = none
+var outcome: Game? = none
 
-// The frames' weights, from the moment that a full-speed run begins to shake their covers off.
-pub var revealed: Weights? = none
+live latest = @outcome else @game
+live saved_shelf = storage.slot("shelf", Shelf.empty())
 
+pub live shelf = @saved_shelf.value
 pub live can_move = @spin is none and not @game.is_over()
+pub live has_work_to_lose = not @latest.is_over() and not @latest.trials.is_empty()
 
 // Without a trial, a run could only be a blind guess.
 pub live can_run = @can_move and not @game.trials.is_empty()
+
+// The frames' weights, from the moment that a full-speed run begins to shake their covers off.
+pub live revealed: Weights? = @latest.revealed()?.weights
 
 // A link such as ?batch=clover&deal=7 names one deal.
 fn linked_game() -> Game? {
   batch = try Batch.from_name(try router.query("batch"))
   seed = try Seed.of(try (try router.query("deal")).to_int())
   Game(batch, seed)
+}
+
+pub fn start(batch: Batch) {
+  play_out.stop()
+  settle()
+  @game = Game(batch, Random.below(seed_count))
+  @notes = Notes.blank()
 }
 
 pub fn swap(first: Slot, second: Slot) {
@@ -40,34 +57,23 @@ pub fn rearrange(load: Load) {
 pub fn pencil_in(frame: Frame, weight: Weight) { @notes.toggle(frame, weight) }
 pub fn clear_notes() { @notes = Notes.blank() }
 
-pub fn start(batch: Batch) {
-  play_out.stop()
-  @spin = none
-  @revealed = none
-  @game = Game(batch, Random.below(seed_count))
-  @notes = Notes.blank()
-}
-
 pub fn trial_spin() {
   if not @can_move { return }
   var next = copy @game
   pull = next.trial_spin()
-  play_out(Spin { run: :trial, pull: pull.arrow() }, next)
+  @outcome = next
+  play_out(Spin { run: :trial, pull: pull.arrow() })
 }
 
 pub fn run_at_full_speed() {
   if not @can_run { return }
   var next = copy @game
   pull = next.run_at_full_speed()
-  @revealed = next.revealed()?.weights
-  play_out(
-    Spin { run: if pull.is_balanced() { :harvest } else { :walk }, pull: pull.arrow() },
-    next,
-  )
+  @outcome = next
+  play_out(Spin { run: if pull.is_balanced() { :harvest } else { :walk }, pull: pull.arrow() })
 }
 
-// The outcome is shown only when the drum stops, so that the page doesn't give it away early.
-action play_out(first: Spin, outcome: Game) {
+action play_out(first: Spin) {
   skip if running
 
   @spin = first
@@ -82,6 +88,14 @@ action play_out(first: Spin, outcome: Game) {
     @spin = Spin { ..first, seconds }
   }
 
-  @game = outcome
+  settle()
+}
+
+// Stops the drum, shows the spin's outcome, and puts any jars on the shelf.
+fn settle() {
+  @game = @latest
+  @outcome = none
   @spin = none
+  (batch, jars) = (@game.batch, @game.jars())
+  if jars > 0 { @saved_shelf.change(it => it.record(batch, jars)) }
 }

@@ -1,4 +1,5 @@
 // Dealing the hidden weights. A deal begins as a balanced drum, so it can always be solved.
+import json { Json }
 import random { Rng }
 import ./batch { Batch, Pairs }
 import ./drum { Load, slot_count }
@@ -12,6 +13,8 @@ pub type Deal { pub readonly weights: Weights, pub readonly solution: Load }
   // There's a way to balance it, and the load that the player starts with isn't one.
   claim @weights.pull(@solution).is_balanced()
   claim not @weights.pull(Load.alphabetical()).is_balanced()
+
+pub Deal is Json
 
 pub fn Deal.new(batch: Batch, seed: Seed) -> Deal {
   var rng = random.stream(seed, Int(batch))

@@ -1,4 +1,5 @@
 // The drum: eight frames, and which slot each one is in.
+import json { Json }
 
 pub const slot_count = 8
 
@@ -26,6 +27,9 @@ pub type Load { pub readonly frames: [Frame; 8] }
   claim every later in 0..slot_count {
     every earlier in 0..later { @frames[earlier] != @frames[later] }
   }
+
+pub Frame is Json
+pub Load is Json
 
 pub fn Load.alphabetical() -> Load { Load { frames: [:a, :b, :c, :d, :e, :f, :g, :h] } }
 

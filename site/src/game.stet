@@ -1,4 +1,5 @@
 // One batch, from the deal to the full-speed run.
+import json { Json }
 import ./batch { Batch }
 import ./deal { Deal, Seed }
 import ./drum { Load, Slot, opposite }
@@ -21,6 +22,10 @@ pub type Game {
   claim every trial in @trials { trial.pull == @deal.weights.pull(trial.load) }
   claim if @stage == :harvested { @deal.weights.pull(@load).is_balanced() }
   claim if @stage == :walked_off { not @deal.weights.pull(@load).is_balanced() }
+
+pub Stage is Json
+pub Trial is Json
+pub Game is Json
 
 pub fn Game.new(batch: Batch, seed: Seed) -> Game { Game { batch, seed, deal: Deal(batch, seed) } }
 

@@ -1,9 +1,12 @@
 // The weights that the player has penciled in, and the pull that they'd give.
+import json { Json }
 import ./drum { Frame, Load }
 import ./game { Trial }
 import ./pull { Pull, Weight, Weights, lightest }
 
 pub type Notes { guesses: [Weight?; 8] }
+
+pub Notes is Json
 
 pub fn Notes.blank() -> Notes { Notes { guesses: [none; 8] } }
 pub fn Notes.is_blank(self) -> Bool { @guesses.all(guess => guess is none) }

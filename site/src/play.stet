@@ -2,17 +2,26 @@
 import router
 import storage
 import ./batch { Batch }
-import ./deal { Seed, seed_count }
+import ./deal { seed_count }
 import ./drum { Frame, Load, Slot }
 import ./game { Game }
 import ./motion { Spin }
 import ./notes { Notes }
 import ./pull { Weight, Weights }
 import ./shelf { Shelf }
+import ./sitting { Link, Sitting }
+
+live saved_sitting = storage.slot<Sitting?>("sitting", none)
+live saved_shelf = storage.slot("shelf", Shelf.empty())
+
+var opening = sitting.resume(
+  @saved_sitting.value,
+  Link.read(router.query("batch"), router.query("deal")),
+) else Sitting(:clover, Random.below(seed_count))
 
 // The game as the page shows it.
-pub var game = linked_game() else Game(:clover, Random.below(seed_count))
-pub var notes = Notes.blank()
+pub var game = @opening.game
+pub var notes = @opening.notes
 
 // These are none while the drum is at rest. A spin's outcome is fixed when it starts, but isn't
 // shown until it stops.
@@ -20,7 +29,6 @@ pub var spin: Spin? = none
 var outcome: Game? = none
 
 live latest = @outcome else @game
-live saved_shelf = storage.slot("shelf", Shelf.empty())
 
 pub live shelf = @saved_shelf.value
 pub live can_move = @spin is none and not @game.is_over()
@@ -32,11 +40,18 @@ pub live can_run = @can_move and not @game.trials.is_empty()
 // The frames' weights, from the moment that a full-speed run begins to shake their covers off.
 pub live revealed: Weights? = @latest.revealed()?.weights
 
-// A link such as ?batch=clover&deal=7 names one deal.
-fn linked_game() -> Game? {
-  batch = try Batch.from_name(try router.query("batch"))
-  seed = try Seed.of(try (try router.query("deal")).to_int())
-  Game(batch, seed)
+task finish_opening {
+  // The page may have been closed in the middle of a golden run.
+  settle()
+
+  // If the link stayed in the address, a reload would go back to its deal.
+  if router.query("deal") is not none { router.replace("?") }
+}
+
+task save {
+  restart on @latest, @notes
+
+  @saved_sitting.set(Sitting { game: @latest, notes: @notes })
 }
 
 pub fn start(batch: Batch) {

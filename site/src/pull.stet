@@ -1,5 +1,6 @@
 // How the frames' weights add up to one pull on the drum. It's all in whole numbers, so no rounding
 // can make a wobble look like balance.
+import json { Json }
 import ./drum { Frame, Load, Slot, opposite, slot_count }
 import ./vector { Vector }
 
@@ -20,6 +21,9 @@ pub type Excess = Int where lightest - heaviest <= it <= heaviest - lightest
 // Opposite frames pull against each other, so a pull is made of four tugs of war. Each field is how
 // far the frame on that side outweighs the one across from it.
 pub data Pull { north: Excess, north_east: Excess, east: Excess, south_east: Excess }
+
+pub Weights is Json
+pub Pull is Json
 
 pub fn Weights.pull(self, load: Load) -> Pull {
   // This is the sum of all eight frames' pulls, each straight out from the middle through its slot.

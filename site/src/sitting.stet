@@ -1,0 +1,31 @@
+// The game that the page opens with, which is the one that was left or the one that a link names.
+import json { Json }
+import ./batch { Batch }
+import ./deal { Seed }
+import ./game { Game }
+import ./notes { Notes }
+
+// A saved sitting is checked against the claims of its types when it's read.
+pub data Sitting { game: Game, notes: Notes }
+pub Sitting is Json
+
+pub fn Sitting.new(batch: Batch, seed: Seed) -> Sitting {
+  Sitting { game: Game(batch, seed), notes: Notes.blank() }
+}
+
+// A link such as ?batch=clover&deal=7 names one deal.
+pub data Link { batch: Batch, seed: Seed }
+
+pub fn Link.read(batch: Str?, deal: Str?) -> Link? {
+  Link { batch: try Batch.from_name(try batch), seed: try Seed.of(try (try deal).to_int()) }
+}
+
+// A link to the deal that's already being played carries on with it.
+pub fn resume(saved: Sitting?, link: Link?) -> Sitting? {
+  wanted = link else return saved
+  if saved is some(left) and left.game.batch == wanted.batch and left.game.seed == wanted.seed {
+    return left
+  }
+
+  Sitting(wanted.batch, wanted.seed)
+}

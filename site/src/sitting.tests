@@ -1,0 +1,79 @@
+import test_tabs { css, open_blank_tab }
+import ./drum { Frame, Slot }
+import ./player { advice_of, letters, open_deal, swap, trial }
+
+test "a sitting reads back as it was saved" (
+  batch: Batch,
+  seed: Seed,
+  swaps: List<(Slot, Slot)>,
+  marked: Frame,
+) {
+  var sitting = Sitting(batch, seed)
+  sitting.notes.toggle(marked, 3)
+  for (first, second) in swaps {
+    _ = sitting.game.trial_spin()
+    sitting.game.swap(first, second)
+  }
+
+  expect json.try_decode<Sitting>(json.encode(sitting)) == sitting
+}
+
+test "a saved game that breaks a rule isn't read" {
+  var sitting = Sitting(:clover, 7)
+  _ = sitting.game.trial_spin()
+  text = json.encode(sitting)
+  (good, bad) = each(
+    (`"a","b"`, `"a","a"`),
+    (`"north":0`, `"north":1`),
+    (`"testing"`, `"harvested"`),
+    (`[1,1,1,3`, `[1,1,1,2`),
+  )
+
+  expect text.contains(good)
+  expect json.try_decode<Sitting>(text.replace(good, bad)) is none
+}
+
+test "a reload keeps the load, the trials and the notes" with test_tabs {
+  tab = open_deal("clover", 7)
+  trial(tab)
+  swap(tab, "A", "F")
+  tab.click("D weighs 3 kg")
+  tab.reload()
+  expect letters(tab) == "FBCDEAGH"
+  expect tab.texts(css(".log strong")) == ["1 2.83 kg toward E"]
+  expect tab.texts(css(".weight small")) == ["0 of 6", "1 of 2"]
+}
+
+test "a reload in the middle of a spin doesn't take it back" with test_tabs {
+  tab = open_deal("clover", 7)
+  tab.click("Trial spin")
+  tab.reload()
+  expect tab.is_visible("1 trial · par 2")
+  swap(tab, "F", "H")
+  tab.click("Full speed")
+  tab.reload()
+  expect advice_of(tab)[0] == "A golden run!"
+  expect tab.is_visible("Clover, best 3 of 3 jars")
+}
+
+test "a link is followed once, and not again at each reload" with test_tabs {
+  tab = open_deal("clover", 7)
+  swap(tab, "A", "B")
+  tab.visit("/?batch=clover&deal=7")
+  expect letters(tab) == "BACDEFGH"
+  tab.visit("/?batch=clover&deal=8")
+  expect letters(tab) == "ABCDEFGH"
+  tab.click("Linden, best 0 of 3 jars")
+  tab.reload()
+  expect tab.is_visible("Linden honey")
+}
+
+test "the game can be played with storage that's damaged or full" with test_tabs {
+  tab = open_blank_tab()
+  tab.store(:local, "sitting", "nonsense")
+  tab.store(:local, "shelf", `{"best":[["clover",9]]}`)
+  tab.set_storage_full(true)
+  tab.visit("/")
+  swap(tab, "A", "B")
+  expect letters(tab) == "BACDEFGH" and tab.is_visible("Clover, best 0 of 3 jars")
+}

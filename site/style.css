@@ -53,6 +53,19 @@ h2 {
   font-weight: 700;
 }
 
+.tools {
+  display: flex;
+}
+
+.tools button {
+  color: #e8d5ae;
+  background: none;
+}
+
+.tools button:hover {
+  background: rgb(255 255 255 / 0.12);
+}
+
 main {
   display: grid;
   grid-template: minmax(0, 1fr) / minmax(0, 1fr) clamp(23rem, 36vw, 31rem);

@@ -58,6 +58,17 @@ pub fn Spin.pose(self) -> Pose {
   Pose { turns, speed, stand, sway, twist: 0.03 * @walked() + 0.008 * rocking }
 }
 
+// When each turn of the basket is half done, which is when an uneven drum thumps.
+pub fn Spin.turn_times(self) -> List<F64> {
+  var times = List<F64>()
+  for tick in 0..(@run.seconds * 100.0).to_int_clamped(0, 1000) {
+    seconds = F64(tick) / 100.0
+    if Spin { ..self, seconds }.pose().turns >= F64(times.size) + 0.5 { times.push(seconds) }
+  }
+
+  times
+}
+
 // For people who've asked for less motion, nothing whirls or shakes.
 pub fn Spin.calm_pose(self) -> Pose {
   Pose { stand: Vector.toward(@pull.turns()) * (walk_length * @walked()), twist: 0.03 * @walked() }

@@ -24,3 +24,8 @@ test "a trial never lifts the covers, and only a balanced run drains the combs" 
   expect Run.all.map(run => Spin { run, pull: Vector {}, seconds: 7.0 }.drained())
     == [0.0, 0.0, 1.0]
 }
+
+test "there's a thump for each turn" {
+  times = Spin { run: :trial, pull: Vector { x: 1.0 } }.turn_times()
+  expect times.size == 3 and times[1].is_near(1.3, 0.011)
+}

@@ -10,6 +10,7 @@ import ./notes { Notes }
 import ./pull { Weight, Weights }
 import ./shelf { Shelf }
 import ./sitting { Link, Sitting }
+import ./sound
 
 live saved_sitting = storage.slot<Sitting?>("sitting", none)
 live saved_shelf = storage.slot("shelf", Shelf.empty())
@@ -56,17 +57,22 @@ task save {
 
 pub fn start(batch: Batch) {
   play_out.stop()
+  sound.hush()
   settle()
   @game = Game(batch, Random.below(seed_count))
   @notes = Notes.blank()
 }
 
 pub fn swap(first: Slot, second: Slot) {
-  if @can_move { @game.swap(first, second) }
+  if not @can_move { return }
+  @game.swap(first, second)
+  sound.knock()
 }
 
 pub fn rearrange(load: Load) {
-  if @can_move { @game.rearrange(load) }
+  if not @can_move { return }
+  @game.rearrange(load)
+  sound.knock()
 }
 
 pub fn pencil_in(frame: Frame, weight: Weight) { @notes.toggle(frame, weight) }
@@ -92,6 +98,7 @@ action play_out(first: Spin) {
   skip if running
 
   @spin = first
+  sound.play_spin(first)
   var seconds = 0.0
   var last_frame = await Window.next_frame()
   while seconds < first.run.seconds {

@@ -1,30 +1,28 @@
 // The page: the extractor on one side, and the beekeeper's bench on the other.
 import icons { Icon }
 import widgets/dialog
+import widgets/shortcuts
 import widgets/tooltips
 import ./batch_picker { BatchPicker }
 import ./controls { Controls }
+import ./hand
+import ./help { Help }
+import ./keys
 import ./notebook { Notebook }
+import ./play
 import ./sound
 import ./stage { Stage }
 import ./trial_log { TrialLog }
 
+var listener = shortcuts.Listener()
+var shows_help = false
+
 view Page() {
-  <div class="honey-house light">
+  <div class="honey-house light" on.keydown={press_key(event)}>
     <header class="top">
       <h1>"The Wobbling Honey Extractor"</h1>
       <BatchPicker/>
-      <div class="tools">
-        <button
-          class="icon ghost"
-          aria-label="Sound"
-          data-tip="Sound"
-          aria-pressed={sound.is_on}
-          on.click={sound.toggle()}
-        >
-          <Icon name={if sound.is_on { icons.volume_2 } else { icons.volume_x }}/>
-        </button>
-      </div>
+      <Tools/>
     </header>
     <main>
       <Stage/>
@@ -34,7 +32,41 @@ view Page() {
         <TrialLog/>
       </div>
     </main>
+    if @shows_help { <Help on.close={@shows_help = false}/> }
     <dialog.ConfirmDialog/>
     <tooltips.Tooltips/>
   </div>
+}
+
+view Tools() {
+  <div class="tools">
+    <button
+      class="icon ghost"
+      aria-label="Sound"
+      data-tip="Sound"
+      aria-pressed={sound.is_on}
+      on.click={sound.toggle()}
+    >
+      <Icon name={if sound.is_on { icons.volume_2 } else { icons.volume_x }}/>
+    </button>
+    <button
+      class="icon ghost"
+      aria-label="How to play"
+      data-tip="How to play"
+      on.click={@shows_help = true}
+    >
+      <Icon name={icons.circle_question_mark}/>
+    </button>
+  </div>
+}
+
+fn press_key(event: KeyEvent) {
+  if event.repeat { return }
+  shortcut = @listener.press(event, keys.commands()) else return
+  match shortcut {
+    :pick(frame) => hand.choose(play.game.load.slot_of(frame))
+    :put_back => hand.let_go()
+    :trial_spin => play.trial_spin()
+    :help => @shows_help = true
+  }
 }

@@ -1,5 +1,5 @@
-import test_tabs { css, open_tab }
-import ./player { open_deal }
+import test_tabs { css, open_tab, role, wait }
+import ./player { advice_of, letters, open_deal }
 
 with test_tabs
 
@@ -16,4 +16,26 @@ test "sound can be turned off in the middle of a spin, and stays off" {
   tab.click("Sound")
   tab.reload()
   expect tab.attribute("Sound", "aria-pressed") == "false"
+}
+
+test "letters pick frames, Escape puts one back, and S spins" {
+  tab = open_deal("clover", 7)
+  for key in ["a", "escape", "f", "h", "ctrl+c", "s", "a", "b"] { tab.press(key) }
+  wait(3.5s)
+  expect letters(tab) == "ABCDEHGF"
+  expect advice_of(tab)[0] == "No wobble at all"
+}
+
+test "the help's pictures match their captions, and keys don't reach the drum behind it" {
+  tab = open_deal("clover", 7)
+  tab.press("?")
+  expect tab.is_visible(role(:dialog, "How to play"))
+  tips = [1, 2].map(n => tab.attribute(css("figure:nth-child({n}) .loop"), "points") else "")
+  expect tips[0].split(' ').list()[30] == "0.0,-25.3"
+  expect tips[1].split(' ').list()[30] == "25.3,-25.3"
+  expect tab.count(css("figure:nth-child(3) .steady")) == 1
+
+  for key in ["a", "b", "escape"] { tab.press(key) }
+  expect not tab.is_visible(role(:dialog, "How to play"))
+  expect letters(tab) == "ABCDEFGH"
 }

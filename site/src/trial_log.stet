@@ -1,16 +1,9 @@
 // Every trial so far, with the newest first.
 import icons { Icon }
-import ./colors
+import ./dial { Dial }
 import ./game { Trial }
-import ./layout
 import ./play
 import ./reading
-import ./vector { Vector }
-import ./wobble
-
-// A dial is 120 units across. Its letters are outside the ring where the chart's reach ends.
-const dial_reach = 38.0
-const letter_radius = 50.0
 
 pub view TrialLog() {
   <section class="log" aria-label="Trials">
@@ -28,10 +21,11 @@ pub view TrialLog() {
 }
 
 view Entry(index: Int, trial: Trial) {
+  live predicted = if play.notes.is_blank() { none } else { some(play.notes.predict(trial.load)) }
   live is_current = trial.load == play.game.load
 
   <li class.current={@is_current}>
-    <Dial trial={trial}/>
+    <Dial trial={trial} reach={play.game.batch.reach} predicted={@predicted}/>
     <div class="findings">
       <strong><span class="ordinal">"{index + 1}"</span>" {reading.describe(trial)}"</strong>
       if reading.latest_comparison(play.game.trials, index) is some((_, comparison)) {
@@ -61,36 +55,4 @@ view Verdict(fits: Bool) {
     <Icon name={if fits { icons.check } else { icons.x }}/>
     if fits { "Your notes fit" } else { "Your notes don't fit" }
   </span>
-}
-
-view Dial(trial: Trial) {
-  live kilogram = dial_reach / F64(play.game.batch.reach)
-
-  <svg
-    viewBox="-60 -60 120 120"
-    role="img"
-    aria-label="Clockwise from the top: {trial.load.letters()}"
-  >
-    <circle class="face" r={dial_reach}/>
-    for slot, frame in trial.load.frames key slot {
-      place = Vector.toward(layout.slot_turns(slot))
-      <line class="spoke" x2={place.x * dial_reach} y2={place.y * dial_reach}/>
-      <text x={place.x * letter_radius} y={place.y * letter_radius} fill={colors.tag_color(frame)}>
-        {frame.letter}
-      </text>
-    }
-    if trial.pull.is_balanced() {
-      <circle class="steady" r="6"/>
-    } else {
-      <polygon class="loop" points={loop_points(trial.pull.arrow() * @kilogram)}/>
-    }
-    if not play.notes.is_blank() {
-      predicted = play.notes.predict(trial.load).arrow()
-      <polygon class="predicted" points={loop_points(predicted * @kilogram)}/>
-    }
-  </svg>
-}
-
-fn loop_points(tip: Vector) -> Text {
-  wobble.loop_to(tip).map(point => "{point.x.to_fixed(1)},{point.y.to_fixed(1)}").join(" ")
 }

@@ -1,0 +1,42 @@
+// A small picture of a trial: the load's letters around its loop.
+import ./colors
+import ./game { Trial }
+import ./layout
+import ./pull { Pull }
+import ./vector { Vector }
+import ./wobble
+
+// A dial is 120 units across. Its letters are outside the face.
+const face_radius = 38.0
+const letter_radius = 50.0
+
+// `reach` is the pull at the edge of the face, in kilograms.
+pub view Dial(trial: Trial, reach: Int, predicted: Pull? = none) {
+  <svg
+    viewBox="-60 -60 120 120"
+    role="img"
+    aria-label="Clockwise from the top: {trial.load.letters()}"
+  >
+    <circle class="face" r={face_radius}/>
+    for slot, frame in trial.load.frames key slot {
+      way = Vector.toward(layout.slot_turns(slot))
+      <line class="spoke" x2={way.x * face_radius} y2={way.y * face_radius}/>
+      <text x={way.x * letter_radius} y={way.y * letter_radius} fill={colors.tag_color(frame)}>
+        {frame.letter}
+      </text>
+    }
+    if trial.pull.is_balanced() {
+      <circle class="steady" r="6"/>
+    } else {
+      <polygon class="loop" points={loop_points(trial.pull, reach)}/>
+    }
+    if predicted is some(pull) {
+      <polygon class="predicted" points={loop_points(pull, reach)}/>
+    }
+  </svg>
+}
+
+fn loop_points(pull: Pull, reach: Int) -> Text {
+  points = wobble.loop_to(pull.arrow() * (face_radius / F64(reach)))
+  points.map(point => "{point.x.to_fixed(1)},{point.y.to_fixed(1)}").join(" ")
+}

@@ -1,0 +1,60 @@
+// How to play.
+import widgets/dialog
+import widgets/shortcuts { KeyCaps }
+import ./dial { Dial }
+import ./drum { Load }
+import ./game { Trial, spare_trials }
+import ./pull { Weight, Weights }
+
+pub view Help(on.close) {
+  <dialog.Dialog class="help" aria-label="How to play" on.close={on.close()}>
+    <h2 tabindex="-1" autofocus>"How to play"</h2>
+    <p>
+      "The eight frames look alike, but some hold more honey. Put every frame opposite one of the same weight, and then run the drum at full speed. A trial spin draws a loop that shows which way the drum pulls, and how hard."
+    </p>
+    <div class="examples">
+      <Example kilograms={[3, 1, 1, 1, 1, 1, 1, 1]}>
+        "A is heavy, so the loop points at it."
+      </Example>
+      <Example kilograms={[3, 1, 3, 1, 1, 1, 1, 1]}>
+        "A and C are heavy. It points between them."
+      </Example>
+      <Example kilograms={[3, 1, 1, 1, 3, 1, 1, 1]}>
+        "A and E are heavy, and hide each other."
+      </Example>
+    </div>
+    <ul>
+      <li>
+        <b>"Swap"</b>" two frames by dragging one onto the other, or by picking each in turn."
+      </li>
+      <li><b>"One swap"</b>" between two trials tells you how those two frames compare."</li>
+      <li><b>"The notebook"</b>" draws your guesses as a dashed loop. Make it fit every trial."</li>
+      <li>
+        <b>"Full speed"</b>
+        " ends the deal. A balanced drum earns three jars within par, two within {spare_trials} more trials, and one after that. Any other walks off."
+      </li>
+    </ul>
+    <footer>
+      <p class="keys wide-only">
+        <KeyCaps keys="a"/>
+        " to "
+        <KeyCaps keys="h"/>
+        " pick a frame, "
+        <KeyCaps keys="escape"/>
+        " puts it back, and "
+        <KeyCaps keys="s"/>
+        " spins."
+      </p>
+      <button class="primary" on.click={on.close()}>"Got it"</button>
+    </footer>
+  </dialog.Dialog>
+}
+
+view Example(kilograms: [Weight; 8], children: view()) {
+  live load = Load.alphabetical()
+
+  <figure>
+    <Dial trial={Trial { load: @load, pull: Weights { kilograms }.pull(@load) }} reach={3}/>
+    <figcaption>children()</figcaption>
+  </figure>
+}

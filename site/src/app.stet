@@ -1,7 +1,10 @@
 // The page: the extractor on one side, and the beekeeper's bench on the other.
+import browser
 import icons { Icon }
+import site
 import widgets/dialog
 import widgets/shortcuts
+import widgets/toasts
 import widgets/tooltips
 import ./batch_picker { BatchPicker }
 import ./controls { Controls }
@@ -10,9 +13,13 @@ import ./help { Help }
 import ./keys
 import ./notebook { Notebook }
 import ./play
+import ./sitting { Link }
 import ./sound
 import ./stage { Stage }
 import ./trial_log { TrialLog }
+
+// The site works in any folder.
+const config = site.Config { base: "./" }
 
 var listener = shortcuts.Listener()
 var shows_help = false
@@ -34,12 +41,21 @@ view Page() {
     </main>
     if @shows_help { <Help on.close={@shows_help = false}/> }
     <dialog.ConfirmDialog/>
+    <toasts.ToastList/>
     <tooltips.Tooltips/>
   </div>
 }
 
 view Tools() {
   <div class="tools">
+    <button
+      class="icon ghost"
+      aria-label="Copy a link to this deal"
+      data-tip="Copy a link to this deal"
+      on.click={copy_link()}
+    >
+      <Icon name={icons.link}/>
+    </button>
     <button
       class="icon ghost"
       aria-label="Sound"
@@ -58,6 +74,18 @@ view Tools() {
       <Icon name={icons.circle_question_mark}/>
     </button>
   </div>
+}
+
+action copy_link() {
+  skip if running
+
+  link = Link { batch: play.game.batch, seed: play.game.seed }
+  address = "{window.location.origin}{window.location.pathname}{link.query()}"
+  if await Clipboard.write(address) {
+    toasts.show("Link copied. Whoever opens it gets the same frames.", kind: :success)
+  } else {
+    toasts.show("The link couldn't be copied. It's {address}", duration: 0s)
+  }
 }
 
 fn press_key(event: KeyEvent) {

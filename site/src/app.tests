@@ -1,5 +1,5 @@
 import test_tabs { css, open_tab, role, wait }
-import ./player { advice_of, letters, open_deal }
+import ./player { advice_of, letters, open_deal, trial }
 
 with test_tabs
 
@@ -38,4 +38,16 @@ test "the help's pictures match their captions, and keys don't reach the drum be
   for key in ["a", "b", "escape"] { tab.press(key) }
   expect not tab.is_visible(role(:dialog, "How to play"))
   expect letters(tab) == "ABCDEFGH"
+}
+
+test "a copied link gives a friend the same deal" {
+  tab = open_deal("chestnut", 7)
+  tab.click("Copy a link to this deal")
+  (_, query) = (tab.copied() else "").cut('?')
+  expect query == "batch=chestnut&deal=7"
+
+  friend = open_tab("/?{query else ""}", browser: "friend")
+  friend.set_frame_rate(5)
+  trial(friend)
+  expect advice_of(friend)[0] == "4.43 kg toward H, leaning to G"
 }

@@ -20,6 +20,8 @@ pub fn Link.read(batch: Str?, deal: Str?) -> Link? {
   Link { batch: try Batch.from_name(try batch), seed: try Seed.of(try (try deal).to_int()) }
 }
 
+pub fn Link.query(self) -> Text { "?batch={@batch.name}&deal={@seed}" }
+
 // A link to the deal that's already being played carries on with it.
 pub fn resume(saved: Sitting?, link: Link?) -> Sitting? {
   wanted = link else return saved

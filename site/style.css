@@ -79,7 +79,7 @@ main {
   overflow-y: auto;
 }
 
-@media (max-width: 860px) {
+@media (max-width: 980px) {
   .top {
     flex-wrap: wrap;
     gap: 0.1rem 0.25rem;

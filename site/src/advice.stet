@@ -22,23 +22,27 @@ pub fn advice_for(game: Game, notes: Notes) -> Advice {
   if game.trials.is_empty() {
     return Advice {
       headline: "Which frames are heavy?",
-      detail: "Give the drum a trial spin. It balances only when each frame is opposite one of the same weight.",
+      detail: "Start with a trial spin. To balance, each frame must face one of the same weight.",
     }
   }
 
-  index = game.current_trial() else return Advice {
-    headline: "This load hasn't been tried",
-    detail: "{prediction(game, notes)}Give it a trial spin, or go to full speed if you're sure.",
-  }
+  index = game.current_trial()
+    else return Advice { headline: "This load hasn't been tried", detail: prediction(game, notes) }
 
   Advice { headline: reading.describe(game.trials[index]), detail: next_step(game, index) }
 }
 
 fn prediction(game: Game, notes: Notes) -> Text {
-  if notes.is_blank() { return "" }
+  if notes.is_blank() {
+    return "Give it a trial spin, or go to full speed if you're sure."
+  }
+
   imagined = Trial { load: game.load, pull: notes.predict(game.load) }
-  if imagined.pull.is_balanced() { return "Your notes predict no wobble at all. " }
-  "Your notes predict {reading.describe(imagined)}. "
+  if imagined.pull.is_balanced() {
+    return "Your notes predict no wobble at all. Check it, or trust them at full speed."
+  }
+
+  "Your notes predict {reading.describe(imagined)}."
 }
 
 fn next_step(game: Game, index: Int) -> Text {
@@ -50,7 +54,7 @@ fn next_step(game: Game, index: Int) -> Text {
     return "That's one swap from trial {earlier + 1}, and the change shows that {comparison.sentence()}"
   }
 
-  "The loop points to the heavy side. Drag one frame onto another, or pick two, to swap them."
+  "The loop points to the heavy side. Pick two frames, or drag one, to swap them."
 }
 
 fn praise(game: Game, weights: Weights) -> Advice {

@@ -1,5 +1,5 @@
-import test_tabs { css, open_tab, role, wait }
-import ./player { advice_of, letters, open_deal, trial }
+import test_tabs { css, open_blank_tab, open_tab, role, wait }
+import ./player { advice_of, color_at, frame, letters, open_deal, trial }
 
 with test_tabs
 
@@ -50,4 +50,35 @@ test "a copied link gives a friend the same deal" {
   friend.set_frame_rate(5)
   trial(friend)
   expect advice_of(friend)[0] == "4.43 kg toward H, leaning to G"
+}
+
+test "a whole game can be played by touch on a small phone, and nothing spills sideways" {
+  tab = open_blank_tab()
+  tab.add_touch_screen()
+  tab.resize(340, 640)
+  tab.set_frame_rate(5)
+  tab.visit("/?batch=clover&deal=7")
+  tab.tap("Trial spin")
+  wait(3.5s)
+  for target in [frame("F"), frame("H"), "Full speed"] { tab.tap(target) }
+  wait(8s)
+  expect advice_of(tab)[0] == "A golden run!"
+  expect not tab.overflows_horizontally(css("html"))
+}
+
+test "with reduced motion the basket stays still, and the trial is still drawn" {
+  tab = open_deal("clover", 7)
+  tab.set_reduced_motion(true)
+  tab.click("Trial spin")
+  wait(1s)
+
+  // This is beside the letter on A's red tag.
+  expect color_at(tab, -27.0, -345.0).g < 80
+  wait(2.5s)
+  expect advice_of(tab)[0] == "2.83 kg toward E"
+}
+
+test "clicking and typing at random breaks nothing" {
+  set_time_limit(120s)
+  open_deal("wildflower", 7).run_random_steps(60)
 }

@@ -4,13 +4,12 @@ import ./pull { Weight, heaviest, lightest }
 
 // - `par` is the most trial spins that still earn three jars.
 // - `odd_pairs` is the fewest pairs of opposite frames that start out unequal.
-// - `reach` is how many kilograms of pull the chart has room for.
-pub table Batch | title: Str   | par: Int | odd_pairs: Int | reach: Int {
-  clover        | "Clover"     | 2        | 2              | 4
-  linden        | "Linden"     | 2        | 2              | 6
-  lavender      | "Lavender"   | 3        | 3              | 4
-  chestnut      | "Chestnut"   | 3        | 3              | 7
-  wildflower    | "Wildflower" | 4        | 3              | 11
+pub table Batch | title: Str   | par: Int | odd_pairs: Int {
+  clover        | "Clover"     | 2        | 2
+  linden        | "Linden"     | 2        | 2
+  lavender      | "Lavender"   | 3        | 3
+  chestnut      | "Chestnut"   | 3        | 3
+  wildflower    | "Wildflower" | 4        | 3
 }
 
 pub Batch is Json
@@ -32,7 +31,7 @@ pub table Batch.riddle(self) -> Str {
   :linden     => "Four frames are heavy and four are light."
   :lavender   => "Two are light, two are heavy, and four are in between."
   :chestnut   => "Four weights, and two frames of each."
-  :wildflower => "Nobody weighed these. The lightest pair is 1 kg, and none is over 5."
+  :wildflower => "Four secret pairs, from 1 to 5 kg. The lightest is 1 kg."
 }
 
 pub fn Batch.next(self) -> Batch? { Batch.all.get(Int(self) + 1) }

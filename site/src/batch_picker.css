@@ -25,7 +25,11 @@ button[aria-current="true"] {
   background: var(--bench);
 }
 
-@media (max-width: 860px) {
+@media (max-width: 980px) {
+  button { width: 4.6rem; font-size: 0.78rem; }
+}
+
+@media (max-width: 780px) {
   nav { order: 1; width: 100%; }
-  button { flex: 1; width: auto; font-size: 0.78rem; }
+  button { flex: 1; width: auto; }
 }

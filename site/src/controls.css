@@ -23,7 +23,7 @@
   grid-column: 1 / -1;
 }
 
-/* It's tall enough for the longest advice, so the buttons stay where they are. */
+/* It's tall enough for two lines of advice, so the buttons and the notebook stay where they are. */
 .advice {
   --jar-height: 2.6rem;
   display: flex;

@@ -38,7 +38,12 @@ view SpinButtons() {
     <Icon name={icons.rotate_cw}/>
     "Trial spin"
   </button>
-  <button class="golden" aria-disabled={not play.can_run} on.click={ask_to_run()}>
+  <button
+    class="golden"
+    aria-disabled={not play.can_run}
+    data-tip={if play.game.trials.is_empty() { some("Make a trial spin first") } else { none }}
+    on.click={ask_to_run()}
+  >
     <Icon name={icons.sparkles}/>
     "Full speed"
   </button>

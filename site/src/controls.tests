@@ -22,7 +22,10 @@ test "the loop on the chart reaches as far as the pull, and only on that side" {
 
   // A kilogram is 56 units on clover's chart, so the tip is 158 below the hub.
   expect color_at(tab, -10.0, 90.0).b < 120 and color_at(tab, -8.0, 130.0).b < 120
-  for (x, y) in [(-10.0, 190.0), (-10.0, -90.0), (90.0, 10.0), (-90.0, 10.0)] {
+
+  // The trial's number is just beyond the tip, and the rest is bare paper.
+  expect color_at(tab, -11.0, 182.0).r < 200
+  for (x, y) in [(-10.0, 211.0), (-10.0, -90.0), (90.0, 10.0), (-90.0, 10.0)] {
     expect color_at(tab, x, y).b > 230
   }
 

@@ -15,12 +15,3 @@ test "every place for clover's two heavy frames comes up, unless it's already ba
   // There are 28 ways to choose two slots, and four of those are opposite.
   expect seen.size == 24
 }
-
-test "the chart has room for the worst load" (batch: Batch, seed: Seed) {
-  sorted = Deal(batch, seed).weights.kilograms.sorted()
-
-  // The heavy half is on one side, with its two heaviest in the middle, and opposite the lightest.
-  var kilograms: [Weight; 8] = [1; 8]
-  for slot, rank in [4, 6, 7, 5, 2, 0, 1, 3] { kilograms[slot] = sorted[rank] }
-  expect Weights { kilograms }.pull(Load.alphabetical()).arrow().length() <= F64(batch.reach)
-}

@@ -10,6 +10,10 @@ h2 {
   outline: none;
 }
 
+p {
+  color: inherit;
+}
+
 .examples {
   display: grid;
   grid-template-columns: repeat(3, minmax(0, 1fr));

@@ -10,7 +10,7 @@ pub view Help(on.close) {
   <dialog.Dialog class="help" aria-label="How to play" on.close={on.close()}>
     <h2 tabindex="-1" autofocus>"How to play"</h2>
     <p>
-      "The eight frames look alike, but some hold more honey. Put every frame opposite one of the same weight, and then run the drum at full speed. A trial spin draws a loop that shows which way the drum pulls, and how hard."
+      "Some frames hold more honey than others. Put each one opposite another of the same weight. A trial spin's loop shows which way the drum pulls, and how hard."
     </p>
     <div class="examples">
       <Example kilograms={[3, 1, 1, 1, 1, 1, 1, 1]}>

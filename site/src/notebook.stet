@@ -34,7 +34,7 @@ fn hint() -> Text {
   fitting = trials.count(trial => play.notes.fit(trial))
   score = "Your notes fit {fitting} of {trials.size.with_noun("trial", "trials")}."
   if fitting == trials.size {
-    "{score} But equal frames that have always been opposite could weigh anything."
+    "{score} A trial compares only opposite frames, so other weights may fit too."
   } else {
     "{score} Change them until each dashed loop lies on its golden one. A blank counts as 1 kg."
   }

@@ -44,7 +44,7 @@ const recent_loops = 5
 
 pub fn chart_for(game: Game, notes: Notes, spin: Spin?) -> Chart {
   index = game.current_trial()
-  var chart = Chart { reach: game.batch.reach }
+  var chart = Chart { reach: reach_for(game, spin) }
   if not notes.is_blank() { chart.predicted = notes.predict(game.load).arrow() }
   for other in max(0, game.trials.size - recent_loops)..game.trials.size {
     if other != index { chart.others.push(trace_of(game, other)) }
@@ -60,6 +60,15 @@ pub fn chart_for(game: Game, notes: Notes, spin: Spin?) -> Chart {
   }
 
   chart
+}
+
+const least_reach = 4
+
+// The chart zooms out only as far as it has to, to hold every loop with its number beyond it.
+pub fn reach_for(game: Game, spin: Spin?) -> Int {
+  var strongest = spin?.pull.length() else 0.0
+  for trial in game.trials { strongest = max(strongest, trial.pull.arrow().length()) }
+  (strongest * 1.08).ceil().to_int_clamped(low: least_reach)
 }
 
 fn trace_of(game: Game, index: Int) -> Trace {

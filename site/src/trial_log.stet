@@ -4,6 +4,7 @@ import ./dial { Dial }
 import ./game { Trial }
 import ./play
 import ./reading
+import ./scene
 
 pub view TrialLog() {
   <section class="log" aria-label="Trials">
@@ -25,7 +26,7 @@ view Entry(index: Int, trial: Trial) {
   live is_current = trial.load == play.game.load
 
   <li class.current={@is_current}>
-    <Dial trial={trial} reach={play.game.batch.reach} predicted={@predicted}/>
+    <Dial trial={trial} reach={scene.reach_for(play.game, none)} predicted={@predicted}/>
     <div class="findings">
       <strong><span class="ordinal">"{index + 1}"</span>" {reading.describe(trial)}"</strong>
       if reading.latest_comparison(play.game.trials, index) is some((_, comparison)) {

@@ -15,9 +15,9 @@ test "the log keeps each trial's load, pull and comparison, newest first" {
   expect tab.texts(css(".log li:first-child text")).join("") == "AGCDEFBH"
   expect not tab.is_visible("Each spin's loop will be kept here.")
 
-  // The middle point is the tip, which is 4.24 of chestnut's 7 kg along a radius of 38.
+  // The middle point is the tip, which is 4.24 of the chart's 5 kg along a radius of 38.
   points = tab.attribute(css(".log li:first-child .loop"), "points") else ""
-  expect points.split(' ').list()[30] == "0.0,-23.0"
+  expect points.split(' ').list()[30] == "0.0,-32.2"
 }
 
 test "an earlier load can be put back, without another spin" {

@@ -50,9 +50,9 @@ fn paint_scale(pen: Pen, reach: Int, kilogram: F64) {
   step = if reach > 7 { 3 } else if reach > 4 { 2 } else { 1 }
   for count in step..=reach by step {
     place = Vector.toward(1.0 / 16.0) * (F64(count) * kilogram)
-    box(pen, place, 46.0, 22.0, 8.0)
+    box(pen, place, 52.0, 24.0, 8.0)
     fill(pen, colors.paper)
-    label(pen, "{count} kg", place, 18, "#9a7c50")
+    label(pen, "{count} kg", place, 20, "#8d6c3f")
   }
 }
 
@@ -101,18 +101,19 @@ fn paint_stylus(pen: Pen, nib: Vector) {
   disc(pen, nib, 8.0, colors.ink)
 }
 
-// An arrow shows how one swap moved the pull. It stops short of the numbers at its ends.
+// An arrow shows how one swap moved the pull.
 fn paint_change(pen: Pen, from: Vector, to: Vector) {
-  if (to - from).length() < 50.0 { return }
+  if from == to { return }
   along = Vector.toward((to - from).turns())
-  head = to - along * 22.0
-  line(pen, from + along * 19.0, head, colors.ink, 3.0)
-  path(pen, [head - along.turned(0.08) * 15.0, head, head - along.turned(-0.08) * 15.0])
+  line(pen, from, to, colors.ink, 3.0)
+  path(pen, [to - along.turned(0.08) * 15.0, to, to - along.turned(-0.08) * 15.0])
   stroke(pen, colors.ink, 3.0)
 }
 
+// The number goes just beyond the tip, where it hides none of the loop.
 fn paint_number(pen: Pen, trial: Int?, tip: Vector, color: Str) {
   number = trial else return
-  disc(pen, tip, 16.0, color)
-  label(pen, "{number}", tip, 20, "white")
+  place = if tip == origin { tip } else { tip + Vector.toward(tip.turns()) * 24.0 }
+  disc(pen, place, 17.0, color)
+  label(pen, "{number}", place, 22, "white")
 }

@@ -1,0 +1,42 @@
+import ./batch { Batch }
+import ./deal { Seed }
+import ./drum { Slot }
+
+// In chestnut's deal 7, A to H weigh 3, 2, 2, 1, 3, 1, 4 and 4 kg.
+fn after_one_swap() -> Game {
+  var game = Game(:chestnut, 7)
+  _ = game.trial_spin()
+  game.swap(1, 6)
+  _ = game.trial_spin()
+  game
+}
+
+test "the chart has room for every trial" (batch: Batch, seed: Seed, swaps: List<(Slot, Slot)>) {
+  var game = Game(batch, seed)
+  for (first, second) in swaps {
+    game.swap(first, second)
+    pull = game.trial_spin()
+    expect pull.arrow().length() < F64(reach_for(game, none))
+  }
+}
+
+test "the chart zooms out for a strong pull as soon as it's being drawn" {
+  game = Game(:wildflower, 7)
+  expect reach_for(game, none) == 4
+  expect reach_for(game, Spin { run: :trial, pull: Vector { x: 8.0 } }) == 9
+}
+
+test "the arrow starts at the trial that's one swap away" {
+  chart = chart_for(after_one_swap(), Notes.blank(), none)
+  expect chart.current?.number == 2
+  expect chart.others.map(trace => trace.number else 0) == [1]
+  from = chart.compared else panic("there's no arrow")
+  expect (from - Vector { x: -3.414, y: -2.828 }).length() < 0.001
+}
+
+test "a load that hasn't been tried has no loop of its own" {
+  var game = after_one_swap()
+  game.swap(0, 2)
+  chart = chart_for(game, Notes.blank(), none)
+  expect chart.current is none and chart.predicted is none and chart.others.size == 2
+}

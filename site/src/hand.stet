@@ -31,7 +31,7 @@ pub live target: Slot? = if @grip?.position is some(position) {
 }
 
 task let_go_when_the_drum_changes {
-  restart on play.can_move, play.game.load
+  restart on play.can_move, play.game
 
   let_go()
 }
@@ -54,7 +54,8 @@ pub fn click(slot: Slot, event: PointerEvent) {
 }
 
 pub fn press(slot: Slot, event: PointerEvent) {
-  if not play.can_move or event.button != 0 or @grip is not none { return }
+  is_second_finger = @grip is some(held) and held.pointer != event.id
+  if not play.can_move or event.button != 0 or is_second_finger { return }
   @grip = Grip { pointer: event.id, slot, start: on_screen(event) }
   @has_dragged = false
 }

@@ -1,5 +1,5 @@
 import test_tabs { BrowserTab, TestColor, css, open_tab, wait }
-import ./player { color_at, frame, letters, swap }
+import ./player { color_at, frame, letters, open_deal, swap }
 
 with test_tabs
 
@@ -61,4 +61,24 @@ test "the keyboard can swap, even straight after a drag" {
   tab.press_in(frame("G"), "enter")
   tab.press_in(frame("H"), "space")
   expect letters(tab) == "BACDEFHG"
+}
+
+test "a frame that was chosen is put back for a new deal" {
+  tab = open_tab("/")
+  tab.click(frame("B"))
+  tab.click("Linden, best 0 of 3 jars")
+  expect chosen_count(tab) == 0
+}
+
+test "Escape or a spin in the middle of a drag swaps nothing" {
+  tab = open_deal("clover", 7)
+  tab.hover(frame("A"))
+  tab.pointer_down()
+  tab.point_at(frame("C"), 40.0, 40.0)
+  tab.press(each("escape", "s"))
+  wait(3.5s)
+  tab.pointer_up()
+  expect letters(tab) == "ABCDEFGH" and chosen_count(tab) == 0
+  swap(tab, "G", "H")
+  expect letters(tab) == "ABCDEFHG"
 }

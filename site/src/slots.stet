@@ -15,6 +15,7 @@ pub view SlotButtons() {
   </div>
 }
 
+// It has no context menu, since one that opened during a press would swallow the release.
 view SlotButton(slot: Slot) {
   live frame = play.game.load.frames[slot]
   live weight = if play.game.revealed() is some(deal) {
@@ -37,6 +38,7 @@ view SlotButton(slot: Slot) {
     on.pointerdown={hand.press(slot, event)}
     on.pointermove={hand.drag(event)}
     on.pointerup={hand.release(event)}
+    on.contextmenu.prevent={}
     on.pointercancel={hand.let_go()}
   ></button>
 }

@@ -44,22 +44,30 @@ const recent_loops = 5
 
 pub fn chart_for(game: Game, notes: Notes, spin: Spin?) -> Chart {
   index = game.current_trial()
-  var chart = Chart { reach: reach_for(game, spin) }
+  compared = if spin is none { compared_trial(game) } else { none }
+  var chart = Chart { reach: reach_for(game, spin), current: current_trace(game, spin) }
+  chart.compared = compared.map(earlier => trace_of(game, earlier).tip)
   if not notes.is_blank() { chart.predicted = notes.predict(game.load).arrow() }
-  for other in max(0, game.trials.size - recent_loops)..game.trials.size {
-    if other != index { chart.others.push(trace_of(game, other)) }
-  }
-
-  if spin is some(running) {
-    number = if running.run == :trial { some((index else game.trials.size) + 1) } else { none }
-    chart.current = Trace { number, tip: running.pull, drawn: running.traced() }
-  } else if index is some(current) {
-    chart.current = trace_of(game, current)
-    chart.compared = reading.latest_comparison(game.trials, current)
-      .map(((earlier, _)) => trace_of(game, earlier).tip)
+  for other in 0..game.trials.size {
+    is_recent = other >= game.trials.size - recent_loops
+    if other != index and (is_recent or other == compared) {
+      chart.others.push(trace_of(game, other))
+    }
   }
 
   chart
+}
+
+fn compared_trial(game: Game) -> Int? {
+  (earlier, _) = try reading.latest_comparison(game.trials, try game.current_trial())
+  earlier
+}
+
+fn current_trace(game: Game, spin: Spin?) -> Trace? {
+  index = game.current_trial()
+  running = spin else return trace_of(game, try index)
+  number = if running.run == :trial { some((index else game.trials.size) + 1) } else { none }
+  Trace { number, tip: running.pull, drawn: running.traced() }
 }
 
 const least_reach = 4

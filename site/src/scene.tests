@@ -1,6 +1,6 @@
 import ./batch { Batch }
 import ./deal { Seed }
-import ./drum { Slot }
+import ./drum { Load, Slot }
 
 // In chestnut's deal 7, A to H weigh 3, 2, 2, 1, 3, 1, 4 and 4 kg.
 fn after_one_swap() -> Game {
@@ -39,4 +39,17 @@ test "a load that hasn't been tried has no loop of its own" {
   game.swap(0, 2)
   chart = chart_for(game, Notes.blank(), none)
   expect chart.current is none and chart.predicted is none and chart.others.size == 2
+}
+
+test "old loops drop off the chart, apart from the one that the arrow starts at" {
+  var game = Game(:chestnut, 7)
+  _ = game.trial_spin()
+  for slot in 1..=7 {
+    game.rearrange(Load.alphabetical())
+    game.swap(0, slot)
+    _ = game.trial_spin()
+  }
+
+  chart = chart_for(game, Notes.blank(), none)
+  expect chart.others.map(trace => trace.number else 0) == [1, 4, 5, 6, 7]
 }

@@ -86,3 +86,17 @@ test "honey reaches the pail in a golden run, and never in a trial" {
   pail = color_at(tab, 458.0, 458.0)
   expect pail.r > 220 and pail.b < 60
 }
+
+test "under the covers, a heavy frame has more honey than a light one" {
+  tab = open_deal("clover", 7)
+  tab.set_reduced_motion(true)
+  swap(tab, "D", "A")
+  swap(tab, "F", "E")
+  trial(tab)
+  tab.click("Full speed")
+  wait(2.4s)
+
+  // These are cells in the second row of D's comb, at the top, and of C's, on the right.
+  expect color_at(tab, 55.0, -360.5).b < 60
+  expect color_at(tab, 360.5, -55.0).b > 170
+}

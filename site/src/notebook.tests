@@ -57,3 +57,13 @@ test "wildflower's notebook has every weight, and doesn't say how many there are
   tab = open_deal("wildflower", 7)
   expect tab.texts(css(".weight")) == ["1 kg", "2 kg", "3 kg", "4 kg", "5 kg"]
 }
+
+test "a guess is shown on its own frame, and goes where the frame goes" {
+  tab = open_deal("clover", 7)
+  tab.click("A weighs 3 kg")
+  swap(tab, "A", "C")
+  wait(1s)
+
+  // These are at the left end of where a blue chip would be, under the right and top slots' tags.
+  expect color_at(tab, 305.0, 48.0).r < 100 and color_at(tab, -40.0, -297.0).r > 180
+}

@@ -17,11 +17,11 @@ const faded_ink = "#b39463"
 pub fn paint(pen: Pen, chart: Chart) {
   disc(pen, origin, chart_radius + 13.0, "rgb(0 0 0 / 0.35)")
   disc(pen, origin, chart_radius, colors.paper)
-  stroke(pen, "#c79a3e", 11.0)
 
   kilogram = ruled_radius / F64(chart.reach)
   paint_ruling(pen, chart.reach, kilogram)
   paint_scale(pen, chart.reach, kilogram)
+  ring(pen, origin, chart_radius, "#c79a3e", 11.0)
   for trace in chart.others { paint_faded(pen, trace.tip * kilogram) }
   if chart.current is some(trace) { paint_current(pen, trace, trace.tip * kilogram) }
   if chart.predicted is some(tip) { paint_predicted(pen, tip * kilogram) }

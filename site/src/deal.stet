@@ -34,7 +34,9 @@ fn shuffled_load(edit rng: Rng) -> Load {
 // A wobble shows only differences, so one pair is always the lightest, to measure the rest from.
 fn secret_pairs(edit rng: Rng) -> Pairs {
   var pairs: Pairs = [lightest; 4]
-  for i in 1..pairs.size { pairs[i] = rng.between(lightest, heaviest) }
+
+  // A link relies on this, and only `below` is promised to give the same numbers in every release.
+  for i in 1..pairs.size { pairs[i] = lightest + rng.below(heaviest - lightest + 1) }
   pairs
 }
 

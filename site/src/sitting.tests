@@ -1,6 +1,6 @@
 import test_tabs { css, open_blank_tab }
 import ./drum { Frame, Slot }
-import ./player { advice_of, letters, open_deal, swap, trial }
+import ./player { advice_of, frame, letters, open_deal, swap, trial }
 
 test "a sitting reads back as it was saved" (
   batch: Batch,
@@ -54,6 +54,27 @@ test "a reload in the middle of a spin doesn't take it back" with test_tabs {
   tab.reload()
   expect advice_of(tab)[0] == "A golden run!"
   expect tab.is_visible("Clover, best 3 of 3 jars")
+}
+
+// The page deals in JavaScript, which has to agree with the native code that deal.tests runs.
+test "a link gives its own weights in the browser, in every batch" with test_tabs {
+  (batch, seed, kilograms) = each(
+    ("clover", 999_999, "31111311"),
+    ("linden", 0, "13331131"),
+    ("lavender", 7, "12212332"),
+    ("chestnut", 999_999, "21332414"),
+    ("wildflower", 0, "22445511"),
+  )
+
+  tab = open_deal(batch, seed)
+  trial(tab)
+  tab.click("Full speed")
+  tab.click("Run it anyway")
+
+  // A reload skips to the end of the run, when each label is like "A, 3 kg, top".
+  tab.reload()
+  labels = Frame.all.map(shown => tab.name_of(frame(shown.letter)))
+  expect labels.map(label => label[3..4]).join("") == kilograms
 }
 
 test "a link is followed once, and not again at each reload" with test_tabs {

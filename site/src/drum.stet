@@ -48,5 +48,11 @@ pub fn Load.swap(edit self, first: Slot, second: Slot) {
   @frames.swap(first, second)
 }
 
+pub fn Load.swapped(self, first: Slot, second: Slot) -> Load {
+  var load = copy self
+  load.swap(first, second)
+  load
+}
+
 // The letters, clockwise from the top.
 pub fn Load.letters(self) -> Text { @frames.map(frame => frame.letter).join("") }

@@ -22,12 +22,32 @@ pub type Game {
   claim every trial in @trials { trial.pull == @deal.weights.pull(trial.load) }
   claim if @stage == :harvested { @deal.weights.pull(@load).is_balanced() }
   claim if @stage == :walked_off { not @deal.weights.pull(@load).is_balanced() }
+  // No move, even one that's added later, changes the deal, drops a trial or alters a finished
+  // game.
+  claim every method {
+    @batch == old @batch
+      and @seed == old @seed
+      and @deal == old @deal
+      and @trials.size >= old @trials.size
+      and @trials[..old @trials.size] == old @trials
+      and (not old @is_over() or self == old self)
+  }
 
 pub Stage is Json
 pub Trial is Json
 pub Game is Json
 
-pub fn Game.new(batch: Batch, seed: Seed) -> Game { Game { batch, seed, deal: Deal(batch, seed) } }
+pub fn Game.new(batch: Batch, seed: Seed) -> Game {
+  claim result.batch == batch and result.seed == seed and result.deal == Deal(batch, seed)
+  claim result.stage == :testing and result.trials.is_empty()
+  claim result.load == Load.alphabetical()
+  claim not result.deal.weights.pull(result.load).is_balanced()
+
+  Game { batch, seed, deal: Deal(batch, seed) }
+}
+
+// Lets other modules' claims speak of the deal, which their code still can't read.
+pub spec fn Game.hidden_deal(self) -> Deal { @deal }
 
 pub fn Game.is_over(self) -> Bool { @stage != :testing }
 
@@ -38,7 +58,14 @@ pub fn Game.revealed(self) -> Deal? {
 }
 
 // The place in `trials` of the one that spun the frames just as they are now.
-pub fn Game.current_trial(self) -> Int? { @trials.find_where(trial => trial.load == @load) }
+pub fn Game.current_trial(self) -> Int? {
+  claim match result {
+    some(index) => 0 <= index < @trials.size and @trials[index].load == @load
+    none => @trials.all(trial => trial.load != @load)
+  }
+
+  @trials.find_where(trial => trial.load == @load)
+}
 
 pub fn Game.rearrange(edit self, load: Load) {
   claim identical(self, if old @is_over() { old self } else { Game { ..old self, load } })
@@ -49,9 +76,15 @@ pub fn Game.rearrange(edit self, load: Load) {
 pub fn Game.swap(edit self, first: Slot, second: Slot) {
   claim identical(self, Game { ..old self, load: @load })
 
-  var load = copy @load
-  load.swap(first, second)
-  @rearrange(load)
+  // The two frames trade places, and the other six stay where they were.
+  spec was = (old @load).frames
+  claim if not old @is_over() {
+    @load.frames[first] == was[second] and @load.frames[second] == was[first] and every slot: Slot {
+      slot == first or slot == second or @load.frames[slot] == was[slot]
+    }
+  }
+
+  @rearrange(@load.swapped(first, second))
 }
 
 // Spinning a load for a second time teaches nothing, so it isn't counted again.
@@ -92,11 +125,17 @@ pub type Jars = Int where 0 <= it <= 3
 pub const spare_trials = 3
 
 pub fn jars_for(batch: Batch, trial_count: Int) -> Jars {
+  // A win within par earns three jars, within three more trials two, and after that one.
+  claim (result == 3) == (trial_count <= batch.par)
+  claim (result >= 2) == (trial_count <= batch.par + 3)
+  claim result >= 1
+
   if trial_count <= batch.par { 3 } else if trial_count <= batch.par + spare_trials { 2 } else { 1 }
 }
 
 pub fn Game.jars(self) -> Jars {
   claim (result > 0) == (@stage == :harvested)
+  claim if @stage == :harvested { result == jars_for(@batch, @trials.size) }
 
   if @stage == :harvested { jars_for(@batch, @trials.size) } else { 0 }
 }

@@ -1,6 +1,6 @@
 // The weights that the player has penciled in, and the pull that they'd give.
 import json { Json }
-import ./drum { Frame, Load }
+import ./drum { Frame, Load, Slot, opposite }
 import ./game { Trial }
 import ./pull { Pull, Weight, Weights, lightest }
 
@@ -15,6 +15,9 @@ pub fn Notes.count(self, weight: Weight) -> Int { @guesses.count(guess => guess 
 
 // Marking the weight that's already there rubs it out.
 pub fn Notes.toggle(edit self, frame: Frame, weight: Weight) {
+  claim @guess(frame) == if old @guess(frame) == weight { none } else { some(weight) }
+  claim every other: Frame { other == frame or @guess(other) == old @guess(other) }
+
   @guesses[Int(frame)] = if @guess(frame) == weight { none } else { weight }
 }
 
@@ -29,7 +32,17 @@ pub fn Notes.weights(self) -> Weights {
 
 pub fn Notes.predict(self, load: Load) -> Pull { @weights().pull(load) }
 
-pub fn Notes.fit(self, trial: Trial) -> Bool { @predict(trial.load) == trial.pull }
+pub fn Notes.fit(self, trial: Trial) -> Bool {
+  // Notes fit just when each pair of opposite frames differs on paper by as much as it did in the
+  // drum.
+  spec frames = trial.load.frames
+  claim result == every slot: Slot {
+    (@guess(frames[slot]) else 1) - (@guess(frames[opposite(slot)]) else 1)
+      == trial.pull.toward(slot)
+  }
+
+  @predict(trial.load) == trial.pull
+}
 
 test "a frame has one mark at most, and a second press rubs it out" {
   var notes = Notes.blank()

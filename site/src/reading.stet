@@ -17,6 +17,17 @@ pub fn compare(before: Trial, after: Trial) -> Comparison? {
     }
   }
 
+  // Every single swap is noticed, and the frames that are compared are the two that moved.
+  claim every from: Slot {
+    every to: Slot {
+      if is_swap(before.load, after.load, from, to) {
+        result is some(found)
+          and [found.first, found.second].has(before.load.frames[from])
+          and [found.first, found.second].has(before.load.frames[to])
+      }
+    }
+  }
+
   (from, to) = try single_swap(before.load, after.load)
   change = after.pull.toward(to) - before.pull.toward(to)
 
@@ -25,32 +36,43 @@ pub fn compare(before: Trial, after: Trial) -> Comparison? {
   Comparison { first: before.load.frames[from], second: before.load.frames[to], difference }
 }
 
-// The two slots whose swap turns one load into the other.
-fn single_swap(before: Load, after: Load) -> (Slot, Slot)? {
-  claim if result is some((from, to)) {
-    from != to
-      and after.frames[to] == before.frames[from]
-      and after.frames[from] == before.frames[to]
-      and every slot: Slot {
-        slot == from or slot == to or after.frames[slot] == before.frames[slot]
-      }
-  }
-
-  from = try Frame.all.filter_map(frame => moved_from(frame, before, after)).first()
-  to = after.slot_of(before.frames[from])
-  var swapped = copy before
-  swapped.swap(from, to)
-  if from != to and swapped == after { (from, to) } else { none }
+spec fn is_swap(before: Load, after: Load, from: Slot, to: Slot) -> Bool {
+  from != to
+    and after.frames[to] == before.frames[from]
+    and after.frames[from] == before.frames[to]
+    and every slot: Slot {
+      slot == from or slot == to or after.frames[slot] == before.frames[slot]
+    }
 }
 
-fn moved_from(frame: Frame, before: Load, after: Load) -> Slot? {
-  slot = before.slot_of(frame)
-  if after.frames[slot] == frame { none } else { slot }
+// The two slots whose swap turns one load into the other.
+fn single_swap(before: Load, after: Load) -> (Slot, Slot)? {
+  claim if result is some((from, to)) { is_swap(before, after, from, to) }
+  claim if result is none {
+    every from: Slot {
+      every to: Slot { not is_swap(before, after, from, to) }
+    }
+  }
+
+  prove every slot: Slot { before.slot_of(before.frames[slot]) == slot }
+  moved = try Frame.all.first_where(frame => after.frames[before.slot_of(frame)] != frame)
+  (from, to) = (before.slot_of(moved), after.slot_of(moved))
+  if before.swapped(from, to) == after { (from, to) } else { none }
 }
 
 // Compares a trial with the latest one before it that's a single swap away, and gives that one's
 // place in the list too.
 pub fn latest_comparison(trials: [Trial], index: Int) -> (Int, Comparison)? {
+  require index < trials.size
+
+  claim if result is some((earlier, found)) {
+    0 <= earlier < index and compare(trials[earlier], trials[index]) == found
+  }
+
+  claim every passed in (result?.0 else -1) + 1..index {
+    compare(trials[passed], trials[index]) is none
+  }
+
   for earlier in reverse 0..index {
     if compare(trials[earlier], trials[index]) is some(found) { return (earlier, found) }
   }

@@ -1,3 +1,4 @@
+import math { tau }
 import ./pull { Weight }
 
 fn spin(weights: Weights, load: Load) -> Trial { Trial { load, pull: weights.pull(load) } }
@@ -19,6 +20,52 @@ test "a pull is described by its size and the frames that it points at" {
   expect described([1, 1, 4, 2, 1, 1, 1, 1]) == "3.77 kg toward C, leaning to D"
   expect described([4, 1, 1, 1, 1, 1, 1, 2]) == "3.77 kg toward A, leaning to H"
   expect described([2, 1, 1, 1, 2, 1, 1, 1]) == "No wobble at all"
+}
+
+// Finds the words without any angle, from how hard the drum pulls along each slot's own direction.
+fn plain_words(excesses: [Int; 4], letters: Str) -> Text {
+  along = List.filled_by(8, slot => {
+    var total = 0.0
+    for i, excess in excesses { total += F64(excess) * (F64(slot - i) * tau / 8.0).cos() }
+    total
+  })
+
+  ranked = [0, 1, 2, 3, 4, 5, 6, 7].sorted_by(slot => -along[slot])
+  (near, next) = (letters[ranked[0]..=ranked[0]], letters[ranked[1]..=ranked[1]])
+  size = along[0].hypot(along[2]).to_fixed(2)
+  if size == "0.00" { return "No wobble at all" }
+  if along[ranked[0]].is_near(along[ranked[1]], 1e-9) {
+    return "{size} kg midway between {min(near, next)} and {max(near, next)}"
+  }
+
+  if along[ranked[1]].is_near(along[ranked[2]], 1e-9) { return "{size} kg toward {near}" }
+  "{size} kg toward {near}, leaning to {next}"
+}
+
+test "every pull that there can be is put in the right words" {
+  load = swapped(swapped(swapped(Load.alphabetical(), 0, 5), 1, 3), 2, 7)
+  excesses = [-4, -3, -2, -1, 0, 1, 2, 3, 4]
+  for north in excesses {
+    for north_east in excesses {
+      for east in excesses {
+        for south_east in excesses {
+          expect describe(Trial { load, pull: Pull { north, north_east, east, south_east } })
+            == plain_words([north, north_east, east, south_east], "FDHBEAGC")
+        }
+      }
+    }
+  }
+}
+
+test "a comparison's sentence names the heavier frame first" {
+  sentences = [-4, -1, 0, 1, 4].map(difference => {
+    Comparison { first: :c, second: :g, difference }.sentence()
+  })
+
+  expect sentences == [
+    "G is 4 kg heavier than C.", "G is 1 kg heavier than C.", "C and G weigh the same.",
+    "C is 1 kg heavier than G.", "C is 4 kg heavier than G.",
+  ]
 }
 
 test "no wobble is so small that it reads as zero" {

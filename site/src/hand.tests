@@ -70,6 +70,14 @@ test "a frame that was chosen is put back for a new deal" {
   expect chosen_count(tab) == 0
 }
 
+test "a frame stays chosen while a note is made" {
+  tab = open_tab("/")
+  tab.click(frame("B"))
+  tab.click("A weighs 3 kg")
+  tab.click(frame("C"))
+  expect letters(tab) == "ACBDEFGH"
+}
+
 test "Escape or a spin in the middle of a drag swaps nothing" {
   tab = open_deal("clover", 7)
   tab.hover(frame("A"))

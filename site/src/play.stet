@@ -1,13 +1,11 @@
-// The game that's being played, and what the player can do to it.
+// The session that's being played, with its clock, its sounds and its saving.
 import router
 import storage
 import ./batch { Batch }
 import ./deal { seed_count }
 import ./drum { Frame, Load, Slot }
-import ./game { Game }
-import ./motion { Spin }
-import ./notes { Notes }
-import ./pull { Weight, Weights }
+import ./pull { Weight }
+import ./session { Session }
 import ./shelf { Shelf }
 import ./sitting { Link, Sitting }
 import ./sound
@@ -15,31 +13,27 @@ import ./sound
 live saved_sitting = storage.slot<Sitting?>("sitting", none)
 live saved_shelf = storage.slot("shelf", Shelf.empty())
 
-var opening = sitting.resume(
-  @saved_sitting.value,
-  Link.read(router.query("batch"), router.query("deal")),
-) else Sitting(:clover, Random.below(seed_count))
+var current = open_session()
 
-// The game as the page shows it.
-pub var game = @opening.game
-pub var notes = @opening.notes
+// How long the drum has been spinning.
+var seconds = 0.0
 
-// These are none while the drum is at rest. A spin's outcome is fixed when it starts, but isn't
-// shown until it stops.
-pub var spin: Spin? = none
-var outcome: Game? = none
-
-live latest = @outcome else @game
-
+pub live game = @current.game
+pub live notes = @current.notes
+pub live spin = @current.spin(@seconds)
+pub live revealed = @current.revealed()
+pub live can_move = @current.can_move()
+pub live can_run = @current.can_run()
+pub live has_work_to_lose = @current.has_work_to_lose()
 pub live shelf = @saved_shelf.value
-pub live can_move = @spin is none and not @game.is_over()
-pub live has_work_to_lose = not @latest.is_over() and not @latest.trials.is_empty()
+live to_save = @current.sitting()
 
-// Without a trial, a run could only be a blind guess.
-pub live can_run = @can_move and not @game.trials.is_empty()
-
-// The frames' weights, from the moment that a full-speed run begins to shake their covers off.
-pub live revealed: Weights? = @latest.revealed()?.weights
+fn open_session() -> Session {
+  link = Link.read(router.query("batch"), router.query("deal"))
+  Session(
+    sitting.resume(@saved_sitting.value, link) else Sitting(:clover, Random.below(seed_count))
+  )
+}
 
 task finish_opening {
   // The page may have been closed in the middle of a golden run.
@@ -50,74 +44,62 @@ task finish_opening {
 }
 
 task save {
-  restart on @latest, @notes
+  restart on @to_save
 
-  @saved_sitting.set(Sitting { game: @latest, notes: @notes })
+  @saved_sitting.set(@to_save)
 }
 
 pub fn start(batch: Batch) {
   play_out.stop()
   sound.hush()
   settle()
-  @game = Game(batch, Random.below(seed_count))
-  @notes = Notes.blank()
+  @current.start(batch, Random.below(seed_count))
 }
 
 pub fn swap(first: Slot, second: Slot) {
-  if not @can_move { return }
-  @game.swap(first, second)
-  sound.knock()
+  if @can_move { sound.knock() }
+  @current.swap(first, second)
 }
 
 pub fn rearrange(load: Load) {
-  if not @can_move { return }
-  @game.rearrange(load)
-  sound.knock()
+  if @can_move { sound.knock() }
+  @current.rearrange(load)
 }
 
-pub fn pencil_in(frame: Frame, weight: Weight) { @notes.toggle(frame, weight) }
-pub fn clear_notes() { @notes = Notes.blank() }
+pub fn pencil_in(frame: Frame, weight: Weight) { @current.pencil_in(frame, weight) }
+pub fn clear_notes() { @current.clear_notes() }
 
 pub fn trial_spin() {
-  if not @can_move { return }
-  var next = copy @game
-  pull = next.trial_spin()
-  @outcome = next
-  play_out(Spin { run: :trial, pull: pull.arrow() })
+  @current.trial_spin()
+  play_out()
 }
 
 pub fn run_at_full_speed() {
-  if not @can_run { return }
-  var next = copy @game
-  pull = next.run_at_full_speed()
-  @outcome = next
-  play_out(Spin { run: if pull.is_balanced() { :harvest } else { :walk }, pull: pull.arrow() })
+  @current.run_at_full_speed()
+  play_out()
 }
 
-action play_out(first: Spin) {
+action play_out() {
   skip if running
 
-  @spin = first
+  @seconds = 0.0
+  first = @spin else return
   sound.play_spin(first)
-  var seconds = 0.0
   var last_frame = await Window.next_frame()
-  while seconds < first.run.seconds {
+  while @seconds < first.run.seconds {
     now = await Window.next_frame()
 
     // A hidden tab gets no frames, so a long gap counts as a short one.
-    seconds += min(now - last_frame, 250.0) / 1000.0
+    @seconds += min(now - last_frame, 250.0) / 1000.0
     last_frame = now
-    @spin = Spin { ..first, seconds }
   }
 
   settle()
 }
 
-// Stops the drum, shows the spin's outcome, and puts any jars on the shelf.
+// Stops the drum, and puts any jars on the shelf.
 fn settle() {
-  @game = @latest
-  @outcome = none
-  @spin = none
+  @current.settle()
   (batch, jars) = (@game.batch, @game.jars())
   if jars > 0 { @saved_shelf.change(it => it.record(batch, jars)) }
 }

@@ -1,0 +1,163 @@
+// All that the player can do to a game. The page changes its game only by these methods.
+import ./batch { Batch }
+import ./deal { Seed }
+import ./drum { Frame, Load, Slot }
+import ./game { Game, Trial }
+import ./motion { Run, Spin }
+import ./notes { Notes }
+import ./pull { Pull, Weight, Weights }
+import ./sitting { Sitting }
+
+// A spin's outcome is fixed when it starts, but isn't shown until it stops.
+data Running { outcome: Game, pull: Pull }
+
+spec fn is_same_deal(one: Game, other: Game) -> Bool {
+  one.batch == other.batch and one.seed == other.seed and one.hidden_deal() == other.hidden_deal()
+}
+
+// `game` is as the page shows it.
+pub type Session { pub readonly game: Game, pub readonly notes: Notes, running: Running? = none }
+  // A spin is of the frames that are in the drum, and wobbles by their real pull.
+  claim if @running is some(running) {
+    not @game.is_over()
+      and is_same_deal(running.outcome, @game)
+      and running.outcome.load == @game.load
+      and running.pull == @game.hidden_deal().weights.pull(@game.load)
+  }
+  // Each of the rest is true of every move but a new deal, including moves that are added later.
+  claim every method except [start] { is_same_deal(@game, old @game) }
+  // A trial counts from the moment that it starts, and is never taken back.
+  claim every method except [start] { @latest().trials.starts_with((old @latest()).trials) }
+  // There's one full-speed run, and only after a trial.
+  claim every method except [start] {
+    if old @latest().is_over() {
+      @latest() == old @latest()
+    } else {
+      not @latest().is_over() or not (old @game).trials.is_empty()
+    }
+  }
+  // Frames stay where they are while the drum spins.
+  claim every method except [start] { not old @is_spinning() or @game.load == old @game.load }
+
+pub fn Session.new(sitting: Sitting) -> Session {
+  claim result.sitting() == sitting and not result.is_spinning()
+
+  Session { game: sitting.game, notes: sitting.notes }
+}
+
+pub fn Session.is_spinning(self) -> Bool { @running is not none }
+pub fn Session.can_move(self) -> Bool { not @is_spinning() and not @game.is_over() }
+
+// Without a trial, a run could only be a blind guess.
+pub fn Session.can_run(self) -> Bool { @can_move() and not @game.trials.is_empty() }
+
+pub fn Session.has_work_to_lose(self) -> Bool {
+  not @latest().is_over() and not @latest().trials.is_empty()
+}
+
+// The game as it will be once the drum has stopped.
+fn Session.latest(self) -> Game { @running?.outcome else @game }
+
+// What's saved has the outcome of a spin that's under way, so a reload can't take it back.
+pub fn Session.sitting(self) -> Sitting {
+  claim result.game == @latest() and result.notes == @notes
+
+  Sitting { game: @latest(), notes: @notes }
+}
+
+// The frames' weights, from the moment that a full-speed run begins to shake their covers off.
+pub fn Session.revealed(self) -> Weights? {
+  claim result == if @latest().is_over() { some(@game.hidden_deal().weights) } else { none }
+
+  @latest().revealed()?.weights
+}
+
+// The spin that's under way, this long after it started.
+pub fn Session.spin(self, seconds: F64) -> Spin? {
+  claim (result is none) == not @is_spinning()
+
+  running = try @running
+  run = match running.outcome.stage {
+    :testing => Run.trial
+    :harvested => Run.harvest
+    :walked_off => Run.walk
+  }
+
+  Spin { run, pull: running.pull.arrow(), seconds }
+}
+
+pub fn Session.start(edit self, batch: Batch, seed: Seed) {
+  claim @game == Game(batch, seed) and @notes.is_blank() and not @is_spinning()
+
+  self = Session(Sitting(batch, seed))
+}
+
+pub fn Session.swap(edit self, first: Slot, second: Slot) {
+  claim if old @can_move() { @game.load == (old @game).load.swapped(first, second) }
+  claim @game.trials == old @game.trials and @game.stage == old @game.stage
+  claim @notes == old @notes and @running == old @running
+
+  if @can_move() { @game.swap(first, second) }
+}
+
+pub fn Session.rearrange(edit self, load: Load) {
+  claim if old @can_move() { @game.load == load }
+  claim @game.trials == old @game.trials and @game.stage == old @game.stage
+  claim @notes == old @notes and @running == old @running
+
+  if @can_move() { @game.rearrange(load) }
+}
+
+pub fn Session.pencil_in(edit self, frame: Frame, weight: Weight) {
+  claim @game == old @game and @running == old @running
+
+  @notes.toggle(frame, weight)
+}
+
+pub fn Session.clear_notes(edit self) {
+  claim @notes.is_blank() and @game == old @game and @running == old @running
+
+  @notes = Notes.blank()
+}
+
+pub fn Session.trial_spin(edit self) {
+  claim @game == old @game and @notes == old @notes
+  claim if not old @can_move() { @running == old @running }
+
+  // The load goes in the log, unless it's there already.
+  spec load = (old @game).load
+  spec logged = (old @game).trials
+  spec trial = Trial { load, pull: (old @game).hidden_deal().weights.pull(load) }
+  claim if old @can_move() {
+    @is_spinning()
+      and not @latest().is_over()
+      and @latest().trials == if logged.has(trial) { logged } else { logged + [trial] }
+  }
+
+  if not @can_move() { return }
+  var outcome = copy @game
+  pull = outcome.trial_spin()
+  @running = Running { outcome, pull }
+}
+
+pub fn Session.run_at_full_speed(edit self) {
+  claim @game == old @game and @notes == old @notes
+  claim if old @can_run() {
+    @is_spinning() and @latest().is_over() and @latest().trials == @game.trials
+  } else {
+    @running == old @running
+  }
+
+  if not @can_run() { return }
+  var outcome = copy @game
+  pull = outcome.run_at_full_speed()
+  @running = Running { outcome, pull }
+}
+
+// Stops the drum, and shows the spin's outcome.
+pub fn Session.settle(edit self) {
+  claim @game == old @latest() and @notes == old @notes and not @is_spinning()
+
+  @game = @latest()
+  @running = none
+}

@@ -1,0 +1,90 @@
+import json
+import ./deal { Deal }
+
+type Step =
+  | swap(Slot, Slot)
+  | load_solution
+  | pencil_in(Frame, Weight)
+  | trial_spin
+  | full_speed
+  | stop
+  | reload
+
+// The rules as README.md gives them, in the plainest terms. Loads are written as their letters.
+data Model {
+  kilograms: [Weight; 8],
+  load: Text = "ABCDEFGH",
+  tried: List<Text> = [],
+  has_run: Bool = false,
+  is_spinning: Bool = false,
+}
+
+fn Model.excesses(self, load: Str) -> List<Int> {
+  List.filled_by(4, i => @kilograms[load[i] - 'A'] - @kilograms[load[i + 4] - 'A'])
+}
+
+fn Model.jars(self, par: Int) -> Int {
+  if not @has_run or @excesses(@load) != [0, 0, 0, 0] { return 0 }
+  if @tried.size <= par { 3 } else if @tried.size <= par + 3 { 2 } else { 1 }
+}
+
+fn Model.follow(edit self, step: Step, solution: Str) {
+  if step is :stop | :reload { @is_spinning = false }
+  if @is_spinning or @has_run { return }
+  match step {
+    :swap(first, second) => {
+      var letters = @load.chars.list()
+      letters.swap(first, second)
+      @load = letters.map(letter => "{letter}").join("")
+    }
+    :load_solution => @load = solution
+    :trial_spin => {
+      if not @tried.has(@load) { @tried.push(@load) }
+      @is_spinning = true
+    }
+    :full_speed if not @tried.is_empty() => (@has_run, @is_spinning) = (true, true)
+    else => {}
+  }
+}
+
+test "a session agrees with a plain model" (batch: Batch, seed: Seed, steps: List<Step>) {
+  deal = Deal(batch, seed)
+  var session = Session(Sitting(batch, seed))
+  var model = Model { kilograms: deal.weights.kilograms }
+  for step in steps {
+    model.follow(step, deal.solution.letters())
+    match step {
+      :swap(first, second) => session.swap(first, second)
+      :load_solution => session.rearrange(deal.solution)
+      :pencil_in(frame, weight) => session.pencil_in(frame, weight)
+      :trial_spin => session.trial_spin()
+      :full_speed => session.run_at_full_speed()
+      :stop => session.settle()
+      :reload => session = Session(json.decode<Sitting>(json.encode(session.sitting())))
+    }
+
+    saved = session.sitting().game
+    expect session.game.load.letters() == model.load
+    expect session.is_spinning() == model.is_spinning
+    expect saved.trials.map(trial => trial.load.letters()) == model.tried
+    expect saved.trials.map(trial => List.filled_by(4, slot => trial.pull.toward(slot)))
+      == model.tried.map(load => model.excesses(load))
+    expect saved.jars() == model.jars(batch.par)
+    expect session.revealed()?.kilograms == if model.has_run { some(model.kilograms) } else { none }
+    expect session.has_work_to_lose() == (not model.has_run and not model.tried.is_empty())
+  }
+}
+
+// In clover's deal 7, D and F weigh 3 kg and the rest weigh 1.
+test "each spin plays the run that its outcome calls for, with its own pull" {
+  var session = Session(Sitting(:clover, 7))
+  session.trial_spin()
+  expect session.spin(1.5)?.run == :trial and session.spin(1.5)?.seconds == 1.5
+  session.settle()
+
+  (slot, run, length) = each((7, Run.harvest, 0.0), (0, Run.walk, 1.531))
+  session.swap(5, slot)
+  session.run_at_full_speed()
+  spin = session.spin(0.0) else panic("the drum isn't spinning")
+  expect spin.run == run and spin.pull.length().is_near(length, 0.001)
+}

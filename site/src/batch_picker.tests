@@ -1,5 +1,5 @@
 import test_tabs { BrowserTab, css, open_tab, wait }
-import ./player { open_deal, swap, trial }
+import ./player { advice_of, full_speed, open_deal, swap, trial }
 
 with test_tabs
 
@@ -33,6 +33,42 @@ test "leaving in the middle of a golden run keeps its jars" {
   wait(8s)
   expect tab.is_visible("Clover, best 3 of 3 jars")
   expect tab.is_visible("Chestnut honey") and tab.is_visible("0 trials · par 3")
+}
+
+test "following a link in the middle of a golden run keeps its jars" {
+  tab = ready_to_win()
+  tab.click("Full speed")
+  wait(1s)
+  tab.visit("/?batch=linden&deal=7")
+  expect tab.is_visible("Linden honey")
+  expect tab.is_visible("Clover, best 3 of 3 jars") and tab.count(css("nav .full")) == 3
+}
+
+test "a drum that walks off puts nothing on the shelf, even after a balanced trial" {
+  tab = ready_to_win()
+  trial(tab)
+  swap(tab, "F", "A")
+  full_speed(tab)
+  expect advice_of(tab)[0] == "It walked off!"
+  expect tab.is_visible("Clover, best 0 of 3 jars")
+  tab.reload()
+  expect tab.is_visible("Clover, best 0 of 3 jars")
+}
+
+test "two tabs that win at the same time both keep their jars" {
+  tab = ready_to_win()
+
+  // In linden's deal 7, C, E, F and H weigh 3 kg.
+  other = open_deal("linden", 7)
+  trial(other)
+  swap(other, "B", "C")
+  swap(other, "D", "E")
+  tab.click("Full speed")
+  full_speed(other)
+  for either in [tab, other] {
+    expect either.is_visible("Clover, best 3 of 3 jars")
+    expect either.is_visible("Linden, best 3 of 3 jars")
+  }
 }
 
 test "the page asks before it throws trials away, even the one that's spinning" {

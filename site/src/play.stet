@@ -4,6 +4,7 @@ import storage
 import ./batch { Batch }
 import ./deal { seed_count }
 import ./drum { Frame, Load, Slot }
+import ./game { Game }
 import ./pull { Weight }
 import ./session { Session }
 import ./shelf { Shelf }
@@ -18,6 +19,9 @@ var current = open_session()
 // How long the drum has been spinning.
 var seconds = 0.0
 
+// Jars are saved as their run starts, but aren't shown until it stops.
+var shelf_before_run: Shelf? = none
+
 pub live game = @current.game
 pub live notes = @current.notes
 pub live spin = @current.spin(@seconds)
@@ -25,7 +29,7 @@ pub live revealed = @current.revealed()
 pub live can_move = @current.can_move()
 pub live can_run = @current.can_run()
 pub live has_work_to_lose = @current.has_work_to_lose()
-pub live shelf = @saved_shelf.value
+pub live shelf = @shelf_before_run else @saved_shelf.value
 live to_save = @current.sitting()
 
 fn open_session() -> Session {
@@ -36,8 +40,8 @@ fn open_session() -> Session {
 }
 
 task finish_opening {
-  // The page may have been closed in the middle of a golden run.
-  settle()
+  // An earlier version of the page may have been closed before it shelved a win.
+  shelve(@game)
 
   // If the link stayed in the address, a reload would go back to its deal.
   if router.query("deal") is not none { router.replace("?") }
@@ -75,7 +79,10 @@ pub fn trial_spin() {
 }
 
 pub fn run_at_full_speed() {
+  if not @can_run { return }
   @current.run_at_full_speed()
+  @shelf_before_run = @saved_shelf.value
+  shelve(@to_save.game)
   play_out()
 }
 
@@ -97,9 +104,12 @@ action play_out() {
   settle()
 }
 
-// Stops the drum, and puts any jars on the shelf.
+// Stops the drum, and shows what came of its spin.
 fn settle() {
   @current.settle()
-  (batch, jars) = (@game.batch, @game.jars())
-  if jars > 0 { @saved_shelf.change(it => it.record(batch, jars)) }
+  @shelf_before_run = none
+}
+
+fn shelve(played: Game) {
+  if played.jars() > 0 { @saved_shelf.change(it => it.record(played)) }
 }

@@ -89,6 +89,17 @@ test "a link is followed once, and not again at each reload" with test_tabs {
   expect tab.is_visible("Linden honey")
 }
 
+test "a saved win that never reached the shelf is put there" with test_tabs {
+  var sitting = Sitting(:clover, 7)
+  _ = sitting.game.trial_spin()
+  sitting.game.swap(5, 7)
+  _ = sitting.game.run_at_full_speed()
+  tab = open_blank_tab()
+  tab.store(:local, "sitting", json.encode(sitting))
+  tab.visit("/")
+  expect tab.is_visible("Clover, best 3 of 3 jars")
+}
+
 test "the game can be played with storage that's damaged or full" with test_tabs {
   tab = open_blank_tab()
   tab.store(:local, "sitting", "nonsense")

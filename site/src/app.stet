@@ -8,11 +8,14 @@ import widgets/toasts
 import widgets/tooltips
 import ./batch_picker { BatchPicker }
 import ./controls { Controls }
+import ./deal { Deal }
+import ./game { Game }
 import ./hand
 import ./help { Help }
 import ./keys
 import ./notebook { Notebook }
 import ./play
+import ./session { Session }
 import ./sitting { Link }
 import ./sound
 import ./stage { Stage }
@@ -20,6 +23,24 @@ import ./trial_log { TrialLog }
 
 // The site works in any folder.
 const config = site.Config { base: "./" }
+
+// Every handler has to go through the session, whose claims say what a move may do.
+claim never uses Session.new except [play.open_session, Session.start]
+claim never uses Game.new except [play.open_session, Session.start]
+claim never uses Deal.new except [Game.new]
+
+// The weights are felt only by a spin that counts.
+claim never uses Game.trial_spin except [Session.trial_spin]
+claim never uses Game.run_at_full_speed except [Session.run_at_full_speed]
+
+// Only the batch picker and a finished game's buttons make a new deal.
+claim never uses Session.start except [batch_picker.ask_to_start, controls.NextButtons]
+
+// The page asks before it runs a load that's known to wobble.
+claim before Session.run_at_full_speed(session) {
+  dialog.confirm returned true
+    or session.game.trials.all(trial => trial.load != session.game.load or trial.pull.is_balanced())
+}
 
 var listener = shortcuts.Listener()
 var shows_help = false

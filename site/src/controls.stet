@@ -64,7 +64,7 @@ action ask_to_run() {
   skip if running
 
   if not play.can_run { return }
-  if play.game.current_trial() is some(index) and not play.game.trials[index].pull.is_balanced() {
+  if play.game.wobbled_in() is some(index) {
     is_sure = await dialog.confirm(
       "This load wobbled in trial {index + 1}",
       detail: "At full speed the extractor will walk off, and that's the end of this deal.",

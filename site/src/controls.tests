@@ -55,6 +55,19 @@ test "spinning the same load again, or pressing twice, counts once" {
   expect tab.is_visible("1 trial · par 2")
 }
 
+test "full speed does nothing before the first trial has stopped" {
+  tab = open_deal("clover", 7)
+  swap(tab, "F", "H")
+  tab.fire_event("Full speed", "click")
+  expect advice_of(tab)[0] == "Which frames are heavy?"
+  tab.click("Trial spin")
+  tab.fire_event("Full speed", "click")
+  wait(3.5s)
+  expect advice_of(tab)[0] == "No wobble at all"
+  tab.fire_event("Full speed", "click")
+  expect advice_of(tab)[0] == "Full speed…"
+}
+
 test "frames can't be moved while the drum spins, and a chosen one is put back" {
   tab = open_deal("clover", 7)
   tab.click(frame("A"))

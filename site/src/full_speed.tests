@@ -66,6 +66,16 @@ test "the page asks before running a load that's known to wobble" {
   expect advice_of(tab)[0] == "It walked off!"
 }
 
+test "a win can be followed by another deal of the same batch" {
+  tab = open_deal("clover", 7)
+  trial(tab)
+  swap(tab, "F", "H")
+  full_speed(tab)
+  tab.click("Deal again")
+  expect tab.is_visible("Clover honey") and tab.is_visible("0 trials · par 2")
+  expect letters(tab) == "ABCDEFGH" and tab.name_of(frame("F")) == "F, bottom left"
+}
+
 test "a win leads to the next batch, with a clean notebook" {
   tab = open_deal("clover", 7)
   trial(tab)

@@ -67,6 +67,14 @@ pub fn Game.current_trial(self) -> Int? {
   @trials.find_where(trial => trial.load == @load)
 }
 
+// The same, but only if that trial wobbled.
+pub fn Game.wobbled_in(self) -> Int? {
+  claim (result is none) == @trials.all(trial => trial.load != @load or trial.pull.is_balanced())
+
+  index = try @current_trial()
+  if @trials[index].pull.is_balanced() { none } else { index }
+}
+
 pub fn Game.rearrange(edit self, load: Load) {
   claim identical(self, if old @is_over() { old self } else { Game { ..old self, load } })
 

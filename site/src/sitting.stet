@@ -22,8 +22,18 @@ pub fn Link.read(batch: Str?, deal: Str?) -> Link? {
 
 pub fn Link.query(self) -> Text { "?batch={@batch.name}&deal={@seed}" }
 
+pub proof fn link_reads_back(link: Link) {
+  claim link.query() == "?batch={link.batch.name}&deal={link.seed}"
+  claim Link.read(link.batch.name, "{link.seed}") == link
+}
+
 // A link to the deal that's already being played carries on with it.
 pub fn resume(saved: Sitting?, link: Link?) -> Sitting? {
+  claim if link is none { result == saved }
+  claim if link is some(named) {
+    result is some(opened) and opened.game.batch == named.batch and opened.game.seed == named.seed
+  }
+
   wanted = link else return saved
   if saved is some(left) and left.game.batch == wanted.batch and left.game.seed == wanted.seed {
     return left

@@ -32,6 +32,8 @@ claim never uses Deal.new except [Game.new]
 // The weights are felt only by a spin that counts.
 claim never uses Game.trial_spin except [Session.trial_spin]
 claim never uses Game.run_at_full_speed except [Session.run_at_full_speed]
+claim never uses Session.trial_spin except [play.trial_spin]
+claim never uses Session.run_at_full_speed except [play.run_at_full_speed]
 
 // Only the batch picker and a finished game's buttons make a new deal.
 claim never uses Session.start except [batch_picker.ask_to_start, controls.NextButtons]

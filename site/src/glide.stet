@@ -6,6 +6,7 @@ import ./vector { Vector }
 const quickness = 13.0
 
 pub type Glide { positions: List<Vector> }
+  claim @positions.size == Frame.all.size
 
 pub fn Glide.new(load: Load) -> Glide {
   Glide { positions: Frame.all.map(frame => layout.slot_center(load.slot_of(frame))) }

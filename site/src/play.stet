@@ -14,10 +14,10 @@ import ./sound
 live saved_sitting = storage.slot<Sitting?>("sitting", none)
 live saved_shelf = storage.slot("shelf", Shelf.empty())
 
-var current = open_session()
+pub var current = open_session()
 
 // How long the drum has been spinning.
-var seconds = 0.0
+pub var seconds = 0.0
 
 // Jars are saved as their run starts, but aren't shown until it stops.
 var shelf_before_run: Shelf? = none
@@ -25,7 +25,6 @@ var shelf_before_run: Shelf? = none
 pub live game = @current.game
 pub live notes = @current.notes
 pub live spin = @current.spin(@seconds)
-pub live revealed = @current.revealed()
 pub live can_move = @current.can_move()
 pub live can_run = @current.can_run()
 pub live has_work_to_lose = @current.has_work_to_lose()

@@ -1,10 +1,12 @@
 // All that one picture shows. The canvas is painted again only when this changes.
-import ./drum { Frame }
+import ./drum { Frame, Load, Slot }
 import ./game { Game }
+import ./glide { Glide }
 import ./motion { Pose, Spin }
 import ./notes { Notes }
-import ./pull { Weight }
+import ./pull { Weight, Weights }
 import ./reading
+import ./session { Session }
 import ./vector { Vector }
 
 // After a full-speed run, `spin` stays at its last moment.
@@ -38,6 +40,56 @@ pub data Chart {
 // `drawn` is how much of the loop the pen has been round, from 0 to 1. The full-speed run has no
 // number.
 pub data Trace { number: Int?, tip: Vector, drawn: F64 = 1.0 }
+
+// `lifted` and `target` are the slots that the hand is at, and `is_calm` asks for less motion.
+pub fn Scene.new(
+  session: Session,
+  seconds: F64,
+  glide: Glide,
+  lifted: Slot?,
+  target: Slot?,
+  is_calm: Bool,
+) -> Scene {
+  spin = session.spin(seconds) else motion.finale(session.game)
+  Scene {
+    spin,
+    pose: pose_in(spin, is_calm),
+    frames: shown_frames(
+      session.game.load,
+      session.notes,
+      session.revealed(),
+      glide,
+      lifted,
+      target,
+    ),
+    chart: chart_for(session.game, session.notes, spin),
+  }
+}
+
+fn pose_in(spin: Spin?, is_calm: Bool) -> Pose {
+  running = spin else return Pose {}
+  if is_calm { running.calm_pose() } else { running.pose() }
+}
+
+fn shown_frames(
+  load: Load,
+  notes: Notes,
+  revealed: Weights?,
+  glide: Glide,
+  lifted: Slot?,
+  target: Slot?,
+) -> List<ShownFrame> {
+  Frame.all.map(frame => {
+    slot = load.slot_of(frame)
+    ShownFrame {
+      frame,
+      position: glide.position(frame),
+      stance: if lifted == slot { :lifted } else if target == slot { :target } else { :resting },
+      guess: notes.guess(frame),
+      weight: revealed?.of(frame),
+    }
+  })
+}
 
 // More loops than this would be a tangle.
 const recent_loops = 5

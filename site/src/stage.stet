@@ -1,13 +1,11 @@
 // The canvas, and the loop that keeps it painted.
 import browser
-import ./drum { Frame }
 import ./glide { Glide }
 import ./hand
-import ./motion { Pose, Spin }
 import ./paint/floor { Floor }
 import ./paint/picture
 import ./play
-import ./scene { Scene, ShownFrame, Stance }
+import ./scene { Scene }
 import ./slots { SlotButtons }
 import ./vector { Vector }
 
@@ -23,30 +21,8 @@ pub view Stage() {
 }
 
 fn current_scene(glide: Glide) -> Scene {
-  frames = Frame.all.map(frame => ShownFrame {
-    frame,
-    position: glide.position(frame),
-    stance: stance_of(frame),
-    guess: play.notes.guess(frame),
-    weight: play.revealed?.of(frame),
-  })
-
-  spin = play.spin else motion.finale(play.game)
-  Scene { spin, pose: pose_in(spin), frames, chart: scene.chart_for(play.game, play.notes, spin) }
-}
-
-fn pose_in(spin: Spin?) -> Pose {
-  running = spin else return Pose {}
-  if Window.matches_media("(prefers-reduced-motion: reduce)") {
-    running.calm_pose()
-  } else {
-    running.pose()
-  }
-}
-
-fn stance_of(frame: Frame) -> Stance {
-  slot = play.game.load.slot_of(frame)
-  if hand.lifted == slot { :lifted } else if hand.target == slot { :target } else { :resting }
+  is_calm = Window.matches_media("(prefers-reduced-motion: reduce)")
+  Scene(play.current, play.seconds, glide, hand.lifted, hand.target, is_calm)
 }
 
 fn keep_painted(canvas: HTMLCanvasElement) {

@@ -1,0 +1,43 @@
+// The frames look alike: until a full-speed run, only the trials tell anything of their weights.
+import ./advice
+import ./drum { Slot }
+import ./game { Game }
+import ./glide { Glide }
+import ./pull { Pull }
+import ./scene { Scene }
+import ./session { Session }
+
+// The player has made the same moves in both, and has felt the same pulls. The deals may differ.
+spec fn have_same_history(one: Session, other: Session) -> Bool {
+  one.game.batch == other.game.batch
+    and identical(one.game.load, other.game.load)
+    and identical(one.game.trials, other.game.trials)
+    and identical(one.notes, other.notes)
+    and one.is_spinning() == other.is_spinning()
+    and (not one.is_spinning() or real_pull(one.game) == real_pull(other.game))
+}
+
+spec fn real_pull(game: Game) -> Pull { game.hidden_deal().weights.pull(game.load) }
+
+spec fn is_covered(session: Session) -> Bool { not session.sitting().game.is_over() }
+
+pub proof fn canvas_hides_the_deal(
+  one: Session,
+  other: Session,
+  seconds: F64,
+  glide: Glide,
+  lifted: Slot?,
+  target: Slot?,
+  is_calm: Bool,
+) {
+  require have_same_history(one, other), is_covered(one), is_covered(other)
+  claim identical(
+    Scene(one, seconds, glide, lifted, target, is_calm),
+    Scene(other, seconds, glide, lifted, target, is_calm),
+  )
+}
+
+pub proof fn advice_hides_the_deal(one: Session, other: Session) {
+  require have_same_history(one, other), is_covered(one), is_covered(other)
+  claim advice.advice_for(one.game, one.notes) == advice.advice_for(other.game, other.notes)
+}

@@ -110,8 +110,8 @@ fn direction(trial: Trial) -> Text {
 
 const rounding = 0.000001
 
-// Two well-chosen trials link every frame to every other, so a careful reader needs no more. Any
-// two sets of weights that agree on both differ by the same amount in every frame.
+// Two well-chosen trials link every frame to every other. Any two sets of weights that give the
+// same exact pulls in both differ by the same amount in every frame. par.stet builds on this.
 pub proof fn two_trials_are_enough(real: Weights, guessed: Weights, second: Load) {
   require second.frames == [Frame.a, Frame.b, Frame.c, Frame.d, Frame.f, Frame.g, Frame.h, Frame.e]
   require real.pull(Load.alphabetical()) == guessed.pull(Load.alphabetical())

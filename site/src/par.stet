@@ -1,0 +1,49 @@
+// A way to earn three jars from any deal, with no luck. Nothing on the page calls this.
+import ./batch { Batch }
+import ./deal { Seed }
+import ./drum { Load }
+import ./game { Game }
+import ./notes { Notes }
+import ./reading
+import ./session { Session }
+import ./sitting { Sitting }
+
+// E, F, G and H each move back a slot among themselves, so they face other frames.
+fn second_load() -> Load {
+  Load.alphabetical().swapped(4, 5).swapped(5, 6).swapped(6, 7)
+}
+
+// Spin the first load and the second. Then any notes that the log says fit both trials, and any
+// load that they say will balance, win three jars.
+pub fn notes_that_fit_win(batch: Batch, seed: Seed, notes: Notes, last_load: Load) -> Bool {
+  claim result
+
+  var session = Session(Sitting(batch, seed))
+  session.trial_spin()
+  session.settle()
+  session.rearrange(second_load())
+  session.trial_spin()
+  session.settle()
+
+  trials = copy session.game.trials
+  if trials.size != 2 { return false }
+  if not notes.fit(trials[0]) or not notes.fit(trials[1]) { return true }
+  if not notes.predict(last_load).is_balanced() { return true }
+  proof reading.two_trials_are_enough(
+    session.game.hidden_deal().weights,
+    notes.weights(),
+    second_load(),
+  )
+
+  session.rearrange(last_load)
+  session.run_at_full_speed()
+  session.settle()
+  session.game.jars() == 3
+}
+
+// There are always such notes and such a load, since the real weights and the solution will do.
+pub proof fn right_notes_fit(game: Game, notes: Notes) {
+  require notes.weights() == game.hidden_deal().weights
+  claim every trial in game.trials { notes.fit(trial) }
+  claim notes.predict(game.hidden_deal().solution).is_balanced()
+}

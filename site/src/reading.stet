@@ -63,8 +63,6 @@ fn single_swap(before: Load, after: Load) -> (Slot, Slot)? {
 // Compares a trial with the latest one before it that's a single swap away, and gives that one's
 // place in the list too.
 pub fn latest_comparison(trials: [Trial], index: Int) -> (Int, Comparison)? {
-  require index < trials.size
-
   claim if result is some((earlier, found)) {
     0 <= earlier < index and compare(trials[earlier], trials[index]) == found
   }

@@ -10,30 +10,56 @@ A puzzle in a web page. An extractor spins eight covered frames that look alike 
 
 It's written in Stet, whose pages are experimental. It has been tried only in Chromium, and needs Node 22.15 or later to build.
 
-    stet run --watch    # serves it at http://127.0.0.1:8080
-    stet prove          # proves the claims
-    stet test           # runs the tests, many of them in Chromium
-    stet release        # writes the site to site/dist
+    stet run --watch       # serves it at http://127.0.0.1:8080
+    stet prove             # proves the claims
+    stet test --scripts    # runs the tests, many of them in Chromium
+    stet release           # writes the site to site/dist
 
 ## The rules that it keeps
 
-These are proved, for every deal and every order of moves.
+### Proved
 
-- Each frame is in exactly one slot (`drum.stet`).
-- Each frame weighs a whole number of kilograms, and no swap or spin changes that. So a trial removes no honey, and every trial in the log stays true (`game.stet`).
-- A trial's pull is the sum of all eight frames' pulls. It's worked out exactly, with no rounding, and is zero just when every frame is opposite one of the same weight (`pull.stet`).
-- Every deal has an arrangement that balances, and doesn't start in one (`deal.stet`).
-- A full-speed run wins if the drum is balanced, and loses if it isn't (`game.stet`).
-- When two frames are compared from a single swap, the difference is the real one (`reading.stet`). That every single swap is noticed, and the sentence that reports it, are only tested.
-- Two well-chosen trials fix the difference between any two frames, so par can always be reached by reasoning (`reading.stet`).
-- Recording a score never lowers the best for any batch (`shelf.stet`).
+These hold for every deal and every order of moves. Each says where its proof stops.
 
-These are only tested.
+**The frames and the pull**
 
-- Dealing comes to an end, and gives the weights that the batch announces.
-- Turning an exact pull into the loop's length, its direction and its words. No wobble is so small that it reads as zero.
-- How many jars a number of trials earns, and whether the notes fit a trial.
-- All that the page shows and does: the canvas, dragging, the keys, links and saving. The tests read the canvas by its pixels, so the words and numbers painted on it have only been checked by eye.
+- Each frame is in exactly one slot. A swap trades two frames and leaves the other six (`drum`, `game`).
+- Each frame weighs a whole number of kilograms, and no swap, spin or note changes that. So a trial removes no honey, and every trial in the log stays true (`game`, `session`).
+- A trial's pull is the sum of all eight frames' pulls. It's worked out exactly, with no rounding, and is zero just when every frame is opposite one of the same weight (`pull`).
+- **The frames look alike.** Until full speed, two deals of a batch with the same load, trials and notes give the same advice, and the same scene to paint, even in the middle of a spin (`look_alike`). Painting that scene is only tested, and so are the notebook, the log and the labels for screen readers.
+
+**The deal**
+
+- Every deal has an arrangement that balances. A new game doesn't start in one, and has no trials (`deal`, `game`).
+- A deal has the weights that its batch lists, and wildflower's lightest is 1 kg. Lavender, chestnut and wildflower never start one swap from balance (`deal`). That the riddles' words match those lists was checked by eye.
+- A link's batch and number read back as they were written, and open the game with that batch and number (`sitting`). Which weights those give is only tested.
+
+**Playing**
+
+- Frames can't be moved during a spin. A trial counts from when it starts, a repeat isn't counted, and no move takes one back (`session`).
+- There's one full-speed run, and only after a trial. It wins if the drum is balanced, and loses if it isn't (`session`, `game`).
+- A load that wobbled in a trial goes to full speed only after the player has confirmed a dialog (`app`).
+- A win earns the jars that are given below. Only a won game adds to the shelf, and recording one never lowers the best for any batch (`game`, `shelf`).
+
+**Reasoning**
+
+- When two trials are a single swap apart, the two frames that moved are compared, and the difference is the real one (`reading`).
+- Notes fit a trial just when each opposite pair differs on paper by as much as it did in the drum (`notes`).
+- Par can be reached in every batch with no luck. After trials of ABCDEFGH and ABCDFGHE, any notes that fit both, and any load that they say will balance, win three jars. The real weights are always such notes (`par`). That relies on the notebook's exact verdict, and says nothing of how hard the notes are to find.
+
+The proofs of moves are about `Session`, which holds the page's game. The compiler checks that no handler makes a deal or a spin in another way, and that only the batch picker and a finished game's buttons deal again (`app`). Nothing but the tests shows that each control calls the right move, that `play` never puts back an older session or shelf, or that the game is saved. A claim says nothing of a call that panics, and the one about the dialog rests on Stet's experimental model of a page.
+
+### Checked as the page runs
+
+A saved game is dropped if its frames, its trials or its ending don't agree with its weights, or if those can't balance. It isn't checked against its deal's number, so a game that was edited by hand can have other weights than its link gives.
+
+### Only tested
+
+- **A link keeps giving the same deal,** and dealing comes to an end. test/every_deal.stet makes all five million deals and compares them with fixed fingerprints. A deal of each batch is checked in the browser too.
+- Turning an exact pull into the loop and into words. The words are tested for every possible pull, and no wobble is so small that it reads as zero.
+- The words are rounded, so different pulls can read the same. Even so, the words of those two trials single out the weights in the first four batches. Wildflower can need a third trial, of ABCDGHEF, which is within its par. That's tested for all the weights that each riddle allows.
+- Two deals whose trials agree show the same text and labels, and the same colors at 48 points of the canvas, until full speed.
+- All else that the page shows and does: the canvas, dragging, the keys, links, saving, and asking before trials are thrown away. The tests read the canvas by its pixels, so the words and numbers painted on it have only been checked by eye.
 
 The sounds are played during the tests, but nobody has listened to them.
 
@@ -42,16 +68,17 @@ The sounds are played during the tests, but nobody has listened to them.
 - Trials are unlimited. Spinning a load that's already in the log isn't counted again.
 - Full speed needs one trial first, and ends the deal either way. The page asks before it runs a load that's known to wobble.
 - A win within par earns three jars, within three more trials two, and after that one.
-- A spin's outcome is saved when it starts, so a reload can't take it back.
+- A spin's outcome and any jars are saved when it starts, so neither a reload nor a link can lose the jars, and a reload can't take the spin back.
 - The browser keeps the best scores and one game, which is the one last played in any tab. Opening a link to another deal replaces that game. Its weights are kept there too, so nothing stops a determined player from looking.
 
 ## The code
 
-It's all in site/src.
+The page is all in site/src.
 
 | Part | Files |
 |-|-|
-| The rules, with no vars or views | `drum`, `pull`, `batch`, `deal`, `game`, `reading`, `notes`, `shelf`, `sitting` |
+| The rules, with no vars or views | `drum`, `pull`, `batch`, `deal`, `game`, `reading`, `notes`, `shelf`, `sitting`, `session` |
+| Proofs that the page doesn't run | `look_alike`, `par` |
 | What to show, as plain functions | `advice`, `scene`, `motion`, `glide`, `wobble`, `layout`, `colors`, `vector` |
 | The state and the input | `play`, `hand`, `keys`, `sound` |
 | The views | `app`, `stage`, `slots`, `controls`, `notebook`, `trial_log`, `dial`, `batch_picker`, `jars`, `help` |

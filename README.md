@@ -58,7 +58,7 @@ A saved game is dropped if its frames, its trials or its ending don't agree with
 - **A link keeps giving the same deal,** and dealing comes to an end. test/every_deal.stet makes all five million deals and compares them with fixed fingerprints. A deal of each batch is checked in the browser too.
 - Turning an exact pull into the loop and into words. The words are tested for every possible pull, and no wobble is so small that it reads as zero.
 - The words are rounded, so different pulls can read the same. Even so, the words of those two trials single out the weights in the first four batches. Wildflower can need a third trial, of ABCDGHEF, which is within its par. That's tested for all the weights that each riddle allows.
-- Two deals whose trials agree show the same text and labels, and the same colors at 48 points of the canvas, until full speed.
+- Five sample pairs of deals whose trials agree show the same text and labels, and the same colors at 48 points of the canvas, until full speed.
 - All else that the page shows and does: the canvas, dragging, the keys, links, saving, and asking before trials are thrown away. The tests read the canvas by its pixels, so the words and numbers painted on it have only been checked by eye.
 
 The sounds are played during the tests, but nobody has listened to them.

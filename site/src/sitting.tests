@@ -89,6 +89,29 @@ test "a link is followed once, and not again at each reload" with test_tabs {
   expect tab.is_visible("Linden honey")
 }
 
+test "a link to another deal asks before it throws trials away" with test_tabs {
+  tab = open_deal("chestnut", 7)
+  trial(tab)
+  tab.click("A weighs 3 kg")
+  tab.visit("/?batch=clover&deal=7")
+  expect tab.is_visible("Leave these frames?")
+  tab.click("Keep playing")
+  tab.reload()
+  expect not tab.is_visible("Leave these frames?")
+  expect tab.is_visible("Chestnut honey") and tab.is_visible("1 trial · par 3")
+  expect tab.attribute("A weighs 3 kg", "aria-pressed") == "true"
+
+  // A link to the same deal has nothing to ask.
+  tab.visit("/?batch=chestnut&deal=7")
+  expect not tab.is_visible("Leave these frames?") and tab.is_visible("1 trial · par 3")
+
+  tab.visit("/?batch=clover&deal=7")
+  tab.click("Deal clover")
+  tab.click("Copy a link to this deal")
+  expect (tab.copied() else "").ends_with("?batch=clover&deal=7")
+  expect tab.is_visible("0 trials · par 2")
+}
+
 test "a saved win that never reached the shelf is put there" with test_tabs {
   var sitting = Sitting(:clover, 7)
   _ = sitting.game.trial_spin()

@@ -38,6 +38,13 @@ claim never uses Session.run_at_full_speed except [play.run_at_full_speed]
 // Only the batch picker and a finished game's buttons make a new deal.
 claim never uses Session.start except [batch_picker.ask_to_start, controls.NextButtons]
 
+// The page asks before it throws away an unfinished game's trials, even one that's spinning.
+claim before Session.start(session) {
+  dialog.confirm returned true
+    or session.sitting().game.stage != :testing
+    or session.sitting().game.trials.is_empty()
+}
+
 // The page asks before it runs a load that's known to wobble.
 claim before Session.run_at_full_speed(session) {
   dialog.confirm returned true

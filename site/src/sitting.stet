@@ -29,8 +29,11 @@ pub proof fn link_reads_back(link: Link) {
 
 // A link to the deal that's already being played carries on with it.
 pub fn resume(saved: Sitting?, link: Link?) -> Sitting? {
-  claim if link is none { result == saved }
-  claim if link is some(named) {
+  // No address costs the player the trials of a game that isn't finished.
+  spec is_under_way =
+    saved is some(kept) and kept.game.stage == :testing and kept.game.trials.size > 0
+  claim if link is none or is_under_way { result == saved }
+  claim if link is some(named) and not is_under_way {
     result is some(opened) and opened.game.batch == named.batch and opened.game.seed == named.seed
   }
 

@@ -35,8 +35,12 @@ claim never uses Game.run_at_full_speed except [Session.run_at_full_speed]
 claim never uses Session.trial_spin except [play.trial_spin]
 claim never uses Session.run_at_full_speed except [play.run_at_full_speed]
 
-// Only the batch picker and a finished game's buttons make a new deal.
-claim never uses Session.start except [batch_picker.ask_to_start, controls.NextButtons]
+// Only the batch picker, a finished game's buttons and a link make a new deal.
+claim never uses Session.start except [
+  batch_picker.BatchPicker,
+  controls.NextButtons,
+  play.finish_opening,
+]
 
 // The page asks before it throws away an unfinished game's trials, even one that's spinning.
 claim before Session.start(session) {

@@ -60,6 +60,7 @@ test "two tabs that win at the same time both keep their jars" {
 
   // In linden's deal 7, C, E, F and H weigh 3 kg.
   other = open_deal("linden", 7)
+  other.click("Deal linden")
   trial(other)
   swap(other, "B", "C")
   swap(other, "D", "E")

@@ -53,10 +53,10 @@ view NextButtons() {
   live batch = play.game.batch
 
   if play.game.stage == :harvested and @batch.next() is some(next) {
-    <button class="green" on.click={play.start(@batch)}>"Deal again"</button>
-    <button class="golden" autofocus on.click={play.start(next)}>"On to {next.name}"</button>
+    <button class="green" on.click={play.ask_to_start(@batch)}>"Deal again"</button>
+    <button class="golden" autofocus on.click={play.ask_to_start(next)}>"On to {next.name}"</button>
   } else {
-    <button class="golden" autofocus on.click={play.start(@batch)}>"Try a new deal"</button>
+    <button class="golden" autofocus on.click={play.ask_to_start(@batch)}>"Try a new deal"</button>
   }
 }
 

@@ -51,6 +51,8 @@ pub spec fn Game.hidden_deal(self) -> Deal { @deal }
 
 pub fn Game.is_over(self) -> Bool { @stage != :testing }
 
+pub fn Game.has_work_to_lose(self) -> Bool { not @is_over() and not @trials.is_empty() }
+
 pub fn Game.revealed(self) -> Deal? {
   claim result == if @stage == :testing { none } else { some(@deal) }
 

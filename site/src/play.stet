@@ -1,8 +1,9 @@
 // The session that's being played, with its clock, its sounds and its saving.
 import router
 import storage
+import widgets/dialog
 import ./batch { Batch }
-import ./deal { seed_count }
+import ./deal { Seed, seed_count }
 import ./drum { Frame, Load, Slot }
 import ./game { Game }
 import ./pull { Weight }
@@ -27,12 +28,13 @@ pub live notes = @current.notes
 pub live spin = @current.spin(@seconds)
 pub live can_move = @current.can_move()
 pub live can_run = @current.can_run()
-pub live has_work_to_lose = @current.has_work_to_lose()
 pub live shelf = @shelf_before_run else @saved_shelf.value
 live to_save = @current.sitting()
 
+fn link_in_address() -> Link? { Link.read(router.query("batch"), router.query("deal")) }
+
 fn open_session() -> Session {
-  link = Link.read(router.query("batch"), router.query("deal"))
+  link = link_in_address()
   Session(
     sitting.resume(@saved_sitting.value, link) else Sitting(:clover, Random.below(seed_count))
   )
@@ -41,6 +43,10 @@ fn open_session() -> Session {
 task finish_opening {
   // An earlier version of the page may have been closed before it shelved a win.
   shelve(@game)
+
+  if link_in_address() is some(link) and not link.names(@game) {
+    ask_to_start(link.batch, seed: link.seed)
+  }
 
   // If the link stayed in the address, a reload would go back to its deal.
   if router.query("deal") is not none { router.replace("?") }
@@ -52,11 +58,23 @@ task save {
   @saved_sitting.set(@to_save)
 }
 
-pub fn start(batch: Batch) {
-  play_out.stop()
-  sound.hush()
-  settle()
-  @current.start(batch, Random.below(seed_count))
+// With no seed, the deal is picked at random.
+pub action ask_to_start(batch: Batch, seed: Seed? = none) {
+  skip if running
+
+  if @current.has_work_to_lose() {
+    which = if seed is none { "a new" } else { "the link's" }
+    is_sure = await dialog.confirm(
+      "Leave these frames?",
+      detail: "You'll get {which} deal of {batch.name}, and this one's trials and notes will go.",
+      accept: "Deal {batch.name}",
+      decline: "Keep playing",
+    )
+    if not is_sure { return }
+  }
+
+  @current.start(batch, seed else Random.below(seed_count))
+  cut_spin_short()
 }
 
 pub fn swap(first: Slot, second: Slot) {
@@ -100,6 +118,12 @@ action play_out() {
     last_frame = now
   }
 
+  settle()
+}
+
+fn cut_spin_short() {
+  play_out.stop()
+  sound.hush()
   settle()
 }
 

@@ -51,9 +51,7 @@ pub fn Session.can_move(self) -> Bool { not @is_spinning() and not @game.is_over
 // Without a trial, a run could only be a blind guess.
 pub fn Session.can_run(self) -> Bool { @can_move() and not @game.trials.is_empty() }
 
-pub fn Session.has_work_to_lose(self) -> Bool {
-  not @latest().is_over() and not @latest().trials.is_empty()
-}
+pub fn Session.has_work_to_lose(self) -> Bool { @latest().has_work_to_lose() }
 
 // The game as it will be once the drum has stopped.
 fn Session.latest(self) -> Game { @running?.outcome else @game }

@@ -22,12 +22,15 @@ pub fn Link.read(batch: Str?, deal: Str?) -> Link? {
 
 pub fn Link.query(self) -> Text { "?batch={@batch.name}&deal={@seed}" }
 
+pub fn Link.names(self, game: Game) -> Bool { game.batch == @batch and game.seed == @seed }
+
 pub proof fn link_reads_back(link: Link) {
   claim link.query() == "?batch={link.batch.name}&deal={link.seed}"
   claim Link.read(link.batch.name, "{link.seed}") == link
 }
 
-// A link to the deal that's already being played carries on with it.
+// A link to the deal that's already being played carries on with it. So does any other link, if
+// there are trials to lose, since the page has to ask first.
 pub fn resume(saved: Sitting?, link: Link?) -> Sitting? {
   // No address costs the player the trials of a game that isn't finished.
   spec is_under_way =
@@ -38,7 +41,7 @@ pub fn resume(saved: Sitting?, link: Link?) -> Sitting? {
   }
 
   wanted = link else return saved
-  if saved is some(left) and left.game.batch == wanted.batch and left.game.seed == wanted.seed {
+  if saved is some(left) and (wanted.names(left.game) or left.game.has_work_to_lose()) {
     return left
   }
 

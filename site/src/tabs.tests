@@ -1,6 +1,11 @@
 // The game in several tabs of one browser.
+import random { Rng }
 import test_tabs { BrowserTab, css, open_tab, wait }
+import ./batch { Batch }
+import ./drum { Frame }
 import ./player { advice_of, full_speed, letters, open_deal, swap, trial }
+import ./session { Session }
+import ./sitting { Sitting }
 
 with test_tabs
 
@@ -32,4 +37,78 @@ test "a second tab doesn't give a second full-speed run" {
   full_speed(tab)
   expect advice_of(other)[0] == "It walked off!"
   expect tab.is_visible("Try a new deal") and other.is_visible("Try a new deal")
+}
+
+type Move = swap(Frame, Frame) | note(Frame) | trial | full_speed | reload | link(is_sure: Bool)
+
+fn draw_move(edit rng: Rng) -> Move {
+  (one, other) = (Frame.all[rng.below(8)], Frame.all[rng.below(8)])
+  match rng.below(10) {
+    0..=2 => :swap(one, other)
+    3 => :note(one)
+    4 | 5 => :trial
+    6 => :full_speed
+    7 => :reload
+    else => :link(rng.below(2) == 0)
+  }
+}
+
+// Makes the move in a tab, and in a session that no tab or reload can touch.
+fn make(move: Move, tab: BrowserTab, edit model: Session) {
+  match move {
+    :swap(one, other) => {
+      for shown in [one, other] { tab.press(shown.name) }
+      model.swap(model.game.load.slot_of(one), model.game.load.slot_of(other))
+    }
+    :note(marked) => {
+      tab.click("{marked.letter} weighs 3 kg")
+      model.pencil_in(marked, 3)
+    }
+    :trial => {
+      tab.press("s")
+      wait(3.5s)
+      model.trial_spin()
+    }
+    :full_speed => if model.can_run() {
+      tab.click("Full speed")
+      if model.game.wobbled_in() is not none { tab.click("Run it anyway") }
+      tab.reload()
+      model.run_at_full_speed()
+    }
+    :reload => tab.reload()
+    :link(is_sure) => {
+      batch = if model.game.batch == :clover { Batch.linden } else { Batch.clover }
+      tab.visit("/?batch={batch.name}&deal=7")
+      asks = model.has_work_to_lose()
+      if asks {
+        tab.click(if is_sure { "Deal {batch.name}" } else { "Keep playing" })
+      }
+
+      if is_sure or not asks { model.start(batch, 7) }
+    }
+  }
+
+  model.settle()
+}
+
+fn expect_shows(tab: BrowserTab, model: Session) {
+  expect tab.texts(css(".batch h2")) == ["{model.game.batch.title} honey"]
+  expect letters(tab) == model.game.load.letters()
+  expect tab.texts(css(".log text")).join("")
+    == model.game.trials.reversed().map(logged => logged.load.letters()).join("")
+  expect tab.count(css(".cell[aria-pressed=true]")) == model.notes.count(3)
+  expect tab.is_visible("Trial spin") == not model.game.is_over()
+}
+
+// Tabs are too slow to open for hundreds of generated games, so this plays a few long ones.
+test "whichever tab a move is made in, both show the one game" {
+  set_time_limit(120s)
+  var rng = random.new(each(1, 2, 3))
+  tabs = [open_deal("clover", 7), open_again()]
+  var model = Session(Sitting(:clover, 7))
+  for _ in 0..30 {
+    move = draw_move(edit rng)
+    make(move, tabs[rng.below(2)], edit model)
+    for tab in tabs { expect_shows(tab, model) }
+  }
 }

@@ -69,7 +69,7 @@ The sounds are played during the tests, but nobody has listened to them.
 - Full speed needs one trial first, and ends the deal either way. The page asks before it runs a load that's known to wobble.
 - A win within par earns three jars, within three more trials two, and after that one.
 - A spin's outcome and any jars are saved when it starts, so neither a reload nor a link can lose the jars, and a reload can't take the spin back.
-- The browser keeps the best scores and one game, which is the one last played in any tab. A link to another deal replaces that game, and the page asks first if it's unfinished and has trials. Its weights are kept there too, so nothing stops a determined player from looking.
+- The browser keeps the best scores and one game, which every open tab follows. A link to another deal replaces that game, and the page asks first if it's unfinished and has trials. Its weights are kept there too, so nothing stops a determined player from looking.
 
 ## The code
 

@@ -25,7 +25,7 @@ import ./trial_log { TrialLog }
 const config = site.Config { base: "./" }
 
 // Every handler has to go through the session, whose claims say what a move may do.
-claim never uses Session.new except [play.open_session, Session.start]
+claim never uses Session.new except [play.open_session, play.catch_up, Session.start]
 claim never uses Game.new except [play.open_session, Session.start]
 claim never uses Deal.new except [Game.new]
 
@@ -35,11 +35,13 @@ claim never uses Game.run_at_full_speed except [Session.run_at_full_speed]
 claim never uses Session.trial_spin except [play.trial_spin]
 claim never uses Session.run_at_full_speed except [play.run_at_full_speed]
 
-// Only the batch picker, a finished game's buttons and a link make a new deal.
+// Only the batch picker, a finished game's buttons and a link make a new deal. catch_up is listed
+// because it stops the action that asks.
 claim never uses Session.start except [
   batch_picker.BatchPicker,
   controls.NextButtons,
   play.finish_opening,
+  play.catch_up,
 ]
 
 // The page asks before it throws away an unfinished game's trials, even one that's spinning.

@@ -55,16 +55,15 @@ test "a drum that walks off puts nothing on the shelf, even after a balanced tri
   expect tab.is_visible("Clover, best 0 of 3 jars")
 }
 
-test "two tabs that win at the same time both keep their jars" {
+test "a golden run that another tab cuts short keeps its jars, and so does that tab's win" {
   tab = ready_to_win()
+  tab.click("Full speed")
 
   // In linden's deal 7, C, E, F and H weigh 3 kg.
   other = open_deal("linden", 7)
-  other.click("Deal linden")
   trial(other)
   swap(other, "B", "C")
   swap(other, "D", "E")
-  tab.click("Full speed")
   full_speed(other)
   for either in [tab, other] {
     expect either.is_visible("Clover, best 3 of 3 jars")

@@ -60,6 +60,13 @@ view NextButtons() {
   }
 }
 
+// Another tab can move the frames while the question is open.
+task drop_question_when_the_drum_changes {
+  restart on play.game
+
+  ask_to_run.stop()
+}
+
 action ask_to_run() {
   skip if running
 

@@ -12,7 +12,7 @@ import ./shelf { Shelf }
 import ./sitting { Link, Sitting }
 import ./sound
 
-live saved_sitting = storage.slot<Sitting?>("sitting", none)
+live saved_sitting = storage.slot<Sitting?>("sitting", none, on.outside_change: catch_up())
 live saved_shelf = storage.slot("shelf", Shelf.empty())
 
 pub var current = open_session()
@@ -55,7 +55,19 @@ task finish_opening {
 task save {
   restart on @to_save
 
-  @saved_sitting.set(@to_save)
+  // Saving what another tab has just sent could overwrite that tab's next move.
+  if @saved_sitting.value != @to_save { @saved_sitting.set(@to_save) }
+}
+
+// The browser keeps one game, so every tab follows it. A stale tab's next move would erase it.
+fn catch_up() {
+  newer = @saved_sitting.value else return
+  if newer == @to_save { return }
+  @current = Session(newer)
+  cut_spin_short()
+
+  // A question that's open was about the game as it used to be.
+  ask_to_start.stop()
 }
 
 // With no seed, the deal is picked at random.

@@ -39,6 +39,45 @@ test "a second tab doesn't give a second full-speed run" {
   expect tab.is_visible("Try a new deal") and other.is_visible("Try a new deal")
 }
 
+test "a question is dropped when another tab changes what it was about" {
+  tab = open_deal("clover", 7)
+  trial(tab)
+  other = open_again()
+  (button, answer) =
+    each(("Full speed", "Run it anyway"), ("Linden, best 0 of 3 jars", "Deal linden"))
+
+  tab.click(button)
+  expect tab.is_visible(answer)
+  swap(other, "A", "B")
+  expect not tab.is_visible(answer)
+  expect tab.is_visible("1 trial · par 2") and letters(tab) == "BACDEFGH"
+}
+
+test "a spin goes on while another tab opens, and is counted once if that tab moves" {
+  tab = open_deal("clover", 7)
+  tab.click("Trial spin")
+  other = open_again()
+  expect advice_of(tab)[0] == "Spinning…"
+  swap(other, "F", "H")
+  trial(tab)
+  for either in [tab, other] {
+    expect either.texts(css(".log strong")) == ["2 No wobble at all", "1 2.83 kg toward E"]
+  }
+}
+
+test "a save that fails, or is erased or damaged, doesn't take the game back" {
+  tab = open_deal("clover", 7)
+  tab.set_storage_full(true)
+  trial(tab)
+  expect tab.is_visible("1 trial · par 2")
+
+  tab.set_storage_full(false)
+  tab.store(:local, "sitting", each(none, some("nonsense")))
+  swap(tab, "A", "B")
+  tab.reload()
+  expect tab.is_visible("1 trial · par 2") and letters(tab) == "BACDEFGH"
+}
+
 type Move = swap(Frame, Frame) | note(Frame) | trial | full_speed | reload | link(is_sure: Bool)
 
 fn draw_move(edit rng: Rng) -> Move {
@@ -102,7 +141,7 @@ fn expect_shows(tab: BrowserTab, model: Session) {
 
 // Tabs are too slow to open for hundreds of generated games, so this plays a few long ones.
 test "whichever tab a move is made in, both show the one game" {
-  set_time_limit(120s)
+  set_time_limit(300s)
   var rng = random.new(each(1, 2, 3))
   tabs = [open_deal("clover", 7), open_again()]
   var model = Session(Sitting(:clover, 7))

@@ -30,3 +30,17 @@ test "an earlier load can be put back, without another spin" {
   expect advice_of(tab)[0] == "4.43 kg toward H, leaning to G"
   expect tab.is_visible("In the drum") and tab.is_visible("1 trial · par 3")
 }
+
+test "a trial that's one swap from two others gives both comparisons" {
+  tab = open_deal("chestnut", 7)
+  trial(tab)
+  swap(tab, "A", "B")
+  swap(tab, "D", "G")
+  trial(tab)
+  tab.click("Load trial 1 again")
+  swap(tab, "A", "B")
+  trial(tab)
+  expect tab.texts(css(".comparison")) == ["G is 3 kg heavier than D.", "A is 1 kg heavier than B."]
+  expect advice_of(tab)[1]
+    == "That's one swap from each of 2 trials. G is 3 kg heavier than D. A is 1 kg heavier than B."
+}

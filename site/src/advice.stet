@@ -50,7 +50,7 @@ fn next_step(game: Game, index: Int) -> Text {
     return "The drum is balanced. Take it up to full speed!"
   }
 
-  if reading.latest_comparison(game.trials, index) is some((earlier, comparison)) {
+  if reading.comparisons(game.trials, index).first() is some((earlier, comparison)) {
     return "That's one swap from trial {earlier + 1}, and the change shows that {comparison.sentence()}"
   }
 

@@ -60,22 +60,23 @@ fn single_swap(before: Load, after: Load) -> (Slot, Slot)? {
   if before.swapped(from, to) == after { (from, to) } else { none }
 }
 
-// Compares a trial with the latest one before it that's a single swap away, and gives that one's
-// place in the list too.
-pub fn latest_comparison(trials: [Trial], index: Int) -> (Int, Comparison)? {
-  claim if result is some((earlier, found)) {
+// Compares a trial with each one before it that's a single swap away, from the latest, and gives
+// that one's place in the list too.
+pub fn comparisons(trials: [Trial], index: Int) -> List<(Int, Comparison)> {
+  claim every (earlier, found) in result {
     0 <= earlier < index and compare(trials[earlier], trials[index]) == found
   }
 
-  claim every passed in (result?.0 else -1) + 1..index {
-    compare(trials[passed], trials[index]) is none
+  // A trial that was spent on weighing two frames always gets its answer.
+  claim every earlier in 0..index {
+    if compare(trials[earlier], trials[index]) is some(found) { result.has((earlier, found)) }
   }
 
   for earlier in reverse 0..index {
-    if compare(trials[earlier], trials[index]) is some(found) { return (earlier, found) }
+    if compare(trials[earlier], trials[index]) is some(found) { return [(earlier, found)] }
   }
 
-  none
+  []
 }
 
 pub fn Comparison.sentence(self) -> Text {

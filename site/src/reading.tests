@@ -99,7 +99,7 @@ test "a trial is compared with the latest one that's a single swap away" {
   start = Load.alphabetical()
   loads = [start, swapped(start, 3, 7), swapped(start, 1, 2), swapped(swapped(start, 0, 4), 5, 6)]
   trials = loads.map(load => spin(weights, load))
-  readings = [0, 1, 2, 3].map(index => match latest_comparison(trials, index) {
+  readings = [0, 1, 2, 3].map(index => match comparisons(trials, index).first() {
     some((earlier, found)) => "{earlier}: {found.sentence()}"
     none => "nothing"
   })

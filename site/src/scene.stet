@@ -111,7 +111,7 @@ pub fn chart_for(game: Game, notes: Notes, spin: Spin?) -> Chart {
 }
 
 fn compared_trial(game: Game) -> Int? {
-  (earlier, _) = try reading.latest_comparison(game.trials, try game.current_trial())
+  (earlier, _) = try reading.comparisons(game.trials, try game.current_trial()).first()
   earlier
 }
 

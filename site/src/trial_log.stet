@@ -29,7 +29,7 @@ view Entry(index: Int, trial: Trial) {
     <Dial trial={trial} reach={scene.reach_for(play.game, none)} predicted={@predicted}/>
     <div class="findings">
       <strong><span class="ordinal">"{index + 1}"</span>" {reading.describe(trial)}"</strong>
-      if reading.latest_comparison(play.game.trials, index) is some((_, comparison)) {
+      for (earlier, comparison) in reading.comparisons(play.game.trials, index) key earlier {
         <p class="comparison">{comparison.sentence()}</p>
       }
       <div class="foot">

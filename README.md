@@ -43,7 +43,7 @@ These hold for every deal and every order of moves. Each says where its proof st
 
 **Reasoning**
 
-- When two trials are a single swap apart, the two frames that moved are compared, and the difference is the real one (`reading`).
+- Whenever two trials are a single swap apart, the two frames that moved are compared, and the difference is the real one (`reading`). Putting that into the log and the advice is only tested.
 - Notes fit a trial just when each opposite pair differs on paper by as much as it did in the drum (`notes`).
 - Par can be reached in every batch with no luck. After trials of ABCDEFGH and ABCDFGHE, any notes that fit both, and any load that they say will balance, win three jars. The real weights are always such notes (`par`). That relies on the notebook's exact verdict, and says nothing of how hard the notes are to find.
 

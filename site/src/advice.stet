@@ -50,11 +50,13 @@ fn next_step(game: Game, index: Int) -> Text {
     return "The drum is balanced. Take it up to full speed!"
   }
 
-  if reading.comparisons(game.trials, index).first() is some((earlier, comparison)) {
-    return "That's one swap from trial {earlier + 1}, and the change shows that {comparison.sentence()}"
+  compared = reading.comparisons(game.trials, index)
+  sentences = compared.map(((_, comparison)) => comparison.sentence()).join(" ")
+  match compared {
+    [] => "The loop points to the heavy side. Pick two frames, or drag one, to swap them."
+    [(earlier, _)] => "That's one swap from trial {earlier + 1}, and the change shows that {sentences}"
+    else => "That's one swap from each of {compared.size} trials. {sentences}"
   }
-
-  "The loop points to the heavy side. Pick two frames, or drag one, to swap them."
 }
 
 fn praise(game: Game, weights: Weights) -> Advice {

@@ -72,11 +72,15 @@ pub fn comparisons(trials: [Trial], index: Int) -> List<(Int, Comparison)> {
     if compare(trials[earlier], trials[index]) is some(found) { result.has((earlier, found)) }
   }
 
+  // The latest comes first, and none is given twice.
+  claim every i in 1..result.size { result[i - 1].0 > result[i].0 }
+
+  var all = List<(Int, Comparison)>()
   for earlier in reverse 0..index {
-    if compare(trials[earlier], trials[index]) is some(found) { return [(earlier, found)] }
+    if compare(trials[earlier], trials[index]) is some(found) { all.push((earlier, found)) }
   }
 
-  []
+  all
 }
 
 pub fn Comparison.sentence(self) -> Text {

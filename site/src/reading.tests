@@ -94,16 +94,26 @@ test "every single swap is read" (
   expect (found is none) == (from == to)
 }
 
-test "a trial is compared with the latest one that's a single swap away" {
+test "a trial is compared with each earlier one that's a single swap away" {
   weights = Weights { kilograms: [3, 2, 2, 1, 3, 1, 4, 4] }
   start = Load.alphabetical()
-  loads = [start, swapped(start, 3, 7), swapped(start, 1, 2), swapped(swapped(start, 0, 4), 5, 6)]
+  loads = [
+    start,
+    swapped(start, 3, 7),
+    swapped(start, 1, 2),
+    swapped(swapped(start, 0, 4), 5, 6),
+    swapped(swapped(start, 1, 2), 3, 7),
+  ]
   trials = loads.map(load => spin(weights, load))
-  readings = [0, 1, 2, 3].map(index => match comparisons(trials, index).first() {
-    some((earlier, found)) => "{earlier}: {found.sentence()}"
-    none => "nothing"
+  readings = [0, 1, 2, 3, 4].map(index => {
+    comparisons(trials, index).map(((earlier, found)) => "{earlier}: {found.sentence()}").join(" ")
   })
 
-  expect readings
-    == ["nothing", "0: H is 3 kg heavier than D.", "0: B and C weigh the same.", "nothing"]
+  expect readings == [
+    "",
+    "0: H is 3 kg heavier than D.",
+    "0: B and C weigh the same.",
+    "",
+    "2: H is 3 kg heavier than D. 1: B and C weigh the same.",
+  ]
 }

@@ -27,7 +27,7 @@ pub data ShownFrame {
 // Everything on the chart is measured in kilograms of pull.
 // - `reach` is the outermost ring.
 // - `current` is the loop of the load that's in the drum, and `others` are those of other loads.
-// - `compared` is the tip of the trial that's one swap from the current one.
+// - `compared` is the tip of the latest trial that's one swap from the current one.
 // - `predicted` is the pull that the player's notes give for the load.
 pub data Chart {
   reach: Int,

@@ -44,6 +44,16 @@ test "the prediction follows the notes and the load, and not the real weights" {
   expect advice_of(tab)[1].starts_with("Your notes predict no wobble at all.")
 }
 
+test "the advice doesn't say to trust notes that a trial has ruled out" {
+  tab = open_deal("clover", 7)
+  trial(tab)
+  for target in ["A weighs 3 kg", "B weighs 3 kg"] { tab.click(target) }
+  swap(tab, "B", "E")
+  expect verdicts(tab) == ["Your notes don't fit"]
+  expect advice_of(tab)[1]
+    == "Your notes predict no wobble at all. But they don't fit trial 1, so mend them first."
+}
+
 test "each dial has the prediction for its own load" {
   tab = open_deal("clover", 7)
   trial(tab)

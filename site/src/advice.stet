@@ -54,7 +54,8 @@ fn next_step(game: Game, index: Int) -> Text {
   sentences = compared.map(((_, comparison)) => comparison.sentence()).join(" ")
   match compared {
     [] => "The loop points to the heavy side. Pick two frames, or drag one, to swap them."
-    [(earlier, _)] => "That's one swap from trial {earlier + 1}, and the change shows that {sentences}"
+    [(earlier, _)] =>
+      "That's one swap from trial {earlier + 1}, and the change shows that {sentences}"
     else => "That's one swap from each of {compared.size} trials. {sentences}"
   }
 }

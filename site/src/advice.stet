@@ -38,11 +38,12 @@ fn prediction(game: Game, notes: Notes) -> Text {
   }
 
   imagined = Trial { load: game.load, pull: notes.predict(game.load) }
-  if imagined.pull.is_balanced() {
-    return "Your notes predict no wobble at all. Check it, or trust them at full speed."
+  if not imagined.pull.is_balanced() { return "Your notes predict {reading.describe(imagined)}." }
+  if game.trials.find_where(trial => not notes.fit(trial)) is some(index) {
+    return "Your notes predict no wobble at all. But they don't fit trial {index + 1}, so mend them first."
   }
 
-  "Your notes predict {reading.describe(imagined)}."
+  "Your notes predict no wobble at all. Check it, or trust them at full speed."
 }
 
 fn next_step(game: Game, index: Int) -> Text {

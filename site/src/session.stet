@@ -108,6 +108,10 @@ pub fn Session.rearrange(edit self, load: Load) {
 
 pub fn Session.pencil_in(edit self, frame: Frame, weight: Weight) {
   claim @game == old @game and @running == old @running
+  claim @notes.guess(frame) == if (old @notes).guess(frame) == weight { none } else { some(weight) }
+  claim every other: Frame {
+    other == frame or @notes.guess(other) == (old @notes).guess(other)
+  }
 
   @notes.toggle(frame, weight)
 }

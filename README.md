@@ -15,6 +15,14 @@ It's written in Stet, whose pages are experimental. It has been tried only in Ch
     stet test --scripts    # runs the tests, many of them in Chromium
     stet release           # writes the site to site/dist
 
+## Questions for the owner
+
+- **Should a deal that's been seen still earn jars?** After moving on from a deal, its link starts it afresh, so a player who has seen its weights can win three jars. Stopping that means remembering every deal that's been played.
+- **Should a damaged link say so?** One that names no deal, such as `?batch=chestnut&deal=7.`, opens the usual game without a word, so a friend may think that it's the same deal.
+- **Should the page ask before the same pairs go to full speed in other slots?** It asks only about the very load that wobbled. Swapping two opposite frames is sure to wobble too, but seeing that is left to the player.
+- **Should notes be guarded as trials are?** "Rub out" can't be undone, and notes that were made before any trial go without a question when there's a new deal.
+- **Should a game that was edited by hand be refused?** It can have other weights than its batch and link give. Refusing it wouldn't stop cheating, since the weights can be read from the same save.
+
 ## The rules that it keeps
 
 ### Proved
@@ -32,13 +40,14 @@ These hold for every deal and every order of moves. Each says where its proof st
 
 - Every deal has an arrangement that balances. A new game doesn't start in one, and has no trials (`deal`, `game`).
 - A deal has the weights that its batch lists, and wildflower's lightest is 1 kg. Lavender, chestnut and wildflower never start one swap from balance (`deal`). That the riddles' words match those lists was checked by eye.
-- A link's batch and number read back as they were written, and open the game with that batch and number (`sitting`). Which weights those give is only tested.
+- A link's batch and number read back as they were written, and open the game with that batch and number, unless an unfinished game has trials (`sitting`). Then the page asks. That a yes opens the link's deal is only tested, and so are the weights that a link gives.
 
 **Playing**
 
 - Frames can't be moved during a spin. A trial counts from when it starts, a repeat isn't counted, and no move takes one back (`session`).
-- There's one full-speed run, and only after a trial. It wins if the drum is balanced, and loses if it isn't (`session`, `game`).
+- A game has one full-speed run, and only after a trial. It wins if the drum is balanced, and loses if it isn't (`session`, `game`).
 - A load that wobbled in a trial goes to full speed only after the player has confirmed a dialog (`app`).
+- An unfinished game's trials give way to a new deal or a link only after the player has confirmed a dialog (`app`, `sitting`).
 - A win earns the jars that are given below. Only a won game adds to the shelf, and recording one never lowers the best for any batch (`game`, `shelf`).
 
 **Reasoning**
@@ -47,11 +56,11 @@ These hold for every deal and every order of moves. Each says where its proof st
 - Notes fit a trial just when each opposite pair differs on paper by as much as it did in the drum (`notes`).
 - Par can be reached in every batch with no luck. After trials of ABCDEFGH and ABCDFGHE, any notes that fit both, and any load that they say will balance, win three jars. The real weights are always such notes (`par`). That relies on the notebook's exact verdict, and says nothing of how hard the notes are to find.
 
-The proofs of moves are about `Session`, which holds the page's game. The compiler checks that no handler makes a deal or a spin in another way, and that only the batch picker and a finished game's buttons deal again (`app`). Nothing but the tests shows that each control calls the right move, that `play` never puts back an older session or shelf, or that the game is saved. A claim says nothing of a call that panics, and the one about the dialog rests on Stet's experimental model of a page.
+The proofs of moves are about `Session`, which holds one tab's copy of the game. The compiler checks that no handler makes a deal or a spin in another way (`app`). Nothing but the tests shows that each control calls the right move, that `play` never puts back an older session or shelf, that the game is saved, or that tabs keep up with each other. A claim says nothing of a call that panics. Those about dialogs don't say what was asked, and rest on Stet's experimental model of a page.
 
 ### Checked as the page runs
 
-A saved game is dropped if its frames, its trials or its ending don't agree with its weights, or if those can't balance. It isn't checked against its deal's number, so a game that was edited by hand can have other weights than its link gives.
+A saved game is dropped if its frames, its trials or its ending don't agree with its weights, or if those can't balance. It isn't checked against its deal's number, so it may have been edited by hand.
 
 ### Only tested
 
@@ -59,17 +68,18 @@ A saved game is dropped if its frames, its trials or its ending don't agree with
 - Turning an exact pull into the loop and into words. The words are tested for every possible pull, and no wobble is so small that it reads as zero.
 - The words are rounded, so different pulls can read the same. Even so, the words of those two trials single out the weights in the first four batches. Wildflower can need a third trial, of ABCDGHEF, which is within its par. That's tested for all the weights that each riddle allows.
 - Five sample pairs of deals whose trials agree show the same text and labels, and the same colors at 48 points of the canvas, until full speed.
-- All else that the page shows and does: the canvas, dragging, the keys, links, saving, and asking before trials are thrown away. The tests read the canvas by its pixels, so the words and numbers painted on it have only been checked by eye.
+- Moves that are made in two tabs add up to one game, which both show.
+- All else that the page shows and does: the canvas, dragging, the keys, links, saving and the advice. The tests read the canvas by its pixels, so the words and numbers painted on it have only been checked by eye.
 
 The sounds are played during the tests, but nobody has listened to them.
 
 ## Choices that the brief left open
 
 - Trials are unlimited. Spinning a load that's already in the log isn't counted again.
-- Full speed needs one trial first, and ends the deal either way. The page asks before it runs a load that's known to wobble.
+- Full speed needs one trial first, and ends the deal either way. The page asks before it runs a load that wobbled in a trial.
 - A win within par earns three jars, within three more trials two, and after that one.
 - A spin's outcome and any jars are saved when it starts, so neither a reload nor a link can lose the jars, and a reload can't take the spin back.
-- The browser keeps the best scores and one game, which every open tab follows. A link to another deal replaces that game, and the page asks first if it's unfinished and has trials. Its weights are kept there too, so nothing stops a determined player from looking.
+- The browser keeps the best scores and one game, which every open tab follows. If two tabs move within a few milliseconds, one move may be lost. A link to another deal replaces that game, and the page asks first if it's unfinished and has trials. The game's weights are kept there too, so nothing stops a determined player from looking.
 
 ## The code
 

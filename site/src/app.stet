@@ -51,7 +51,7 @@ claim before Session.start(session) {
     or session.sitting().game.trials.is_empty()
 }
 
-// The page asks before it runs a load that's known to wobble.
+// The page asks before it runs a load that wobbled in a trial.
 claim before Session.run_at_full_speed(session) {
   dialog.confirm returned true
     or session.game.trials.all(trial => trial.load != session.game.load or trial.pull.is_balanced())

@@ -1,0 +1,56 @@
+// Addresses that have a batch or a deal, but name no deal.
+import test_tabs { css, open_tab, wait }
+import ./player { advice_of, open_deal, trial }
+
+with test_tabs
+
+const notice = "That link is damaged, so this may not be the deal you were sent."
+
+test "a damaged link opens clover with a notice, which a reload doesn't bring back" {
+  tab = open_tab(
+    each(
+      "/?batch=chestnut&deal=7.",
+      "/?batch=chestnut",
+      "/?deal=7",
+      "/?batch=heather&deal=7",
+      "/?batch=chestnut&deal=1000000",
+    )
+  )
+
+  expect tab.is_visible("Clover honey") and tab.is_visible(notice)
+  tab.reload()
+  expect tab.is_visible("Clover honey") and not tab.is_visible(notice)
+}
+
+test "the other parts of an address are ignored" {
+  expect not open_tab("/?utm_source=chat", browser: "no link").is_visible(notice)
+
+  tab = open_tab("/?batch=chestnut&deal=7&utm_source=chat")
+  expect not tab.is_visible(notice)
+  tab.set_frame_rate(5)
+  trial(tab)
+  expect advice_of(tab)[0] == "4.43 kg toward H, leaning to G"
+}
+
+test "a damaged link asks nothing, and leaves the saved game as it was" {
+  tab = open_deal("chestnut", 7)
+  trial(tab)
+  tab.click("A weighs 3 kg")
+  tab.visit("/?batch=linden&deal=7.")
+  expect tab.is_visible(notice) and not tab.is_visible("Leave these frames?")
+  expect tab.is_visible("Chestnut honey")
+  expect tab.texts(css(".log strong")) == ["1 4.43 kg toward H, leaning to G"]
+  expect tab.attribute("A weighs 3 kg", "aria-pressed") == "true"
+}
+
+test "the notice stays until it's dismissed" {
+  tab = open_tab("/?batch=chestnut&deal=7.")
+  tab.set_frame_rate(1)
+  wait(2m)
+  for _ in 0..4 { tab.click("Copy a link to this deal") }
+  wait(10s)
+  expect tab.is_visible(notice)
+  tab.click("Dismiss")
+  wait(1s)
+  expect not tab.is_visible(notice)
+}

@@ -1,6 +1,8 @@
 // Addresses that have a batch or a deal, but name no deal.
-import test_tabs { css, open_tab, wait }
+import json
+import test_tabs { css, open_blank_tab, open_tab, wait }
 import ./player { advice_of, open_deal, trial }
+import ./sitting { Sitting }
 
 with test_tabs
 
@@ -53,4 +55,31 @@ test "the notice stays until it's dismissed" {
   tab.click("Dismiss")
   wait(1s)
   expect not tab.is_visible(notice)
+}
+
+// In each list the first part is whole, the second is missing, and the rest are damaged.
+const batch_parts = ["batch=linden", "", "batch=", "batch=Linden", "batch=linden%"]
+const deal_parts = ["deal=8", "", "deal", "deal=8)", "deal=-8", "deal=%E0%A4"]
+
+test "any batch and deal are opened, asked about or called damaged, and then forgotten" {
+  set_time_limit(120s)
+  has_trial = each(false, true)
+  var saved = Sitting(:chestnut, 7)
+  saved.notes.toggle(:a, 3)
+  if has_trial { _ = saved.game.trial_spin() }
+
+  tab = open_blank_tab()
+  tab.resize(760, 640)
+  for batch in batch_parts {
+    for deal in deal_parts {
+      tab.store(:local, "sitting", json.encode(saved))
+      tab.visit("/?{deal}&from=chat&{batch}")
+      is_whole = batch == batch_parts[0] and deal == deal_parts[0]
+      expect tab.is_visible(notice) == (not is_whole and "{batch}{deal}" != "")
+      expect tab.is_visible("Leave these frames?") == (is_whole and has_trial)
+      expect json.try_decode<Sitting>(tab.stored(:local, "sitting") else "")
+        == if is_whole and not has_trial { Sitting(:linden, 8) } else { saved }
+      expect not tab.address().contains("batch") and not tab.address().contains("deal")
+    }
+  }
 }

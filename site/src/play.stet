@@ -9,7 +9,7 @@ import ./game { Game }
 import ./pull { Weight }
 import ./session { Session }
 import ./shelf { Shelf }
-import ./sitting { Link, Sitting }
+import ./sitting { Address, Sitting }
 import ./sound
 
 live saved_sitting = storage.slot<Sitting?>("sitting", none, on.outside_change: catch_up())
@@ -31,12 +31,12 @@ pub live can_run = @current.can_run()
 pub live shelf = @shelf_before_run else @saved_shelf.value
 live to_save = @current.sitting()
 
-fn link_in_address() -> Link? { Link.read(router.query("batch"), router.query("deal")) }
+fn read_address() -> Address { Address.read(router.query("batch"), router.query("deal")) }
 
 fn open_session() -> Session {
-  link = link_in_address()
+  address = read_address()
   Session(
-    sitting.resume(@saved_sitting.value, link) else Sitting(:clover, Random.below(seed_count))
+    sitting.resume(@saved_sitting.value, address) else Sitting(:clover, Random.below(seed_count))
   )
 }
 
@@ -44,7 +44,7 @@ task finish_opening {
   // An earlier version of the page may have been closed before it shelved a win.
   shelve(@game)
 
-  if link_in_address() is some(link) and not link.names(@game) {
+  if read_address() is :link(link) and not link.names(@game) {
     ask_to_start(link.batch, seed: link.seed)
   }
 

@@ -16,7 +16,7 @@ pub fn Sitting.new(batch: Batch, seed: Seed) -> Sitting {
 // A link such as ?batch=clover&deal=7 names one deal.
 pub data Link { batch: Batch, seed: Seed }
 
-pub fn Link.read(batch: Str?, deal: Str?) -> Link? {
+fn Link.read(batch: Str?, deal: Str?) -> Link? {
   Link { batch: try Batch.from_name(try batch), seed: try Seed.of(try (try deal).to_int()) }
 }
 
@@ -24,23 +24,33 @@ pub fn Link.query(self) -> Text { "?batch={@batch.name}&deal={@seed}" }
 
 pub fn Link.names(self, game: Game) -> Bool { game.batch == @batch and game.seed == @seed }
 
+pub type Address = no_link | damaged | link(Link)
+
+pub fn Address.read(batch: Str?, deal: Str?) -> Address {
+  // No batch or deal is passed over, and none is guessed at.
+  claim (result is :no_link) == (batch is none and deal is none)
+  claim if result is :link(link) { batch == link.batch.name and deal?.to_int() == link.seed }
+
+  :link(Link.read(batch, deal) else return :no_link)
+}
+
 pub proof fn link_reads_back(link: Link) {
   claim link.query() == "?batch={link.batch.name}&deal={link.seed}"
-  claim Link.read(link.batch.name, "{link.seed}") == link
+  claim Address.read(link.batch.name, "{link.seed}") == :link(link)
 }
 
 // A link to the deal that's already being played carries on with it. So does any other link, if
 // there are trials to lose, since the page has to ask first.
-pub fn resume(saved: Sitting?, link: Link?) -> Sitting? {
+pub fn resume(saved: Sitting?, address: Address) -> Sitting? {
   // No address costs the player the trials of a game that isn't finished.
   spec is_under_way =
     saved is some(kept) and kept.game.stage == :testing and kept.game.trials.size > 0
-  claim if link is none or is_under_way { result == saved }
-  claim if link is some(named) and not is_under_way {
+  claim if address is not :link(_) or is_under_way { result == saved }
+  claim if address is :link(named) and not is_under_way {
     result is some(opened) and opened.game.batch == named.batch and opened.game.seed == named.seed
   }
 
-  wanted = link else return saved
+  :link(wanted) = address else return saved
   if saved is some(left) and (wanted.names(left.game) or left.game.has_work_to_lose()) {
     return left
   }

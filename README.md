@@ -18,7 +18,6 @@ It's written in Stet, whose pages are experimental. It has been tried only in Ch
 ## Questions for the owner
 
 - **Should a deal that's been seen still earn jars?** After moving on from a deal, its link starts it afresh, so a player who has seen its weights can win three jars. Stopping that means remembering every deal that's been played.
-- **Should a damaged link say so?** One that names no deal, such as `?batch=chestnut&deal=7.`, opens the usual game without a word, so a friend may think that it's the same deal.
 - **Should the page ask before the same pairs go to full speed in other slots?** It asks only about the very load that wobbled. Swapping two opposite frames is sure to wobble too, but seeing that is left to the player.
 - **Should notes be guarded as trials are?** "Rub out" can't be undone, and notes that were made before any trial go without a question when there's a new deal.
 - **Should a game that was edited by hand be refused?** It can have other weights than its batch and link give. Refusing it wouldn't stop cheating, since the weights can be read from the same save.
@@ -41,6 +40,7 @@ These hold for every deal and every order of moves. Each says where its proof st
 - Every deal has an arrangement that balances. A new game doesn't start in one, and has no trials (`deal`, `game`).
 - A deal has the weights that its batch lists, and wildflower's lightest is 1 kg. Lavender, chestnut and wildflower never start one swap from balance (`deal`). That the riddles' words match those lists was checked by eye.
 - A link's batch and number read back as they were written, and open the game with that batch and number, unless an unfinished game has trials (`sitting`). Then the page asks. That a yes opens the link's deal is only tested, and so are the weights that a link gives.
+- An address with a batch or a deal is read either as the very deal that it names or as damaged, and a damaged one resumes the saved game unchanged (`sitting`). Taking those two parts from the address, and showing the notice, are only tested.
 
 **Playing**
 
@@ -71,7 +71,7 @@ A saved game is dropped if its frames, its trials or its ending don't agree with
 - Moves that are made in two tabs add up to one game, which both show.
 - All else that the page shows and does: the canvas, dragging, the keys, links, saving and the advice. The tests read the canvas by its pixels, so the words and numbers painted on it have only been checked by eye.
 
-The sounds are played during the tests, but nobody has listened to them.
+The sounds are played during the tests, but nobody has listened to them. The notice of a damaged link is tested to arrive in a live region, but nobody has heard a screen reader say it.
 
 ## Choices that the brief left open
 
@@ -79,6 +79,7 @@ The sounds are played during the tests, but nobody has listened to them.
 - Full speed needs one trial first, and ends the deal either way. The page asks before it runs a load that wobbled in a trial.
 - A win within par earns three jars, within three more trials two, and after that one.
 - A spin's outcome and any jars are saved when it starts, so neither a reload nor a link can lose the jars, and a reload can't take the spin back.
+- An address that has a `batch` or a `deal` but names no deal is a damaged link. The page doesn't guess, and opens as it would with no link. Half a second later, so that a screen reader will announce it, it says "That link is damaged, so this may not be the deal you were sent." That stays until it's dismissed, and a reload doesn't bring it back. Other parts of an address are ignored.
 - The browser keeps the best scores and one game, which every open tab follows. If two tabs move within a few milliseconds, one move may be lost. A link to another deal replaces that game, and the page asks first if it's unfinished and has trials. The game's weights are kept there too, so nothing stops a determined player from looking.
 
 ## The code

@@ -1,12 +1,19 @@
 // Addresses that have a batch or a deal, but name no deal.
 import json
-import test_tabs { css, open_blank_tab, open_tab, wait }
+import test_tabs { BrowserTab, css, open_blank_tab, open_tab, wait }
 import ./player { advice_of, open_deal, trial }
 import ./sitting { Sitting }
 
 with test_tabs
 
 const notice = "That link is damaged, so this may not be the deal you were sent."
+
+// The notice comes a moment after the page does.
+fn gives_notice(tab: BrowserTab) -> Bool {
+  tab.set_frame_rate(5)
+  wait(1s)
+  tab.is_visible(notice)
+}
 
 test "a damaged link opens clover with a notice, which a reload doesn't bring back" {
   tab = open_tab(
@@ -19,17 +26,16 @@ test "a damaged link opens clover with a notice, which a reload doesn't bring ba
     )
   )
 
-  expect tab.is_visible("Clover honey") and tab.is_visible(notice)
+  expect tab.is_visible("Clover honey") and gives_notice(tab)
   tab.reload()
-  expect tab.is_visible("Clover honey") and not tab.is_visible(notice)
+  expect tab.is_visible("Clover honey") and not gives_notice(tab)
 }
 
 test "the other parts of an address are ignored" {
-  expect not open_tab("/?utm_source=chat", browser: "no link").is_visible(notice)
+  expect not gives_notice(open_tab("/?utm_source=chat", browser: "no link"))
 
   tab = open_tab("/?batch=chestnut&deal=7&utm_source=chat")
-  expect not tab.is_visible(notice)
-  tab.set_frame_rate(5)
+  expect not gives_notice(tab)
   trial(tab)
   expect advice_of(tab)[0] == "4.43 kg toward H, leaning to G"
 }
@@ -39,7 +45,7 @@ test "a damaged link asks nothing, and leaves the saved game as it was" {
   trial(tab)
   tab.click("A weighs 3 kg")
   tab.visit("/?batch=linden&deal=7.")
-  expect tab.is_visible(notice) and not tab.is_visible("Leave these frames?")
+  expect gives_notice(tab) and not tab.is_visible("Leave these frames?")
   expect tab.is_visible("Chestnut honey")
   expect tab.texts(css(".log strong")) == ["1 4.43 kg toward H, leaning to G"]
   expect tab.attribute("A weighs 3 kg", "aria-pressed") == "true"
@@ -55,6 +61,15 @@ test "the notice stays until it's dismissed" {
   tab.click("Dismiss")
   wait(1s)
   expect not tab.is_visible(notice)
+}
+
+test "the notice is added to a live region that's already showing, as a screen reader needs" {
+  tab = open_tab("/?batch=chestnut&deal=7.")
+  expect tab.count(css(".toasts[aria-live]")) == 1 and not tab.is_visible(notice)
+
+  // Nor is it lost to a reload that comes first.
+  tab.reload()
+  expect gives_notice(tab) and tab.has_text(css(".toasts[aria-live]"), notice)
 }
 
 // In each list the first part is whole, the second is missing, and the rest are damaged.
@@ -75,7 +90,7 @@ test "any batch and deal are opened, asked about or called damaged, and then for
       tab.store(:local, "sitting", json.encode(saved))
       tab.visit("/?{deal}&from=chat&{batch}")
       is_whole = batch == batch_parts[0] and deal == deal_parts[0]
-      expect tab.is_visible(notice) == (not is_whole and "{batch}{deal}" != "")
+      expect gives_notice(tab) == (not is_whole and "{batch}{deal}" != "")
       expect tab.is_visible("Leave these frames?") == (is_whole and has_trial)
       expect json.try_decode<Sitting>(tab.stored(:local, "sitting") else "")
         == if is_whole and not has_trial { Sitting(:linden, 8) } else { saved }

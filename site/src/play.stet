@@ -2,6 +2,7 @@
 import router
 import storage
 import widgets/dialog
+import widgets/toasts
 import ./batch { Batch }
 import ./deal { Seed, seed_count }
 import ./drum { Frame, Load, Slot }
@@ -44,12 +45,25 @@ task finish_opening {
   // An earlier version of the page may have been closed before it shelved a win.
   shelve(@game)
 
-  if read_address() is :link(link) and not link.names(@game) {
-    ask_to_start(link.batch, seed: link.seed)
+  match read_address() {
+    :no_link => return
+    :link(link) => if not link.names(@game) { ask_to_start(link.batch, seed: link.seed) }
+    :damaged => await own_up_to_damaged_link()
   }
 
-  // If the link stayed in the address, a reload would go back to its deal.
-  if router.query("deal") is not none { router.replace("?") }
+  // If the link stayed in the address, a reload would go back to its deal or its notice.
+  router.replace("?")
+}
+
+fn own_up_to_damaged_link() {
+  // A screen reader announces a toast only if it comes after the page has been shown and taken in.
+  _ = await Window.next_frame()
+  await sleep(500ms)
+  toasts.show(
+    "That link is damaged, so this may not be the deal you were sent.",
+    kind: :warning,
+    duration: 0s,
+  )
 }
 
 task save {

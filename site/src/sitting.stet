@@ -31,7 +31,8 @@ pub fn Address.read(batch: Str?, deal: Str?) -> Address {
   claim (result is :no_link) == (batch is none and deal is none)
   claim if result is :link(link) { batch == link.batch.name and deal?.to_int() == link.seed }
 
-  :link(Link.read(batch, deal) else return :no_link)
+  if batch is none and deal is none { return :no_link }
+  :link(Link.read(batch, deal) else return :damaged)
 }
 
 pub proof fn link_reads_back(link: Link) {

@@ -9,6 +9,7 @@ import widgets/tooltips
 import ./batch_picker { BatchPicker }
 import ./controls { Controls }
 import ./deal { Deal }
+import ./drum { pair_alike }
 import ./game { Game }
 import ./hand
 import ./help { Help }
@@ -51,10 +52,10 @@ claim before Session.start(session) {
     or session.sitting().game.trials.is_empty()
 }
 
-// The page asks before it runs a load that wobbled in a trial.
+// The page asks before it runs pairs that wobbled together in a trial, whatever their slots.
 claim before Session.run_at_full_speed(session) {
   dialog.confirm returned true
-    or session.game.trials.all(trial => trial.load != session.game.load or trial.pull.is_balanced())
+    or session.game.trials.all(trial => not pair_alike(trial.load, session.game.load) or trial.pull.is_balanced())
 }
 
 var listener = shortcuts.Listener()

@@ -54,5 +54,15 @@ pub fn Load.swapped(self, first: Slot, second: Slot) -> Load {
   load
 }
 
+// Any two frames that face each other in one load do so in the other.
+pub spec fn pair_alike(one: Load, other: Load) -> Bool {
+  every here: Slot {
+    every there: Slot {
+      one.frames[here] != other.frames[there]
+        or one.frames[opposite(here)] == other.frames[opposite(there)]
+    }
+  }
+}
+
 // The letters, clockwise from the top.
 pub fn Load.letters(self) -> Text { @frames.map(frame => frame.letter).join("") }

@@ -28,6 +28,18 @@ fn Model.jars(self, par: Int) -> Int {
   if @tried.size <= par { 3 } else if @tried.size <= par + 3 { 2 } else { 1 }
 }
 
+// The four opposite pairs, in a form that doesn't depend on their slots.
+fn pairs_in(load: Str) -> List<(u8, u8)> {
+  List.filled_by(4, i => (min(load[i], load[i + 4]), max(load[i], load[i + 4]))).sorted()
+}
+
+// The trial that the page names when it asks about full speed.
+fn Model.warning(self) -> Int? {
+  if @excesses(@load) == [0, 0, 0, 0] { return none }
+  if @tried.has(@load) { return @tried.find(@load) }
+  @tried.find_where(load => pairs_in(load) == pairs_in(@load))
+}
+
 fn Model.follow(edit self, step: Step, solution: Str) {
   if step is :stop | :reload { @is_spinning = false }
   if @is_spinning or @has_run { return }
@@ -69,6 +81,7 @@ test "a session agrees with a plain model" (batch: Batch, seed: Seed, steps: Lis
     expect saved.trials.map(trial => trial.load.letters()) == model.tried
     expect saved.trials.map(trial => List.filled_by(4, slot => trial.pull.toward(slot)))
       == model.tried.map(load => model.excesses(load))
+    expect saved.wobbled_in() == model.warning()
     expect saved.jars() == model.jars(batch.par)
     expect session.revealed()?.kilograms == if model.has_run { some(model.kilograms) } else { none }
     expect session.has_work_to_lose() == (not model.has_run and not model.tried.is_empty())

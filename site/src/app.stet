@@ -55,7 +55,9 @@ claim before Session.start(session) {
 // The page asks before it runs pairs that wobbled together in a trial, whatever their slots.
 claim before Session.run_at_full_speed(session) {
   dialog.confirm returned true
-    or session.game.trials.all(trial => not pair_alike(trial.load, session.game.load) or trial.pull.is_balanced())
+    or session.game.trials.all(
+      trial => not pair_alike(trial.load, session.game.load) or trial.pull.is_balanced()
+    )
 }
 
 var listener = shortcuts.Listener()

@@ -72,8 +72,9 @@ action ask_to_run() {
 
   if not play.can_run { return }
   if play.game.wobbled_in() is some(index) {
+    what = if play.game.current_trial() == index { "This load" } else { "These pairs" }
     is_sure = await dialog.confirm(
-      "This load wobbled in trial {index + 1}",
+      "{what} wobbled in trial {index + 1}",
       detail: "At full speed the extractor will walk off, and that's the end of this deal.",
       accept: "Run it anyway",
       decline: "Keep testing",

@@ -64,5 +64,17 @@ pub spec fn pair_alike(one: Load, other: Load) -> Bool {
   }
 }
 
+fn Load.partner(self, frame: Frame) -> Frame {
+  claim every slot: Slot { @frames[slot] != frame or result == @frames[opposite(slot)] }
+
+  @frames[opposite(@slot_of(frame))]
+}
+
+pub fn Load.has_pairs_of(self, other: Load) -> Bool {
+  claim result == pair_alike(self, other)
+
+  Frame.all.all(frame => @partner(frame) == other.partner(frame))
+}
+
 // The letters, clockwise from the top.
 pub fn Load.letters(self) -> Text { @frames.map(frame => frame.letter).join("") }

@@ -2,8 +2,8 @@
 import json { Json }
 import ./batch { Batch }
 import ./deal { Deal, Seed }
-import ./drum { Load, Slot, opposite }
-import ./pull { Pull }
+import ./drum { Load, Slot, opposite, pair_alike }
+import ./pull { Pull, balance_depends_on_pairs }
 
 pub type Stage = testing | harvested | walked_off
 
@@ -69,11 +69,23 @@ pub fn Game.current_trial(self) -> Int? {
   @trials.find_where(trial => trial.load == @load)
 }
 
-// The same, but only if that trial wobbled.
+// The place in `trials` of one that wobbled with the pairs that are in the drum. That's this very
+// load's trial if there is one, and otherwise the earliest.
 pub fn Game.wobbled_in(self) -> Int? {
-  claim (result is none) == @trials.all(trial => trial.load != @load or trial.pull.is_balanced())
+  claim (result is none)
+    == @trials.all(trial => not pair_alike(trial.load, @load) or trial.pull.is_balanced())
 
-  index = try @current_trial()
+  // It's never a false alarm, which could talk the player out of a win.
+  claim result is none or not @deal.weights.pull(@load).is_balanced()
+
+  prove every trial in @trials {
+    not pair_alike(trial.load, @load)
+      or trial.pull.is_balanced() == @deal.weights.pull(@load).is_balanced()
+  } by {
+    if pair_alike(trial.load, @load) { balance_depends_on_pairs(@deal.weights, trial.load, @load) }
+  }
+
+  index = @current_trial() else try @trials.find_where(trial => trial.load.has_pairs_of(@load))
   if @trials[index].pull.is_balanced() { none } else { index }
 }
 

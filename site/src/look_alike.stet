@@ -41,3 +41,9 @@ pub proof fn advice_hides_the_deal(one: Session, other: Session) {
   require have_same_history(one, other), is_covered(one), is_covered(other)
   claim advice.advice_for(one.game, one.notes) == advice.advice_for(other.game, other.notes)
 }
+
+// Whether the page asks before full speed, and which trial it names, follow from the log alone.
+pub proof fn question_hides_the_deal(one: Game, other: Game) {
+  require identical(one.load, other.load), identical(one.trials, other.trials)
+  claim one.wobbled_in() == other.wobbled_in() and one.current_trial() == other.current_trial()
+}

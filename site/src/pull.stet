@@ -1,7 +1,7 @@
 // How the frames' weights add up to one pull on the drum. It's all in whole numbers, so no rounding
 // can make a wobble look like balance.
 import json { Json }
-import ./drum { Frame, Load, Slot, opposite, slot_count }
+import ./drum { Frame, Load, Slot, opposite, pair_alike, slot_count }
 import ./vector { Vector }
 
 pub const lightest = 1
@@ -82,5 +82,25 @@ pub fn Pull.arrow(self) -> Vector {
 pub proof fn balance_is_matching_opposites(weights: Weights, load: Load) {
   claim weights.pull(load).is_balanced() == every slot: Slot {
     weights.of(load.frames[slot]) == weights.of(load.frames[opposite(slot)])
+  }
+}
+
+pub proof fn balance_depends_on_pairs(weights: Weights, one: Load, other: Load) {
+  require pair_alike(one, other)
+  claim weights.pull(one).is_balanced() == weights.pull(other).is_balanced()
+
+  if weights.pull(one).is_balanced() { same_pairs_balance(weights, one, other) }
+  if weights.pull(other).is_balanced() { same_pairs_balance(weights, other, one) }
+}
+
+proof fn same_pairs_balance(weights: Weights, balanced: Load, load: Load) {
+  require pair_alike(balanced, load), weights.pull(balanced).is_balanced()
+  claim weights.pull(load).is_balanced()
+
+  prove every slot: Slot {
+    weights.of(load.frames[slot]) == weights.of(load.frames[opposite(slot)])
+  } by {
+    was_in = balanced.slot_of(load.frames[slot])
+    prove balanced.frames[opposite(was_in)] == load.frames[opposite(slot)]
   }
 }

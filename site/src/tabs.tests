@@ -53,6 +53,20 @@ test "a question is dropped when another tab changes what it was about" {
   expect tab.is_visible("1 trial · par 2") and letters(tab) == "BACDEFGH"
 }
 
+test "the question about rubbing out is dropped when another tab changes the game or the notes" {
+  tab = open_deal("clover", 7)
+  trial(tab)
+  for target in ["A weighs 3 kg", "Rub out"] { tab.click(target) }
+  other = open_again()
+  expect tab.is_visible("Rub out all your notes?")
+  if each(true, false) { swap(other, "A", "B") } else { other.click("D weighs 3 kg") }
+  expect not tab.is_visible("Rub out all your notes?")
+  expect tab.attribute("A weighs 3 kg", "aria-pressed") == "true"
+
+  tab.click("Rub out")
+  expect tab.is_visible("Rub out all your notes?")
+}
+
 test "a spin goes on while another tab opens, and is counted once if that tab moves" {
   tab = open_deal("clover", 7)
   tab.click("Trial spin")

@@ -52,6 +52,13 @@ claim before Session.start(session) {
     or session.sitting().game.trials.is_empty()
 }
 
+// It asks before it wipes that game's notes, too.
+claim before Session.clear_notes(session) {
+  dialog.confirm returned true
+    or session.sitting().game.stage != :testing
+    or session.sitting().game.trials.is_empty()
+}
+
 // The page asks before it runs pairs that wobbled together in a trial, whatever their slots.
 claim before Session.run_at_full_speed(session) {
   dialog.confirm returned true

@@ -38,6 +38,8 @@ pub type Session { pub readonly game: Game, pub readonly notes: Notes, running: 
   }
   // Frames stay where they are while the drum spins.
   claim every method except [start] { not old @is_spinning() or @game.load == old @game.load }
+  // No move changes the notes on the side, so there's no other way to wipe them.
+  claim every method except [start, pencil_in, clear_notes] { @notes == old @notes }
 
 pub fn Session.new(sitting: Sitting) -> Session {
   claim result.sitting() == sitting and not result.is_spinning()

@@ -92,16 +92,26 @@ test "a save that fails, or is erased or damaged, doesn't take the game back" {
   expect tab.is_visible("1 trial · par 2") and letters(tab) == "BACDEFGH"
 }
 
-type Move = swap(Frame, Frame) | note(Frame) | trial | full_speed | reload | link(is_sure: Bool)
+type Move =
+  | swap(Frame, Frame)
+  | note(Frame)
+  | rub_out(is_sure: Bool)
+  | trial
+  | full_speed
+  | reload
+  | link(is_sure: Bool)
+  | damaged_link
 
 fn draw_move(edit rng: Rng) -> Move {
   (one, other) = (Frame.all[rng.below(8)], Frame.all[rng.below(8)])
-  match rng.below(10) {
+  match rng.below(14) {
     0..=2 => :swap(one, other)
-    3 => :note(one)
-    4 | 5 => :trial
-    6 => :full_speed
-    7 => :reload
+    3 | 4 => :note(one)
+    5 | 6 => :rub_out(rng.below(2) == 0)
+    7 | 8 => :trial
+    9 => :full_speed
+    10 => :reload
+    11 => :damaged_link
     else => :link(rng.below(2) == 0)
   }
 }
@@ -117,6 +127,15 @@ fn make(move: Move, tab: BrowserTab, edit model: Session) {
       tab.click("{marked.letter} weighs 3 kg")
       model.pencil_in(marked, 3)
     }
+    :rub_out(is_sure) => if not model.notes.is_blank() {
+      tab.click("Rub out")
+      asks = model.game.stage == :testing and model.game.trials.size > 0
+      if asks {
+        tab.click(css("dialog button", text: if is_sure { "Rub out" } else { "Keep them" }))
+      }
+
+      if is_sure or not asks { model.clear_notes() }
+    }
     :trial => {
       tab.press("s")
       wait(3.5s)
@@ -129,6 +148,7 @@ fn make(move: Move, tab: BrowserTab, edit model: Session) {
       model.run_at_full_speed()
     }
     :reload => tab.reload()
+    :damaged_link => tab.visit("/?batch=chestnut&deal=7.")
     :link(is_sure) => {
       batch = if model.game.batch == :clover { Batch.linden } else { Batch.clover }
       tab.visit("/?batch={batch.name}&deal=7")
@@ -159,7 +179,7 @@ test "whichever tab a move is made in, both show the one game" {
   var rng = random.new(each(1, 2, 3))
   tabs = [open_deal("clover", 7), open_again()]
   var model = Session(Sitting(:clover, 7))
-  for _ in 0..30 {
+  for _ in 0..42 {
     move = draw_move(edit rng)
     make(move, tabs[rng.below(2)], edit model)
     for tab in tabs { expect_shows(tab, model) }

@@ -18,7 +18,6 @@ It's written in Stet, whose pages are experimental. It has been tried only in Ch
 ## Questions for the owner
 
 - **Should a deal that's been seen still earn jars?** After moving on from a deal, its link starts it afresh, so a player who has seen its weights can win three jars. Stopping that means remembering every deal that's been played.
-- **Should notes be guarded as trials are?** "Rub out" can't be undone, and notes that were made before any trial go without a question when there's a new deal.
 - **Should a game that was edited by hand be refused?** It can have other weights than its batch and link give. Refusing it wouldn't stop cheating, since the weights can be read from the same save.
 
 ## The rules that it keeps
@@ -48,6 +47,7 @@ These hold for every deal and every order of moves. Each says where its proof st
 - Four pairs that wobbled together in a trial go to full speed only after the player has confirmed a dialog, whatever their slots and whichever way round (`app`).
 - The warning is due for just those loads, so never for one that would win (`game`). Whether it's due, and which trial it names, follow from the load and the log alone (`look_alike`). That it names the right trial, and that the page asks about no other load, are only tested.
 - An unfinished game's trials give way to a new deal or a link only after the player has confirmed a dialog (`app`, `sitting`).
+- Once an unfinished game has a trial, even one that's spinning, its notes are wiped only after the player has confirmed a dialog (`app`). No move but penciling, rubbing out and a new deal changes them (`session`).
 - A win earns the jars that are given below. Only a won game adds to the shelf, and recording one never lowers the best for any batch (`game`, `shelf`).
 
 **Reasoning**
@@ -77,6 +77,8 @@ The sounds are played during the tests, but nobody has listened to them. The not
 
 - Trials are unlimited. Spinning a load that's already in the log isn't counted again, but the same pairs in other slots are a new trial.
 - Full speed needs one trial first, and ends the deal either way. The page asks first if the drum has the same four opposite pairs as a trial that wobbled. The question is "This load wobbled in trial N" if this very load is in the log, and otherwise "These pairs wobbled in trial N", naming the earliest. Any other load runs unasked.
+- In an unfinished game that has a trial, even one that's still spinning, "Rub out" asks first. The question is dropped if another tab changes the game or the notes. Before any trial, and from the moment that a full-speed run starts, it rubs out at once.
+- Notes made before any trial are only guesses, and go unasked with a new deal.
 - A win within par earns three jars, within three more trials two, and after that one.
 - A spin's outcome and any jars are saved when it starts, so neither a reload nor a link can lose the jars, and a reload can't take the spin back.
 - An address that has a `batch` or a `deal` but names no deal is a damaged link. The page doesn't guess, and opens as it would with no link. Half a second later, so that a screen reader will announce it, it says "That link is damaged, so this may not be the deal you were sent." That stays until it's dismissed, and a reload doesn't bring it back. Other parts of an address are ignored.

@@ -9,7 +9,7 @@ pub view Notebook() {
     <div class="title">
       <h2>"Notebook"</h2>
       if not play.notes.is_blank() {
-        <button class="link" on.click={play.clear_notes()}>"Rub out"</button>
+        <button class="link" on.click={play.ask_to_rub_out()}>"Rub out"</button>
       }
     </div>
     <div class="sheet">

@@ -25,6 +25,7 @@ test "the log says which trials the notes fit" {
   expect tab.texts(css(".too-many")) == ["4 of 2"]
 
   tab.click("Rub out")
+  tab.click(css("dialog button", text: "Rub out"))
   expect verdicts(tab).is_empty()
   expect tab.texts(css(".weight small")) == ["0 of 6", "0 of 2"]
 }

@@ -82,6 +82,7 @@ fn catch_up() {
 
   // A question that's open was about the game as it used to be.
   ask_to_start.stop()
+  ask_to_rub_out.stop()
 }
 
 // With no seed, the deal is picked at random.
@@ -114,7 +115,22 @@ pub fn rearrange(load: Load) {
 }
 
 pub fn pencil_in(frame: Frame, weight: Weight) { @current.pencil_in(frame, weight) }
-pub fn clear_notes() { @current.clear_notes() }
+
+pub action ask_to_rub_out() {
+  skip if running
+
+  if @current.has_work_to_lose() {
+    is_sure = await dialog.confirm(
+      "Rub out all your notes?",
+      accept: "Rub out",
+      decline: "Keep them",
+      is_destructive: true,
+    )
+    if not is_sure { return }
+  }
+
+  @current.clear_notes()
+}
 
 pub fn trial_spin() {
   @current.trial_spin()

@@ -1,5 +1,5 @@
 import test_tabs { css, wait }
-import ./player { open_deal }
+import ./player { advice_of, frame, open_deal }
 
 with test_tabs
 
@@ -16,4 +16,20 @@ test "capitals pick frames and spin, and Ctrl+A picks none" {
 
   tab.press("ctrl+a")
   expect tab.count(css(".slot[aria-pressed=true]")) == 0
+}
+
+test "every letter works with Shift or without, and none does with Ctrl, Alt or Meta" {
+  set_time_limit(120s)
+  shift = each("", "shift+")
+  tab = open_deal("clover", 7)
+  for held in ["ctrl+", "alt+", "meta+", "ctrl+alt+", ""] {
+    for shown in Frame.all {
+      tab.press("{held}{shift}{shown.name}")
+      expect (tab.attribute(frame(shown.letter), "aria-pressed") == "true") == (held == "")
+      if held == "" { tab.press("escape") }
+    }
+
+    tab.press("{held}{shift}s")
+    expect (advice_of(tab)[0] == "Spinning…") == (held == "")
+  }
 }

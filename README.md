@@ -82,6 +82,7 @@ The sounds are played during the tests, but nobody has listened to them. The not
 - A win within par earns three jars, within three more trials two, and after that one.
 - A spin's outcome and any jars are saved when it starts, so neither a reload nor a link can lose the jars, and a reload can't take the spin back.
 - An address that has a `batch` or a `deal` but names no deal is a damaged link. The page doesn't guess, and opens as it would with no link. Half a second later, so that a screen reader will announce it, it says "That link is damaged, so this may not be the deal you were sent." That stays until it's dismissed, and a reload doesn't bring it back. Other parts of an address are ignored.
+- A to H and S work with Shift or without. Keys that are held with Ctrl, Alt or Meta are left to the browser.
 - The browser keeps the best scores and one game, which every open tab follows. If two tabs move within a few milliseconds, one move may be lost. A link to another deal replaces that game, and the page asks first if it's unfinished and has trials. The game's weights are kept there too, so nothing stops a determined player from looking.
 
 ## The code

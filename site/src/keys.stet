@@ -5,15 +5,15 @@ import ./drum { Frame }
 pub type Shortcut = pick(Frame) | put_back | trial_spin | help
 
 pub fn commands() -> List<Command<Shortcut>> {
-  picks = Frame.all.map(frame => Command {
-    id: Shortcut.pick(frame),
-    label: "Pick {frame.letter}",
-    keys: frame.name,
-  })
+  picks = Frame.all.flat_map(frame => either_case(:pick(frame), "Pick {frame.letter}", frame.name))
 
-  picks + [
+  picks + either_case(:trial_spin, "Trial spin", "s") + [
     Command { id: Shortcut.put_back, label: "Put the frame back", keys: "escape" },
-    Command { id: Shortcut.trial_spin, label: "Trial spin", keys: "s" },
     Command { id: Shortcut.help, label: "How to play", keys: "?" },
   ]
+}
+
+// The frames wear capitals, so people type capitals.
+fn either_case(id: Shortcut, label: Str, letter: Str) -> List<Command<Shortcut>> {
+  [Command { id, label, keys: letter }, Command { id, label, keys: "shift+{letter}" }]
 }

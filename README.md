@@ -15,11 +15,6 @@ It's written in Stet, whose pages are experimental. It has been tried only in Ch
     stet test --scripts    # runs the tests, many of them in Chromium
     stet release           # writes the site to site/dist
 
-## Questions for the owner
-
-- **Should a deal that's been seen still earn jars?** After moving on from a deal, its link starts it afresh, so a player who has seen its weights can win three jars. Stopping that means remembering every deal that's been played.
-- **Should a game that was edited by hand be refused?** It can have other weights than its batch and link give. Refusing it wouldn't stop cheating, since the weights can be read from the same save.
-
 ## The rules that it keeps
 
 ### Proved
@@ -82,8 +77,10 @@ The sounds are played during the tests, but nobody has listened to them. The not
 - A win within par earns three jars, within three more trials two, and after that one.
 - A spin's outcome and any jars are saved when it starts, so neither a reload nor a link can lose the jars, and a reload can't take the spin back.
 - An address that has a `batch` or a `deal` but names no deal is a damaged link. The page doesn't guess, and opens as it would with no link. Half a second later, so that a screen reader will announce it, it says "That link is damaged, so this may not be the deal you were sent." That stays until it's dismissed, and a reload doesn't bring it back. Other parts of an address are ignored.
+- A deal that's been seen may be replayed from its link, for jars.
 - A to H and S work with Shift or without. Keys that are held with Ctrl, Alt or Meta are left to the browser.
 - The browser keeps the best scores and one game, which every open tab follows. If two tabs move within a few milliseconds, one move may be lost. A link to another deal replaces that game, and the page asks first if it's unfinished and has trials. The game's weights are kept there too, so nothing stops a determined player from looking.
+- A save that was edited by hand isn't refused for that, so it can have other weights than its batch and link give. It has only to pass the checks above.
 
 ## The code
 

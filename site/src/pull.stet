@@ -89,6 +89,7 @@ pub proof fn balance_depends_on_pairs(weights: Weights, one: Load, other: Load) 
   require pair_alike(one, other)
   claim weights.pull(one).is_balanced() == weights.pull(other).is_balanced()
 
+  // If either load balances, so does the other.
   if weights.pull(one).is_balanced() { same_pairs_balance(weights, one, other) }
   if weights.pull(other).is_balanced() { same_pairs_balance(weights, other, one) }
 }

@@ -5,6 +5,7 @@ A puzzle in a web page. An extractor spins eight covered frames that look alike 
 - **Swap** two frames by dragging one onto the other, by picking each in turn, or by typing their letters. S makes a trial spin, and ? opens the help.
 - **One swap between two trials** tells you how those two frames compare.
 - **The notebook** draws your guesses as a dashed loop, and the log says which trials they fit.
+- **Two kinds of hint** help a player who's stuck. One reads a loop as four tugs of war, and the other asks the beekeeper what to do next.
 - **Five batches** run from two heavy frames to four secret pairs. Fewer trials earn more jars.
 - **The link button** copies an address that gives a friend the same deal.
 
@@ -14,6 +15,30 @@ It's written in Stet, whose pages are experimental. It has been tried only in Ch
     stet prove             # proves the claims
     stet test --scripts    # runs the tests, many of them in Chromium
     stet release           # writes the site to site/dist
+
+## Hints
+
+Both kinds are offered only while the drum is still, and each shows its price beside its button.
+
+**Read this loop** is on each trial that wobbled. It adds a sentence to that entry for each opposite pair, clockwise from the top. While that load is in the drum, the chart draws each unequal pair as an arrow in the heavier frame's color. The arrows run tip to tail from the center to the loop's tip, and stay inside the chart.
+
+**Ask the beekeeper** works in an unfinished game that has a trial, unless this very load's trial had no wobble. The beekeeper knows only the trials and the batch's weights, or wildflower's riddle. Two frames *surely match* if they're equal under all the weights that those allow. The answer is the first that applies:
+
+1. "ABCDEHGF will balance.", if every opposite pair in the drum surely matches.
+2. "Put B opposite H.", if some load is made of four sure matches. The first is the earliest letter that doesn't face a sure match, and the second is the earliest other such letter that surely matches it.
+3. "Try ABCDFGHE next.", with a button that loads it. Whatever that trial shows, 1 or 2 then applies.
+
+The answer shows by the drum until the load or the trials change, and every answer stays listed. Asking never moves a frame or changes a note.
+
+**The price.** Each reading and each answer counts as one trial toward jars, but an answer that's already listed is free. Asking also gives up the third jar. Hints are saved with the game, and go with a new deal.
+
+**Afterwards,** every loop is shown read, for free. A loss names the first trial after which some load was made of sure matches, or says that there was none.
+
+Three things must always hold:
+
+- A hint is never wrong, and never peeks at the deal. A save that was edited by hand need only not crash.
+- Doing what the beekeeper says always wins, with at most one more trial.
+- Nothing takes back a hint's price, or charges it twice.
 
 ## The rules that it keeps
 
@@ -72,12 +97,14 @@ The sounds are played during the tests, but nobody has listened to them. The not
 
 - Trials are unlimited. Spinning a load that's already in the log isn't counted again, but the same pairs in other slots are a new trial.
 - Full speed needs one trial first, and ends the deal either way. The page asks first if the drum has the same four opposite pairs as a trial that wobbled. The question is "This load wobbled in trial N" if this very load is in the log, and otherwise "These pairs wobbled in trial N", naming the earliest. Any other load runs unasked.
+- While pairs that wobbled are in other slots, the advice says only "These pairs wobbled in trial N.", whatever the notes predict.
 - In an unfinished game that has a trial, even one that's still spinning, "Rub out" asks first. The question is dropped if another tab changes the game or the notes. Before any trial, and from the moment that a full-speed run starts, it rubs out at once.
 - Notes made before any trial are only guesses, and go unasked with a new deal.
-- A win within par earns three jars, within three more trials two, and after that one.
+- A win within par earns three jars, within three more trials two, and after that one. Hints count as trials, and a player who has asked the beekeeper earns two at most.
 - A spin's outcome and any jars are saved when it starts, so neither a reload nor a link can lose the jars, and a reload can't take the spin back.
 - An address that has a `batch` or a `deal` but names no deal is a damaged link. The page doesn't guess, and opens as it would with no link. Half a second later, so that a screen reader will announce it, it says "That link is damaged, so this may not be the deal you were sent." That stays until it's dismissed, and a reload doesn't bring it back. Other parts of an address are ignored.
 - A deal that's been seen may be replayed from its link, for jars.
+- On the chart, no trial's number hides another, no loop covers the scale's labels, and both stay large enough to read on a phone.
 - A to H and S work with Shift or without. Keys that are held with Ctrl, Alt or Meta are left to the browser.
 - The browser keeps the best scores and one game, which every open tab follows. If two tabs move within a few milliseconds, one move may be lost. A link to another deal replaces that game, and the page asks first if it's unfinished and has trials. The game's weights are kept there too, so nothing stops a determined player from looking.
 - A save that was edited by hand isn't refused for that, so it can have other weights than its batch and link give. It has only to pass the checks above.

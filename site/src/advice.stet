@@ -33,6 +33,7 @@ pub fn advice_for(game: Game, notes: Notes) -> Advice {
 }
 
 fn prediction(game: Game, notes: Notes) -> Text {
+  if game.wobbled_in() is some(index) { return "These pairs wobbled in trial {index + 1}." }
   if notes.is_blank() {
     return "Give it a trial spin, or go to full speed if you're sure."
   }

@@ -47,6 +47,23 @@ test "one swap between trials weighs the two frames" {
   ]
 }
 
+test "pairs that wobbled get just that advice in other slots, whatever the notes say" {
+  tab = open_deal("clover", 7)
+  trial(tab)
+  swap(tab, "A", "E")
+  warning: List<Text> = ["This load hasn't been tried", "These pairs wobbled in trial 1."]
+  expect advice_of(tab) == warning
+  for target in ["D weighs 3 kg", "H weighs 3 kg"] {
+    tab.click(target)
+    expect advice_of(tab) == warning
+  }
+
+  tab.click("Rub out")
+  tab.click(css("dialog button", text: "Rub out"))
+  swap(tab, "A", "B")
+  expect advice_of(tab)[1] == "Give it a trial spin, or go to full speed if you're sure."
+}
+
 test "spinning the same load again, or pressing twice, counts once" {
   tab = open_deal("clover", 7)
   tab.double_click("Trial spin")

@@ -62,8 +62,14 @@ fn next_step(game: Game, index: Int) -> Text {
   }
 }
 
-fn praise(game: Game, weights: Weights) -> Advice {
+// The trials and any hints, as in "2 trials + 1 hint".
+pub fn spent(game: Game, joiner: Str) -> Text {
   trials = game.trials.size.with_noun("trial", "trials")
+  if game.hint_count() == 0 { return trials }
+  "{trials} {joiner} {game.hint_count().with_noun("hint", "hints")}"
+}
+
+fn praise(game: Game, weights: Weights) -> Advice {
   aim = if game.jars() == 3 {
     "That's as good as it gets."
   } else {
@@ -72,7 +78,7 @@ fn praise(game: Game, weights: Weights) -> Advice {
 
   Advice {
     headline: "A golden run!",
-    detail: "You spun out {weights.total()} kg of honey after {trials}. {aim}",
+    detail: "You spun out {weights.total()} kg of honey after {spent(game, "and")}. {aim}",
   }
 }
 

@@ -16,7 +16,7 @@ pub view Controls() {
   <section class="controls">
     <div class="batch">
       <h2>"{@batch.title} honey"</h2>
-      <p class="tally">"{play.game.trials.size.with_noun("trial", "trials")} · par {@batch.par}"</p>
+      <p class="tally">"{advice.spent(play.game, "+")} · par {@batch.par}"</p>
       <p class="riddle">{@batch.riddle()}</p>
     </div>
     <div class="advice {play.game.stage.name}" role="status">

@@ -10,6 +10,7 @@ pub type Stage = testing | harvested | walked_off
 pub data Trial { load: Load, pull: Pull }
 
 // The deal is private, so the page can learn of it only from a trial, or once the game is over.
+// `readings` has the place in `trials` of each one whose loop the player has paid to have read.
 pub type Game {
   pub readonly batch: Batch,
   pub readonly seed: Seed,
@@ -17,19 +18,25 @@ pub type Game {
   pub readonly load: Load = Load.alphabetical(),
   pub readonly trials: List<Trial> = [],
   pub readonly stage: Stage = :testing,
+  pub readonly readings: Set<Int> = Set(),
 }
   // Every trial on record is true of the frames as they are now, so none has lost any honey.
   claim every trial in @trials { trial.pull == @deal.weights.pull(trial.load) }
   claim if @stage == :harvested { @deal.weights.pull(@load).is_balanced() }
   claim if @stage == :walked_off { not @deal.weights.pull(@load).is_balanced() }
-  // No move, even one that's added later, changes the deal, drops a trial or alters a finished
-  // game.
+  // Only a loop that wobbled is paid for.
+  claim every index in @readings {
+    0 <= index < @trials.size and not @trials[index].pull.is_balanced()
+  }
+  // No move, even one that's added later, changes the deal, drops a trial or a hint, or alters a
+  // finished game.
   claim every method {
     @batch == old @batch
       and @seed == old @seed
       and @deal == old @deal
       and @trials.size >= old @trials.size
       and @trials[..old @trials.size] == old @trials
+      and @has_hints_of(old self)
       and (not old @is_over() or self == old self)
   }
 
@@ -39,7 +46,7 @@ pub Game is Json
 
 pub fn Game.new(batch: Batch, seed: Seed) -> Game {
   claim result.batch == batch and result.seed == seed and result.deal == Deal(batch, seed)
-  claim result.stage == :testing and result.trials.is_empty()
+  claim result.stage == :testing and result.trials.is_empty() and result.hint_count() == 0
   claim result.load == Load.alphabetical()
   claim not result.deal.weights.pull(result.load).is_balanced()
 
@@ -48,6 +55,10 @@ pub fn Game.new(batch: Batch, seed: Seed) -> Game {
 
 // Lets other modules' claims speak of the deal, which their code still can't read.
 pub spec fn Game.hidden_deal(self) -> Deal { @deal }
+
+pub spec fn Game.has_hints_of(self, earlier: Game) -> Bool {
+  @hint_count() >= earlier.hint_count() and every index in earlier.readings { @readings.has(index) }
+}
 
 pub fn Game.is_over(self) -> Bool { @stage != :testing }
 
@@ -141,6 +152,23 @@ pub fn Game.run_at_full_speed(edit self) -> Pull {
   pull
 }
 
+// Once the deal has ended, every loop is read for free.
+pub fn Game.is_read(self, index: Int) -> Bool { @is_over() or @readings.has(index) }
+
+pub fn Game.can_read(self, index: Int) -> Bool {
+  0 <= index < @trials.size and not @trials[index].pull.is_balanced() and not @is_read(index)
+}
+
+pub fn Game.read_loop(edit self, index: Int) {
+  claim identical(self, Game { ..old self, readings: @readings })
+  claim if not old @can_read(index) { identical(self, old self) }
+  claim if old @can_read(index) { @is_read(index) and @hint_count() == old @hint_count() + 1 }
+
+  if @can_read(index) { _ = @readings.add(index) }
+}
+
+pub fn Game.hint_count(self) -> Int { @readings.size }
+
 pub type Jars = Int where 0 <= it <= 3
 
 // How many trials over par still earn two jars.
@@ -157,7 +185,9 @@ pub fn jars_for(batch: Batch, trial_count: Int) -> Jars {
 
 pub fn Game.jars(self) -> Jars {
   claim (result > 0) == (@stage == :harvested)
-  claim if @stage == :harvested { result == jars_for(@batch, @trials.size) }
 
-  if @stage == :harvested { jars_for(@batch, @trials.size) } else { 0 }
+  // Each hint counts as a trial.
+  claim if @stage == :harvested { result == jars_for(@batch, @trials.size + @readings.size) }
+
+  if @stage == :harvested { jars_for(@batch, @trials.size + @hint_count()) } else { 0 }
 }

@@ -30,8 +30,9 @@ pub live target: Slot? = if @grip?.position is some(position) {
   none
 }
 
+// A hint changes the game, but not the drum.
 task let_go_when_the_drum_changes {
-  restart on play.can_move, play.game
+  restart on play.can_move, play.game.batch, play.game.seed, play.game.load, play.game.trials
 
   let_go()
 }

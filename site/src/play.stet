@@ -116,6 +116,8 @@ pub fn rearrange(load: Load) {
 
 pub fn pencil_in(frame: Frame, weight: Weight) { @current.pencil_in(frame, weight) }
 
+pub fn read_loop(index: Int) { @current.read_loop(index) }
+
 pub action ask_to_rub_out() {
   skip if running
 

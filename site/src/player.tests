@@ -13,6 +13,14 @@ pub fn open_deal(batch: Str, seed: Int) -> BrowserTab {
   tab
 }
 
+// Another tab of the same browser.
+pub fn open_again() -> BrowserTab {
+  tab = open_tab("/")
+  tab.resize(760, 640)
+  tab.set_frame_rate(5)
+  tab
+}
+
 pub fn trial(tab: BrowserTab) {
   tab.click("Trial spin")
   wait(3.5s)
@@ -25,12 +33,32 @@ pub fn full_speed(tab: BrowserTab) {
 
 pub fn advice_of(tab: BrowserTab) -> List<Text> { tab.texts(css(".advice strong, .advice p")) }
 
+pub fn tally_of(tab: BrowserTab) -> Text { tab.texts(css(".tally")).join("") }
+
+// Presses "Read this loop" on the trial with this number.
+pub fn read_loop(tab: BrowserTab, number: Int) {
+  tab.click(css(".log li:nth-last-child({number}) button", text: "Read this loop"))
+}
+
+// The sentences that the trial with this number has been read as.
+pub fn reading_of(tab: BrowserTab, number: Int) -> List<Text> {
+  tab.texts(css(".log li:nth-last-child({number}) .tugs p"))
+}
+
 // The button of the frame with this letter.
 pub fn frame(letter: Str) -> Text { css(".slot[aria-label^='{letter},']") }
 
 pub fn swap(tab: BrowserTab, first: Str, second: Str) {
   tab.click(frame(first))
   tab.click(frame(second))
+}
+
+// Swaps frames until the drum has these letters, clockwise from the top.
+pub fn load(tab: BrowserTab, wanted: Str) {
+  for slot in 0..8 {
+    now = letters(tab)
+    if now[slot] != wanted[slot] { swap(tab, now[slot..=slot], wanted[slot..=slot]) }
+  }
 }
 
 // The frames' letters, clockwise from the top.

@@ -83,6 +83,29 @@ pub fn comparisons(trials: [Trial], index: Int) -> List<(Int, Comparison)> {
   all
 }
 
+// A loop is four tugs of war, one for each opposite pair, clockwise from the top.
+pub fn tugs_of_war(trial: Trial) -> List<Comparison> {
+  claim result.size == 4 and every slot in 0..4 {
+    result[slot].first == trial.load.frames[slot]
+      and result[slot].second == trial.load.frames[slot + 4]
+  }
+
+  // Whatever the weights are, if they gave this pull, each comparison is true of them.
+  claim every weights: Weights {
+    weights.pull(trial.load) != trial.pull or every tug in result {
+      weights.of(tug.first) - weights.of(tug.second) == tug.difference
+    }
+  }
+
+  List.filled_by(slot_count / 2, slot => {
+    Comparison {
+      first: trial.load.frames[slot],
+      second: trial.load.frames[opposite(slot)],
+      difference: trial.pull.toward(slot),
+    }
+  })
+}
+
 pub fn Comparison.sentence(self) -> Text {
   (first, second) = (@first.letter, @second.letter)
   if @difference == 0 { return "{first} and {second} weigh the same." }

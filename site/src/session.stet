@@ -15,6 +15,8 @@ spec fn is_same_deal(one: Game, other: Game) -> Bool {
   one.batch == other.batch and one.seed == other.seed and one.hidden_deal() == other.hidden_deal()
 }
 
+spec fn have_same_hints(one: Game, other: Game) -> Bool { one.readings == other.readings }
+
 // `game` is as the page shows it.
 pub type Session { pub readonly game: Game, pub readonly notes: Notes, running: Running? = none }
   // A spin is of the frames that are in the drum, and wobbles by their real pull.
@@ -22,12 +24,16 @@ pub type Session { pub readonly game: Game, pub readonly notes: Notes, running: 
     not @game.is_over()
       and is_same_deal(running.outcome, @game)
       and running.outcome.load == @game.load
+      and have_same_hints(running.outcome, @game)
       and running.pull == @game.hidden_deal().weights.pull(@game.load)
   }
   // Each of the rest is true of every move but a new deal, including moves that are added later.
   claim every method except [start] { is_same_deal(@game, old @game) }
   // A trial counts from the moment that it starts, and is never taken back.
   claim every method except [start] { @latest().trials.starts_with((old @latest()).trials) }
+  // A hint's price is never taken back, and nothing but a hint adds to it.
+  claim every method except [start] { @game.has_hints_of(old @game) }
+  claim every method except [start, read_loop] { have_same_hints(@game, old @game) }
   // There's one full-speed run, and only after a trial.
   claim every method except [start] {
     if old @latest().is_over() {
@@ -122,6 +128,19 @@ pub fn Session.clear_notes(edit self) {
   claim @notes.is_blank() and @game == old @game and @running == old @running
 
   @notes = Notes.blank()
+}
+
+pub fn Session.read_loop(edit self, index: Int) {
+  claim @game.load == old @game.load and @game.trials == old @game.trials
+  claim @game.stage == old @game.stage
+  claim @notes == old @notes and @running == old @running
+  claim if old @can_move() and (old @game).can_read(index) {
+    @game.is_read(index) and @game.hint_count() == (old @game).hint_count() + 1
+  } else {
+    @game == old @game
+  }
+
+  if @can_move() { @game.read_loop(index) }
 }
 
 pub fn Session.trial_spin(edit self) {

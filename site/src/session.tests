@@ -1,10 +1,14 @@
 import json
 import ./deal { Deal }
 
+// A place in the log, which may have no trial.
+type Place = Int where -1 <= it <= 4
+
 type Step =
   | swap(Slot, Slot)
   | load_solution
   | pencil_in(Frame, Weight)
+  | read_loop(Place)
   | trial_spin
   | full_speed
   | stop
@@ -15,6 +19,7 @@ data Model {
   kilograms: [Weight; 8],
   load: Text = "ABCDEFGH",
   tried: List<Text> = [],
+  loops_read: Set<Text> = Set(),
   has_run: Bool = false,
   is_spinning: Bool = false,
 }
@@ -25,7 +30,8 @@ fn Model.excesses(self, load: Str) -> List<Int> {
 
 fn Model.jars(self, par: Int) -> Int {
   if not @has_run or @excesses(@load) != [0, 0, 0, 0] { return 0 }
-  if @tried.size <= par { 3 } else if @tried.size <= par + 3 { 2 } else { 1 }
+  spent = @tried.size + @loops_read.size
+  if spent <= par { 3 } else if spent <= par + 3 { 2 } else { 1 }
 }
 
 // The four opposite pairs, in a form that doesn't depend on their slots.
@@ -50,6 +56,9 @@ fn Model.follow(edit self, step: Step, solution: Str) {
       @load = letters.map(letter => "{letter}").join("")
     }
     :load_solution => @load = solution
+    :read_loop(place) => if @tried.get(place) is some(load) and @excesses(load) != [0, 0, 0, 0] {
+      _ = @loops_read.add(load)
+    }
     :trial_spin => {
       if not @tried.has(@load) { @tried.push(@load) }
       @is_spinning = true
@@ -69,6 +78,7 @@ test "a session agrees with a plain model" (batch: Batch, seed: Seed, steps: Lis
       :swap(first, second) => session.swap(first, second)
       :load_solution => session.rearrange(deal.solution)
       :pencil_in(frame, weight) => session.pencil_in(frame, weight)
+      :read_loop(place) => session.read_loop(place)
       :trial_spin => session.trial_spin()
       :full_speed => session.run_at_full_speed()
       :stop => session.settle()
@@ -81,6 +91,11 @@ test "a session agrees with a plain model" (batch: Batch, seed: Seed, steps: Lis
     expect saved.trials.map(trial => trial.load.letters()) == model.tried
     expect saved.trials.map(trial => List.filled_by(4, slot => trial.pull.toward(slot)))
       == model.tried.map(load => model.excesses(load))
+    expect saved.hint_count() == model.loops_read.size
+    for place, load in model.tried {
+      expect saved.is_read(place) == (model.has_run or model.loops_read.has(load))
+    }
+
     expect saved.wobbled_in() == model.warning()
     expect saved.jars() == model.jars(batch.par)
     expect session.revealed()?.kilograms == if model.has_run { some(model.kilograms) } else { none }

@@ -1,20 +1,13 @@
 // The game in several tabs of one browser.
 import random { Rng }
-import test_tabs { BrowserTab, css, open_tab, wait }
+import test_tabs { BrowserTab, css, wait }
 import ./batch { Batch }
 import ./drum { Frame }
-import ./player { advice_of, full_speed, letters, open_deal, swap, trial }
+import ./player { advice_of, full_speed, letters, open_again, open_deal, swap, trial }
 import ./session { Session }
 import ./sitting { Sitting }
 
 with test_tabs
-
-fn open_again() -> BrowserTab {
-  tab = open_tab("/")
-  tab.resize(760, 640)
-  tab.set_frame_rate(5)
-  tab
-}
 
 test "a tab that was left open doesn't erase the trials that were made in another" {
   left_open = open_deal("chestnut", 7)

@@ -53,7 +53,12 @@ li.current {
   background: #b4500a;
 }
 
-.foot {
+.tugs {
+  padding-inline-start: 0.5rem;
+  border-inline-start: 3px solid var(--honey);
+}
+
+.foot, .offer {
   display: flex;
   flex-wrap: wrap;
   align-items: center;
@@ -61,7 +66,7 @@ li.current {
   font-size: 0.9rem;
 }
 
-.foot small {
+.foot small, .offer small {
   font-size: inherit;
   color: var(--faint-ink);
 }

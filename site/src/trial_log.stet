@@ -28,9 +28,18 @@ view Entry(index: Int, trial: Trial) {
   <li class.current={@is_current}>
     <Dial trial={trial} reach={scene.reach_for(play.game, none)} predicted={@predicted}/>
     <div class="findings">
-      <strong><span class="ordinal">"{index + 1}"</span>" {reading.describe(trial)}"</strong>
+      <strong id="trial-{index}">
+        <span class="ordinal">"{index + 1}"</span>" {reading.describe(trial)}"
+      </strong>
       for (earlier, comparison) in reading.comparisons(play.game.trials, index) key earlier {
         <p class="comparison">{comparison.sentence()}</p>
+      }
+      if play.game.is_read(index) {
+        <div class="tugs" id="tugs-{index}" tabindex="-1">
+          for slot, tug in reading.tugs_of_war(trial) key slot { <p>{tug.sentence()}</p> }
+        </div>
+      } else if play.game.can_read(index) {
+        <ReadButton index={index}/>
       }
       <div class="foot">
         if @is_current {
@@ -49,6 +58,26 @@ view Entry(index: Int, trial: Trial) {
       </div>
     </div>
   </li>
+}
+
+view ReadButton(index: Int) {
+  // The button goes, so the focus moves to the sentences, which a screen reader then says.
+  fn read() {
+    play.read_loop(index)
+    Window.focus("tugs-{index}")
+  }
+
+  <div class="offer">
+    <button
+      class="small"
+      aria-describedby="trial-{index} price-{index}"
+      disabled={not play.can_move}
+      on.click={read()}
+    >
+      "Read this loop"
+    </button>
+    <small id="price-{index}">"Counts as one trial"</small>
+  </div>
 }
 
 view Verdict(fits: Bool) {

@@ -1,0 +1,100 @@
+import test_tabs { css, open_blank_tab, wait }
+import ./player {
+  advice_of, frame, full_speed, letters, load, open_again, open_deal, read_loop, reading_of, swap,
+  tally_of, trial,
+}
+
+with test_tabs
+
+const first_reading: List<Text> = [
+  "A and E weigh the same.",
+  "B is 1 kg heavier than F.",
+  "G is 2 kg heavier than C.",
+  "H is 3 kg heavier than D.",
+]
+
+// In chestnut's deal 7, A to H weigh 3, 2, 2, 1, 3, 1, 4 and 4 kg.
+test "a loop is read as four sentences, for good, at the price that was shown" {
+  tab = open_deal("chestnut", 7)
+  expect not tab.is_visible("Read this loop")
+  tab.click("Trial spin")
+  wait(1s)
+  expect not tab.is_visible("Read this loop")
+  wait(2.5s)
+  expect tab.is_visible("Counts as one trial") and reading_of(tab, 1).is_empty()
+
+  tab.click("Read this loop")
+  expect reading_of(tab, 1) == first_reading and tab.is_focused(css(".tugs"))
+  tab.reload()
+  for either in [tab, open_again()] {
+    expect reading_of(either, 1) == first_reading and not either.is_visible("Read this loop")
+    expect tally_of(either) == "1 trial + 1 hint · par 3"
+  }
+}
+
+test "a win counts the loops that were paid for, and shows the rest read for free" {
+  tab = open_deal("chestnut", 7)
+  trial(tab)
+  read_loop(tab, 1)
+  load(tab, "ABCDFGHE")
+  trial(tab)
+  load(tab, "ABGDECHF")
+  expect reading_of(tab, 2).is_empty()
+  full_speed(tab)
+  expect advice_of(tab) == [
+    "A golden run!",
+    "You spun out 20 kg of honey after 2 trials and 1 hint. That's as good as it gets.",
+  ]
+
+  expect tab.name_of(css(".advice .jars")) == "3 of 3 jars"
+  expect reading_of(tab, 2) == [
+    "A is 2 kg heavier than F.",
+    "G is 2 kg heavier than B.",
+    "H is 2 kg heavier than C.",
+    "E is 2 kg heavier than D.",
+  ]
+
+  expect tally_of(tab) == "2 trials + 1 hint · par 3" and not tab.is_visible("Read this loop")
+}
+
+// In clover's deal 7, D and F weigh 3 kg and the rest weigh 1.
+test "a reading can cost a jar, and a trial with no wobble has none to sell" {
+  tab = open_deal("clover", 7)
+  trial(tab)
+  read_loop(tab, 1)
+  swap(tab, "F", "H")
+  trial(tab)
+  expect not tab.is_visible("Read this loop")
+  full_speed(tab)
+  expect tab.is_visible("Clover, best 2 of 3 jars")
+}
+
+test "no loop is read while the drum spins" {
+  tab = open_deal("chestnut", 7)
+  trial(tab)
+  tab.click("Trial spin")
+  expect tab.is_disabled("Read this loop")
+  wait(3.5s)
+  expect not tab.is_disabled("Read this loop") and tally_of(tab) == "1 trial · par 3"
+}
+
+test "a frame that's been picked stays in the hand while a loop is read" {
+  tab = open_deal("chestnut", 7)
+  trial(tab)
+  tab.click(frame("A"))
+  read_loop(tab, 1)
+  tab.click(frame("B"))
+  expect letters(tab) == "BACDEFGH"
+}
+
+// The page wrote this before it had hints.
+const old_save = `{"game":{"batch":"chestnut","seed":7,"deal":{"weights":{"kilograms":[3,2,2,1,3,1,4,4]},"solution":{"frames":["f","b","a","h","d","c","e","g"]}},"load":{"frames":["e","b","c","d","a","f","g","h"]},"trials":[{"load":{"frames":["a","b","c","d","e","f","g","h"]},"pull":{"north":0,"north_east":1,"east":-2,"south_east":-3}}],"stage":"testing"},"notes":{"guesses":[null,null,null,null,null,null,null,null]}}`
+
+test "an old save opens with no hints" {
+  tab = open_blank_tab()
+  tab.store(:local, "sitting", old_save)
+  tab.visit("/")
+  expect letters(tab) == "EBCDAFGH" and tally_of(tab) == "1 trial · par 3"
+  read_loop(tab, 1)
+  expect reading_of(tab, 1) == first_reading
+}

@@ -66,6 +66,17 @@ h2 {
   background: rgb(255 255 255 / 0.12);
 }
 
+/* A button that buys a hint. */
+.priced {
+  border: 1px solid #c79a3e;
+  color: var(--ink);
+  background: #fff0b8;
+}
+
+.priced:hover {
+  background: #ffe693;
+}
+
 main {
   display: grid;
   grid-template: minmax(0, 1fr) / minmax(0, 1fr) clamp(23rem, 36vw, 31rem);

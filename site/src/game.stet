@@ -164,7 +164,7 @@ pub fn Game.read_loop(edit self, index: Int) {
   claim if not old @can_read(index) { identical(self, old self) }
   claim if old @can_read(index) { @is_read(index) and @hint_count() == old @hint_count() + 1 }
 
-  if @can_read(index) { _ = @readings.add(index) }
+  if @can_read(index) { @readings.add(index) }
 }
 
 pub fn Game.hint_count(self) -> Int { @readings.size }

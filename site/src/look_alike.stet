@@ -12,6 +12,7 @@ spec fn have_same_history(one: Session, other: Session) -> Bool {
   one.game.batch == other.game.batch
     and identical(one.game.load, other.game.load)
     and identical(one.game.trials, other.game.trials)
+    and identical(one.game.readings, other.game.readings)
     and identical(one.notes, other.notes)
     and one.is_spinning() == other.is_spinning()
     and (not one.is_spinning() or real_pull(one.game) == real_pull(other.game))

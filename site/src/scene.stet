@@ -7,6 +7,7 @@ import ./notes { Notes }
 import ./pull { Weight, Weights }
 import ./reading
 import ./session { Session }
+import ./tugs { Arrow }
 import ./vector { Vector }
 
 // After a full-speed run, `spin` stays at its last moment.
@@ -29,12 +30,14 @@ pub data ShownFrame {
 // - `current` is the loop of the load that's in the drum, and `others` are those of other loads.
 // - `compared` is the tip of the latest trial that's one swap from the current one.
 // - `predicted` is the pull that the player's notes give for the load.
+// - `arrows` are the current loop's tugs of war, once it has been read.
 pub data Chart {
   reach: Int,
   current: Trace? = none,
   others: List<Trace> = [],
   compared: Vector? = none,
   predicted: Vector? = none,
+  arrows: List<Arrow> = [],
 }
 
 // `drawn` is how much of the loop the pen has been round, from 0 to 1. The full-speed run has no
@@ -97,9 +100,14 @@ const recent_loops = 5
 pub fn chart_for(game: Game, notes: Notes, spin: Spin?) -> Chart {
   index = game.current_trial()
   compared = if spin is none { compared_trial(game) } else { none }
-  var chart = Chart { reach: reach_for(game, spin), current: current_trace(game, spin) }
+  reach = max(reach_for(game, spin), reach_for_arrows(game))
+  var chart = Chart { reach, current: current_trace(game, spin) }
   chart.compared = compared.map(earlier => trace_of(game, earlier).tip)
   if not notes.is_blank() { chart.predicted = notes.predict(game.load).arrow() }
+  if index is some(shown) and game.is_read(shown) {
+    chart.arrows = tugs.arrows_for(game.trials[shown])
+  }
+
   for other in 0..game.trials.size {
     is_recent = other >= game.trials.size - recent_loops
     if other != index and (is_recent or other == compared) {
@@ -128,7 +136,23 @@ const least_reach = 4
 pub fn reach_for(game: Game, spin: Spin?) -> Int {
   var strongest = spin?.pull.length() else 0.0
   for trial in game.trials { strongest = max(strongest, trial.pull.arrow().length()) }
-  (strongest * 1.08).ceil().to_int_clamped(low: least_reach)
+  reach_beyond(strongest)
+}
+
+// Arrows can swing out farther than their loop. Every loop that's been read counts, so that the
+// chart doesn't zoom in and out as frames are swapped.
+fn reach_for_arrows(game: Game) -> Int {
+  var farthest = 0.0
+  for index, trial in game.trials {
+    if not game.is_read(index) { continue }
+    for arrow in tugs.arrows_for(trial) { farthest = max(farthest, arrow.to.length()) }
+  }
+
+  reach_beyond(farthest)
+}
+
+fn reach_beyond(kilograms: F64) -> Int {
+  (kilograms * 1.08).ceil().to_int_clamped(low: least_reach)
 }
 
 fn trace_of(game: Game, index: Int) -> Trace {

@@ -20,6 +20,36 @@ test "the chart has room for every trial" (batch: Batch, seed: Seed, swaps: List
   }
 }
 
+test "the chart has room for the arrows of a loop that's been read" (
+  batch: Batch,
+  seed: Seed,
+  swaps: List<(Slot, Slot)>,
+) {
+  var game = Game(batch, seed)
+  for (first, second) in swaps {
+    game.swap(first, second)
+    pull = game.trial_spin()
+    game.read_loop(game.current_trial() else panic("it has just been tried"))
+    chart = chart_for(game, Notes.blank(), none)
+    expect chart.arrows.is_empty() == pull.is_balanced()
+    expect chart.arrows.all(arrow => arrow.to.length() < F64(chart.reach))
+  }
+}
+
+// In wildflower's deal 0, A to H weigh 2, 2, 4, 4, 5, 5, 1 and 1 kg.
+test "the chart zooms out for arrows that swing out past their loop, and stays there" {
+  var game = Game(:wildflower, 0)
+  game.swap(3, 7)
+
+  // The loop's tip is 3.25 kg out, but the second arrow's is 5.54.
+  _ = game.trial_spin()
+  expect chart_for(game, Notes.blank(), none).reach == 4
+  game.read_loop(0)
+  expect chart_for(game, Notes.blank(), none).reach == 6
+  game.swap(0, 1)
+  expect chart_for(game, Notes.blank(), none).reach == 6
+}
+
 test "the chart zooms out for a strong pull as soon as it's being drawn" {
   game = Game(:wildflower, 7)
   expect reach_for(game, none) == 4
@@ -52,4 +82,12 @@ test "old loops drop off the chart, apart from the one that the arrow starts at"
 
   chart = chart_for(game, Notes.blank(), none)
   expect chart.others.map(trace => trace.number else 0) == [1, 4, 5, 6, 7]
+}
+
+test "a loss shows the arrows for free" {
+  var game = Game(:chestnut, 7)
+  _ = game.trial_spin()
+  _ = game.run_at_full_speed()
+  chart = chart_for(game, Notes.blank(), motion.finale(game))
+  expect chart.arrows.map(arrow => arrow.heavier) == [:b, :g, :h] and game.hint_count() == 0
 }

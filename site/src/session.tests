@@ -57,7 +57,7 @@ fn Model.follow(edit self, step: Step, solution: Str) {
     }
     :load_solution => @load = solution
     :read_loop(place) => if @tried.get(place) is some(load) and @excesses(load) != [0, 0, 0, 0] {
-      _ = @loops_read.add(load)
+      @loops_read.add(load)
     }
     :trial_spin => {
       if not @tried.has(@load) { @tried.push(@load) }

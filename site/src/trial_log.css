@@ -35,6 +35,7 @@ li.current {
 .findings {
   display: grid;
   gap: 0.15rem;
+  padding-block: 0.3rem;
 }
 
 .ordinal {

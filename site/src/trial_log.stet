@@ -69,7 +69,7 @@ view ReadButton(index: Int) {
 
   <div class="offer">
     <button
-      class="small"
+      class="small priced"
       aria-describedby="trial-{index} price-{index}"
       disabled={not play.can_move}
       on.click={read()}

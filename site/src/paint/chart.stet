@@ -5,6 +5,7 @@ import ../colors
 import ../drum { slot_count }
 import ../layout { chart_radius, slot_turns }
 import ../scene { Chart, Trace }
+import ../tugs { Arrow }
 import ../vector { Vector }
 import ../wobble
 import ./shapes { Pen, box, circle, disc, fill, label, line, origin, path, ring, stroke }
@@ -24,6 +25,9 @@ pub fn paint(pen: Pen, chart: Chart) {
   ring(pen, origin, chart_radius, "#c79a3e", 11.0)
   for trace in chart.others { paint_faded(pen, trace.tip * kilogram) }
   if chart.current is some(trace) { paint_current(pen, trace, trace.tip * kilogram) }
+
+  // Each arrow's head goes over the next one's tail.
+  for arrow in reverse chart.arrows { paint_tug(pen, arrow, kilogram) }
   if chart.predicted is some(tip) { paint_predicted(pen, tip * kilogram) }
   for trace in chart.others {
     paint_number(pen, trace.number, trace.tip * kilogram, "#94764a")
@@ -71,6 +75,14 @@ fn paint_current(pen: Pen, trace: Trace, tip: Vector) {
   fill(pen, "rgb(247 178 30 / {0.7 * trace.drawn * trace.drawn})")
   stroke(pen, colors.loop_ink, 6.0)
   if trace.drawn < 1.0 { paint_stylus(pen, points[last]) }
+}
+
+// A pale edge sets it off from the loop, whose ink is close to some frames' colors.
+fn paint_tug(pen: Pen, arrow: Arrow, kilogram: F64) {
+  path(pen, arrow.outline(kilogram, 10.0))
+  pen.close_path()
+  stroke(pen, colors.paper, 5.0)
+  fill(pen, colors.tag_color(arrow.heavier))
 }
 
 // Wild guesses can predict more than the chart has room for, so this is cut off at its edge.

@@ -1,6 +1,6 @@
 // The puzzles, from the easiest to the hardest.
 import json { Json }
-import ./pull { Weight, heaviest, lightest }
+import ./pull { Weight, Weights, heaviest, lightest }
 
 // - `par` is the most trial spins that still earn three jars.
 // - `odd_pairs` is the fewest pairs of opposite frames that start out unequal.
@@ -49,6 +49,25 @@ pub fn Batch.possible_weights(self) -> List<Weight> {
 // This is none if it's a secret.
 pub fn Batch.frames_weighing(self, weight: Weight) -> Int? {
   2 * (try @pairs()).count(other => other == weight)
+}
+
+// Whether someone who knows only the batch's weights, or its riddle, has to allow for these.
+pub fn Batch.allows(self, weights: Weights) -> Bool {
+  claim result
+    == if @pairs() is some(pairs) {
+      every weight: Weight {
+        weights.count(weight) == 2 * pairs.count(other => other == weight)
+      }
+    } else {
+      weights.kilograms.has(1) and every weight: Weight { weights.count(weight) % 2 == 0 }
+    }
+
+  for weight in lightest..=heaviest {
+    count = weights.count(weight)
+    if count % 2 != 0 or count != (@frames_weighing(weight) else count) { return false }
+  }
+
+  weights.kilograms.has(lightest)
 }
 
 expect Batch.clover.possible_weights() == [1, 3]

@@ -26,6 +26,7 @@ pub fn Deal.new(batch: Batch, seed: Seed) -> Deal {
   }
 
   claim result.weights.kilograms.has(1)
+  claim batch.allows(result.weights)
 
   // It starts with at least as many unequal pairs as the batch asks for.
   spec kilograms = result.weights.kilograms

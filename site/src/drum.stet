@@ -64,7 +64,7 @@ pub spec fn pair_alike(one: Load, other: Load) -> Bool {
   }
 }
 
-fn Load.partner(self, frame: Frame) -> Frame {
+pub fn Load.partner(self, frame: Frame) -> Frame {
   claim every slot: Slot { @frames[slot] != frame or result == @frames[opposite(slot)] }
 
   @frames[opposite(@slot_of(frame))]

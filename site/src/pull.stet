@@ -15,6 +15,7 @@ pub data Weights { kilograms: [Weight; 8] }
 
 pub fn Weights.of(self, frame: Frame) -> Weight { @kilograms[Int(frame)] }
 pub fn Weights.total(self) -> Int { @kilograms.sum(weight => Int(weight)) }
+pub fn Weights.count(self, weight: Weight) -> Int { @kilograms.count(other => other == weight) }
 
 pub type Excess = Int where lightest - heaviest <= it <= heaviest - lightest
 

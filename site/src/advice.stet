@@ -72,6 +72,8 @@ pub fn spent(game: Game, joiner: Str) -> Text {
 fn praise(game: Game, weights: Weights) -> Advice {
   aim = if game.jars() == 3 {
     "That's as good as it gets."
+  } else if game.has_asked() {
+    "The third jar needs a win without asking the beekeeper, and within par."
   } else {
     "Do it in {game.batch.par} for all three jars."
   }

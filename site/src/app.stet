@@ -6,7 +6,9 @@ import widgets/dialog
 import widgets/shortcuts
 import widgets/toasts
 import widgets/tooltips
+import ./asking { AnswerList }
 import ./batch_picker { BatchPicker }
+import ./beekeeper
 import ./controls { Controls }
 import ./deal { Deal }
 import ./drum { pair_alike }
@@ -35,6 +37,10 @@ claim never uses Game.trial_spin except [Session.trial_spin]
 claim never uses Game.run_at_full_speed except [Session.run_at_full_speed]
 claim never uses Session.trial_spin except [play.trial_spin]
 claim never uses Session.run_at_full_speed except [play.run_at_full_speed]
+
+// The beekeeper answers only a question that's paid for.
+claim never uses beekeeper.answer_for except [Game.ask_beekeeper]
+claim never uses Game.ask_beekeeper except [Session.ask_beekeeper]
 
 // Only the batch picker, a finished game's buttons and a link make a new deal. catch_up is listed
 // because it stops the action that asks.
@@ -82,6 +88,7 @@ view Page() {
       <div class="bench">
         <Controls/>
         <Notebook/>
+        <AnswerList/>
         <TrialLog/>
       </div>
     </main>

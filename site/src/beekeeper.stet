@@ -1,10 +1,13 @@
 // What the beekeeper answers when asked. It's given neither the deal nor the notes.
+import json { Json }
 import ./batch { Batch }
 import ./drum { Frame, Load }
 import ./game { Trial }
 import ./matches { Possibilities }
 
 pub type Answer = will_balance(Load) | put_opposite(Frame, Frame) | try_next(Load)
+
+pub Answer is Json
 
 pub fn answer_for(batch: Batch, trials: [Trial], load: Load) -> Answer {
   require not trials.is_empty()

@@ -94,4 +94,5 @@
 @media (max-width: 640px) {
   .actions { order: -2; }
   .advice { order: -1; }
+  .batch { order: 1; }
 }

@@ -2,6 +2,7 @@
 import icons { Icon }
 import widgets/dialog
 import ./advice
+import ./asking { AskBeekeeper }
 import ./jars { JarRow }
 import ./play
 
@@ -29,12 +30,13 @@ pub view Controls() {
     <div class="actions">
       if play.game.is_over() { <NextButtons/> } else { <SpinButtons/> }
     </div>
+    <AskBeekeeper/>
   </section>
 }
 
 // These stay focusable while the drum spins, so that the keyboard doesn't lose its place.
 view SpinButtons() {
-  <button class="green" aria-disabled={not play.can_move} on.click={play.trial_spin()}>
+  <button id="trial-spin" class="green" aria-disabled={not play.can_move} on.click={play.trial_spin()}>
     <Icon name={icons.rotate_cw}/>
     "Trial spin"
   </button>

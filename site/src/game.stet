@@ -1,6 +1,7 @@
 // One batch, from the deal to the full-speed run.
 import json { Json }
 import ./batch { Batch }
+import ./beekeeper { Answer }
 import ./deal { Deal, Seed }
 import ./drum { Load, Slot, opposite, pair_alike }
 import ./pull { Pull, balance_depends_on_pairs }
@@ -10,7 +11,9 @@ pub type Stage = testing | harvested | walked_off
 pub data Trial { load: Load, pull: Pull }
 
 // The deal is private, so the page can learn of it only from a trial, or once the game is over.
-// `readings` has the place in `trials` of each one whose loop the player has paid to have read.
+// - `readings` has the place in `trials` of each one whose loop the player has paid to have read.
+// - `answers` has all that the beekeeper has said, from the earliest.
+// - `fresh_answer` is the last that was given, until the load or the trials change.
 pub type Game {
   pub readonly batch: Batch,
   pub readonly seed: Seed,
@@ -19,6 +22,8 @@ pub type Game {
   pub readonly trials: List<Trial> = [],
   pub readonly stage: Stage = :testing,
   pub readonly readings: Set<Int> = Set(),
+  pub readonly answers: Set<Answer> = Set(),
+  pub readonly fresh_answer: Answer? = none,
 }
   // Every trial on record is true of the frames as they are now, so none has lost any honey.
   claim every trial in @trials { trial.pull == @deal.weights.pull(trial.load) }
@@ -28,6 +33,8 @@ pub type Game {
   claim every index in @readings {
     0 <= index < @trials.size and not @trials[index].pull.is_balanced()
   }
+  // No answer is shown that hasn't been paid for.
+  claim if @fresh_answer is some(answer) { @answers.has(answer) }
   // No move, even one that's added later, changes the deal, drops a trial or a hint, or alters a
   // finished game.
   claim every method {
@@ -57,7 +64,9 @@ pub fn Game.new(batch: Batch, seed: Seed) -> Game {
 pub spec fn Game.hidden_deal(self) -> Deal { @deal }
 
 pub spec fn Game.has_hints_of(self, earlier: Game) -> Bool {
-  @hint_count() >= earlier.hint_count() and every index in earlier.readings { @readings.has(index) }
+  @hint_count() >= earlier.hint_count()
+    and (every index in earlier.readings { @readings.has(index) })
+    and every answer in earlier.answers { @answers.has(answer) }
 }
 
 pub fn Game.is_over(self) -> Bool { @stage != :testing }
@@ -101,13 +110,19 @@ pub fn Game.wobbled_in(self) -> Int? {
 }
 
 pub fn Game.rearrange(edit self, load: Load) {
-  claim identical(self, if old @is_over() { old self } else { Game { ..old self, load } })
+  claim if old @is_over() or load == old @load {
+    identical(self, old self)
+  } else {
+    identical(self, Game { ..old self, load, fresh_answer: none })
+  }
 
-  if not @is_over() { @load = load }
+  if @is_over() or load == @load { return }
+  @load = load
+  @fresh_answer = none
 }
 
 pub fn Game.swap(edit self, first: Slot, second: Slot) {
-  claim identical(self, Game { ..old self, load: @load })
+  claim identical(self, Game { ..old self, load: @load, fresh_answer: @fresh_answer })
 
   // The two frames trade places, and the other six stay where they were.
   spec was = (old @load).frames
@@ -123,16 +138,20 @@ pub fn Game.swap(edit self, first: Slot, second: Slot) {
 // Spinning a load for a second time teaches nothing, so it isn't counted again.
 pub fn Game.trial_spin(edit self) -> Pull {
   claim result == @deal.weights.pull(@load)
-  claim identical(self, Game { ..old self, trials: @trials })
+  claim identical(self, Game { ..old self, trials: @trials, fresh_answer: @fresh_answer })
   spec is_new = not old @is_over() and old @trials.all(trial => trial.load != @load)
   claim if is_new {
-    @trials == old @trials + [Trial { load: @load, pull: result }]
+    @trials == old @trials + [Trial { load: @load, pull: result }] and @fresh_answer is none
   }
 
-  claim if not is_new { @trials == old @trials }
+  claim if not is_new { identical(self, old self) }
 
   pull = @deal.weights.pull(@load)
-  if not @is_over() and @current_trial() is none { @trials.push(Trial { load: @load, pull }) }
+  if not @is_over() and @current_trial() is none {
+    @trials.push(Trial { load: @load, pull })
+    @fresh_answer = none
+  }
+
   pull
 }
 
@@ -167,7 +186,34 @@ pub fn Game.read_loop(edit self, index: Int) {
   if @can_read(index) { @readings.add(index) }
 }
 
-pub fn Game.hint_count(self) -> Int { @readings.size }
+pub fn Game.can_ask(self) -> Bool {
+  claim result == (@stage == :testing
+    and not @trials.is_empty()
+    and @trials.all(trial => trial.load != @load or not trial.pull.is_balanced()))
+
+  if @current_trial() is some(index) and @trials[index].pull.is_balanced() { return false }
+  not @is_over() and not @trials.is_empty()
+}
+
+pub fn Game.ask_beekeeper(edit self) {
+  claim identical(self, Game { ..old self, answers: @answers, fresh_answer: @fresh_answer })
+  claim if not old @can_ask() { identical(self, old self) }
+
+  // The answer doesn't depend on the deal, and is paid for only the first time that it's given.
+  claim if old @can_ask() {
+    answer = beekeeper.answer_for(@batch, @trials, @load)
+    @fresh_answer == answer
+      and @hint_count() == old @hint_count() + if (old @answers).has(answer) { 0 } else { 1 }
+  }
+
+  if not @can_ask() { return }
+  answer = beekeeper.answer_for(@batch, @trials, @load)
+  @answers.add(answer)
+  @fresh_answer = answer
+}
+
+pub fn Game.has_asked(self) -> Bool { not @answers.is_empty() }
+pub fn Game.hint_count(self) -> Int { @readings.size + @answers.size }
 
 pub type Jars = Int where 0 <= it <= 3
 
@@ -186,8 +232,12 @@ pub fn jars_for(batch: Batch, trial_count: Int) -> Jars {
 pub fn Game.jars(self) -> Jars {
   claim (result > 0) == (@stage == :harvested)
 
-  // Each hint counts as a trial.
-  claim if @stage == :harvested { result == jars_for(@batch, @trials.size + @readings.size) }
+  // Each hint counts as a trial, and asking the beekeeper gives up the third jar.
+  spec spent = @trials.size + @readings.size + @answers.size
+  claim (result == 3) == (@stage == :harvested and spent <= @batch.par and @answers.size == 0)
+  claim (result >= 2) == (@stage == :harvested and spent <= @batch.par + 3)
 
-  if @stage == :harvested { jars_for(@batch, @trials.size + @hint_count()) } else { 0 }
+  if @stage != :harvested { return 0 }
+  earned = jars_for(@batch, @trials.size + @hint_count())
+  if @has_asked() { min(earned, 2) } else { earned }
 }

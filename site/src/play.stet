@@ -29,6 +29,7 @@ pub live notes = @current.notes
 pub live spin = @current.spin(@seconds)
 pub live can_move = @current.can_move()
 pub live can_run = @current.can_run()
+pub live can_ask = @current.can_ask()
 pub live shelf = @shelf_before_run else @saved_shelf.value
 live to_save = @current.sitting()
 
@@ -117,6 +118,7 @@ pub fn rearrange(load: Load) {
 pub fn pencil_in(frame: Frame, weight: Weight) { @current.pencil_in(frame, weight) }
 
 pub fn read_loop(index: Int) { @current.read_loop(index) }
+pub fn ask_beekeeper() { @current.ask_beekeeper() }
 
 pub action ask_to_rub_out() {
   skip if running

@@ -1,5 +1,6 @@
 // All that the player can do to a game. The page changes its game only by these methods.
 import ./batch { Batch }
+import ./beekeeper
 import ./deal { Seed }
 import ./drum { Frame, Load, Slot }
 import ./game { Game, Trial }
@@ -15,7 +16,9 @@ spec fn is_same_deal(one: Game, other: Game) -> Bool {
   one.batch == other.batch and one.seed == other.seed and one.hidden_deal() == other.hidden_deal()
 }
 
-spec fn have_same_hints(one: Game, other: Game) -> Bool { one.readings == other.readings }
+spec fn have_same_hints(one: Game, other: Game) -> Bool {
+  identical(one.readings, other.readings) and identical(one.answers, other.answers)
+}
 
 // `game` is as the page shows it.
 pub type Session { pub readonly game: Game, pub readonly notes: Notes, running: Running? = none }
@@ -33,7 +36,7 @@ pub type Session { pub readonly game: Game, pub readonly notes: Notes, running: 
   claim every method except [start] { @latest().trials.starts_with((old @latest()).trials) }
   // A hint's price is never taken back, and nothing but a hint adds to it.
   claim every method except [start] { @game.has_hints_of(old @game) }
-  claim every method except [start, read_loop] { have_same_hints(@game, old @game) }
+  claim every method except [start, read_loop, ask_beekeeper] { have_same_hints(@game, old @game) }
   // There's one full-speed run, and only after a trial.
   claim every method except [start] {
     if old @latest().is_over() {
@@ -58,6 +61,8 @@ pub fn Session.can_move(self) -> Bool { not @is_spinning() and not @game.is_over
 
 // Without a trial, a run could only be a blind guess.
 pub fn Session.can_run(self) -> Bool { @can_move() and not @game.trials.is_empty() }
+
+pub fn Session.can_ask(self) -> Bool { @can_move() and @game.can_ask() }
 
 pub fn Session.has_work_to_lose(self) -> Bool { @latest().has_work_to_lose() }
 
@@ -141,6 +146,21 @@ pub fn Session.read_loop(edit self, index: Int) {
   }
 
   if @can_move() { @game.read_loop(index) }
+}
+
+pub fn Session.ask_beekeeper(edit self) {
+  claim @game.load == old @game.load and @game.trials == old @game.trials
+  claim @game.stage == old @game.stage
+  claim @notes == old @notes and @running == old @running
+  claim if old @can_ask() {
+    answer = beekeeper.answer_for(@game.batch, @game.trials, @game.load)
+    price = if (old @game).answers.has(answer) { 0 } else { 1 }
+    @game.fresh_answer == answer and @game.hint_count() == (old @game).hint_count() + price
+  } else {
+    @game == old @game
+  }
+
+  if @can_move() { @game.ask_beekeeper() }
 }
 
 pub fn Session.trial_spin(edit self) {

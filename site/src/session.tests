@@ -1,5 +1,6 @@
 import json
 import ./deal { Deal }
+import ./slow_beekeeper { allowed_in, still_possible, sure_answer }
 
 // A place in the log, which may have no trial.
 type Place = Int where -1 <= it <= 4
@@ -9,6 +10,7 @@ type Step =
   | load_solution
   | pencil_in(Frame, Weight)
   | read_loop(Place)
+  | ask
   | trial_spin
   | full_speed
   | stop
@@ -16,10 +18,13 @@ type Step =
 
 // The rules as README.md gives them, in the plainest terms. Loads are written as their letters.
 data Model {
+  batch: Text,
   kilograms: [Weight; 8],
   load: Text = "ABCDEFGH",
   tried: List<Text> = [],
   loops_read: Set<Text> = Set(),
+  answers: List<Text> = [],
+  by_the_drum: Text? = none,
   has_run: Bool = false,
   is_spinning: Bool = false,
 }
@@ -30,8 +35,8 @@ fn Model.excesses(self, load: Str) -> List<Int> {
 
 fn Model.jars(self, par: Int) -> Int {
   if not @has_run or @excesses(@load) != [0, 0, 0, 0] { return 0 }
-  spent = @tried.size + @loops_read.size
-  if spent <= par { 3 } else if spent <= par + 3 { 2 } else { 1 }
+  spent = @tried.size + @loops_read.size + @answers.size
+  if spent <= par and @answers.is_empty() { 3 } else if spent <= par + 3 { 2 } else { 1 }
 }
 
 // The four opposite pairs, in a form that doesn't depend on their slots.
@@ -46,9 +51,20 @@ fn Model.warning(self) -> Int? {
   @tried.find_where(load => pairs_in(load) == pairs_in(@load))
 }
 
+fn Model.ask(edit self) {
+  if @tried.is_empty() or (@tried.has(@load) and @excesses(@load) == [0, 0, 0, 0]) { return }
+  real = @kilograms.map(weight => Int(weight))
+  first = @tried.min() else panic("there's a trial")
+  answer = sure_answer(still_possible(allowed_in(@batch), real, @tried), @load)
+    else "Try {first[..4]}{first[5..]}{first[4..5]} next."
+  @answers.push_unique(answer)
+  @by_the_drum = answer
+}
+
 fn Model.follow(edit self, step: Step, solution: Str) {
   if step is :stop | :reload { @is_spinning = false }
   if @is_spinning or @has_run { return }
+  before = ("{@load}", @tried.size)
   match step {
     :swap(first, second) => {
       var letters = @load.chars.list()
@@ -59,6 +75,7 @@ fn Model.follow(edit self, step: Step, solution: Str) {
     :read_loop(place) => if @tried.get(place) is some(load) and @excesses(load) != [0, 0, 0, 0] {
       @loops_read.add(load)
     }
+    :ask => @ask()
     :trial_spin => {
       if not @tried.has(@load) { @tried.push(@load) }
       @is_spinning = true
@@ -66,12 +83,15 @@ fn Model.follow(edit self, step: Step, solution: Str) {
     :full_speed if not @tried.is_empty() => (@has_run, @is_spinning) = (true, true)
     else => {}
   }
+
+  if before != ("{@load}", @tried.size) { @by_the_drum = none }
 }
 
 test "a session agrees with a plain model" (batch: Batch, seed: Seed, steps: List<Step>) {
+  set_time_limit(120s)
   deal = Deal(batch, seed)
   var session = Session(Sitting(batch, seed))
-  var model = Model { kilograms: deal.weights.kilograms }
+  var model = Model { batch: batch.name, kilograms: deal.weights.kilograms }
   for step in steps {
     model.follow(step, deal.solution.letters())
     match step {
@@ -79,6 +99,7 @@ test "a session agrees with a plain model" (batch: Batch, seed: Seed, steps: Lis
       :load_solution => session.rearrange(deal.solution)
       :pencil_in(frame, weight) => session.pencil_in(frame, weight)
       :read_loop(place) => session.read_loop(place)
+      :ask => session.ask_beekeeper()
       :trial_spin => session.trial_spin()
       :full_speed => session.run_at_full_speed()
       :stop => session.settle()
@@ -91,7 +112,9 @@ test "a session agrees with a plain model" (batch: Batch, seed: Seed, steps: Lis
     expect saved.trials.map(trial => trial.load.letters()) == model.tried
     expect saved.trials.map(trial => List.filled_by(4, slot => trial.pull.toward(slot)))
       == model.tried.map(load => model.excesses(load))
-    expect saved.hint_count() == model.loops_read.size
+    expect saved.hint_count() == model.loops_read.size + model.answers.size
+    expect saved.answers.keys().map(answer => answer.sentence()) == model.answers
+    expect saved.fresh_answer?.sentence() == model.by_the_drum
     for place, load in model.tried {
       expect saved.is_read(place) == (model.has_run or model.loops_read.has(load))
     }

@@ -1,9 +1,12 @@
 // The game in several tabs of one browser.
 import random { Rng }
 import test_tabs { BrowserTab, css, wait }
+import ./advice
 import ./batch { Batch }
 import ./drum { Frame }
-import ./player { advice_of, full_speed, letters, open_again, open_deal, swap, trial }
+import ./player {
+  advice_of, full_speed, letters, open_again, open_deal, read_loop, swap, tally_of, trial,
+}
 import ./session { Session }
 import ./sitting { Sitting }
 
@@ -70,6 +73,19 @@ test "a spin goes on while another tab opens, and is counted once if that tab mo
   for either in [tab, other] {
     expect either.texts(css(".log strong")) == ["2 No wobble at all", "1 2.83 kg toward E"]
   }
+}
+
+test "a hint that's taken while another tab spins is kept, and paid for once" {
+  tab = open_deal("clover", 7)
+  trial(tab)
+  other = open_again()
+  swap(tab, "A", "B")
+  tab.click("Trial spin")
+  other.click("Ask the beekeeper")
+  read_loop(other, 2)
+  wait(3.5s)
+  tab.click("Ask the beekeeper")
+  for either in [tab, other] { expect tally_of(either) == "2 trials + 2 hints · par 2" }
 }
 
 test "a save that fails, or is erased or damaged, doesn't take the game back" {
@@ -157,6 +173,17 @@ fn make(move: Move, tab: BrowserTab, edit model: Session) {
   model.settle()
 }
 
+fn take_hint(tab: BrowserTab, edit model: Session, edit rng: Rng) {
+  index = rng.below(3)
+  if model.game.can_read(index) {
+    read_loop(tab, index + 1)
+    model.read_loop(index)
+  } else if model.can_ask() {
+    tab.click("Ask the beekeeper")
+    model.ask_beekeeper()
+  }
+}
+
 fn expect_shows(tab: BrowserTab, model: Session) {
   expect tab.texts(css(".batch h2")) == ["{model.game.batch.title} honey"]
   expect letters(tab) == model.game.load.letters()
@@ -164,17 +191,25 @@ fn expect_shows(tab: BrowserTab, model: Session) {
     == model.game.trials.reversed().map(logged => logged.load.letters()).join("")
   expect tab.count(css(".cell[aria-pressed=true]")) == model.notes.count(3)
   expect tab.is_visible("Trial spin") == not model.game.is_over()
+  expect tally_of(tab) == "{advice.spent(model.game, "+")} · par {model.game.batch.par}"
+  expect tab.texts(css(".answers li")) == model.game.answers.keys().map(said => said.sentence())
+  expect tab.texts(css(".answer")).join("") == (model.game.fresh_answer?.sentence() else "")
 }
 
 // Tabs are too slow to open for hundreds of generated games, so this plays a few long ones.
 test "whichever tab a move is made in, both show the one game" {
   set_time_limit(300s)
-  var rng = random.new(each(1, 2, 3))
+  seed = each(1, 2, 3)
+  var rng = random.new(seed), hint_rng = random.stream(seed, 1)
   tabs = [open_deal("clover", 7), open_again()]
   var model = Session(Sitting(:clover, 7))
   for _ in 0..42 {
     move = draw_move(edit rng)
     make(move, tabs[rng.below(2)], edit model)
+    if hint_rng.below(3) == 0 {
+      take_hint(tabs[hint_rng.below(2)], edit model, edit hint_rng)
+    }
+
     for tab in tabs { expect_shows(tab, model) }
   }
 }

@@ -1,12 +1,13 @@
 // What the beekeeper says about the load that's in the drum.
 import ./drum { Load, opposite, slot_count }
 import ./game { Game, Trial }
+import ./matches
 import ./motion { Run }
 import ./notes { Notes }
 import ./pull { Weights }
 import ./reading
 
-pub data Advice { headline: Text, detail: Text }
+pub data Advice { headline: Text, detail: Text, hindsight: Text? = none }
 
 pub table during(run: Run) -> Advice {
   :trial => Advice { headline: "Spinning…", detail: "Watch the pen on the chart." }
@@ -16,7 +17,7 @@ pub table during(run: Run) -> Advice {
 pub fn advice_for(game: Game, notes: Notes) -> Advice {
   if game.revealed() is some(deal) {
     if game.stage == :harvested { return praise(game, deal.weights) }
-    return mismatches(game.load, deal.weights)
+    return Advice { ..mismatches(game.load, deal.weights), hindsight: hindsight(game) }
   }
 
   if game.trials.is_empty() {
@@ -94,4 +95,10 @@ fn mismatches(load: Load, weights: Weights) -> Advice {
   }
 
   Advice { headline: "It walked off!", detail: "These pairs didn't match: {pairs.join("; ")}." }
+}
+
+fn hindsight(game: Game) -> Text {
+  index = matches.first_sure_trial(game.batch, game.trials)
+    else return "Your trials weren't enough to be sure."
+  "After trial {index + 1} you had enough to be sure."
 }

@@ -24,6 +24,7 @@ pub view Controls() {
       <div>
         <strong>{@said.headline}</strong>
         <p>{@said.detail}</p>
+        if @said.hindsight is some(hindsight) { <p>{hindsight}</p> }
       </div>
       if play.game.stage == :harvested { <JarRow full={play.game.jars()}/> }
     </div>

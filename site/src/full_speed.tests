@@ -40,8 +40,11 @@ test "an unbalanced run walks off, and says which frames didn't match" {
   wait(1s)
   expect advice_of(tab)[0] == "Full speed…" and tab.is_disabled("Trial spin")
   wait(5s)
-  expect advice_of(tab)
-    == ["It walked off!", "These pairs didn't match: F (3 kg) and G (1 kg); D (3 kg) and H (1 kg)."]
+  expect advice_of(tab) == [
+    "It walked off!",
+    "These pairs didn't match: F (3 kg) and G (1 kg); D (3 kg) and H (1 kg).",
+    "After trial 1 you had enough to be sure.",
+  ]
 
   // It has gone to the right, so there's brown floor where its steel rim was on the left.
   floor = color_at(tab, -455.0, 0.0)
@@ -52,6 +55,27 @@ test "an unbalanced run walks off, and says which frames didn't match" {
   wait(1s)
   rim = color_at(tab, -455.0, 0.0)
   expect rim.r <= rim.b
+}
+
+test "a loss says when the trials weren't enough to be sure" {
+  tab = open_deal("chestnut", 7)
+  trial(tab)
+  swap(tab, "A", "B")
+  full_speed(tab)
+  expect advice_of(tab)[2] == "Your trials weren't enough to be sure."
+}
+
+test "a loss names the first trial that was enough to be sure" {
+  tab = open_deal("chestnut", 7)
+  trial(tab)
+  for (first, second) in [("A", "B"), ("C", "D")] {
+    swap(tab, first, second)
+    trial(tab)
+  }
+
+  swap(tab, "A", "C")
+  full_speed(tab)
+  expect advice_of(tab)[2] == "After trial 2 you had enough to be sure."
 }
 
 test "the page asks before running a load that's known to wobble" {

@@ -58,3 +58,15 @@ pub fn Possibilities.surely_match(self, one: Frame, other: Frame) -> Bool {
 pub fn Possibilities.pair_up(self) -> Bool {
   Frame.all.all(frame => Frame.all.count(other => @surely_match(frame, other)) % 2 == 0)
 }
+
+// The place of the first trial after which some load was made of sure matches.
+pub fn first_sure_trial(batch: Batch, trials: [Trial]) -> Int? {
+  if trials.is_empty() { return none }
+  var possible = Possibilities(batch, trials[..1])
+  for index, trial in trials {
+    possible.all.retain(weights => weights.pull(trial.load) == trial.pull)
+    if possible.pair_up() { return index }
+  }
+
+  none
+}

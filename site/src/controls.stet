@@ -37,7 +37,12 @@ pub view Controls() {
 
 // These stay focusable while the drum spins, so that the keyboard doesn't lose its place.
 view SpinButtons() {
-  <button id="trial-spin" class="green" aria-disabled={not play.can_move} on.click={play.trial_spin()}>
+  <button
+    id="trial-spin"
+    class="green"
+    aria-disabled={not play.can_move}
+    on.click={play.trial_spin()}
+  >
     <Icon name={icons.rotate_cw}/>
     "Trial spin"
   </button>

@@ -11,6 +11,9 @@ pub const wall_radius = 440.0
 pub const slot_radius = 345.0
 pub const chart_radius = 246.0
 
+// The chart's outermost ring.
+pub const ruled_radius = chart_radius - 22.0
+
 pub const frame_width = 172.0
 pub const frame_depth = 124.0
 

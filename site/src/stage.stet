@@ -2,6 +2,7 @@
 import browser
 import ./glide { Glide }
 import ./hand
+import ./lettering
 import ./paint/floor { Floor }
 import ./paint/picture
 import ./play
@@ -33,7 +34,11 @@ fn keep_painted(canvas: HTMLCanvasElement) {
   var last_frame = await Window.next_frame()
   loop {
     (shown, size) = (current_scene(glide), fit_to_screen(canvas))
-    if painted != (shown, size) { picture.paint(pen, shown, size, edit boards) }
+    if painted != (shown, size) {
+      letter_size = lettering.size_for(min(canvas.client_width, canvas.client_height))
+      picture.paint(pen, shown, size, letter_size, edit boards)
+    }
+
     painted = (shown, size)
 
     now = await Window.next_frame()

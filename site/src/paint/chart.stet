@@ -3,25 +3,25 @@ import browser
 import math { tau }
 import ../colors
 import ../drum { slot_count }
-import ../layout { chart_radius, slot_turns }
+import ../layout { chart_radius, ruled_radius, slot_turns }
+import ../lettering { Lettering, Number, Tag }
 import ../scene { Chart, Trace }
 import ../tugs { Arrow }
 import ../vector { Vector }
 import ../wobble
 import ./shapes { Pen, box, circle, disc, fill, label, line, origin, path, ring, stroke }
 
-const ruled_radius = chart_radius - 22.0
 const steady_radius = 30.0
 const ruling = "rgb(150 110 60 / 0.3)"
 const faded_ink = "#b39463"
+const scale_ink = "#76592f"
 
-pub fn paint(pen: Pen, chart: Chart) {
+pub fn paint(pen: Pen, chart: Chart, letter_size: Int) {
   disc(pen, origin, chart_radius + 13.0, "rgb(0 0 0 / 0.35)")
   disc(pen, origin, chart_radius, colors.paper)
 
   kilogram = ruled_radius / F64(chart.reach)
   paint_ruling(pen, chart.reach, kilogram)
-  paint_scale(pen, chart.reach, kilogram)
   ring(pen, origin, chart_radius, "#c79a3e", 11.0)
   for trace in chart.others { paint_faded(pen, trace.tip * kilogram) }
   if chart.current is some(trace) { paint_current(pen, trace, trace.tip * kilogram) }
@@ -29,15 +29,13 @@ pub fn paint(pen: Pen, chart: Chart) {
   // Each arrow's head goes over the next one's tail.
   for arrow in reverse chart.arrows { paint_tug(pen, arrow, kilogram) }
   if chart.predicted is some(tip) { paint_predicted(pen, tip * kilogram) }
-  for trace in chart.others {
-    paint_number(pen, trace.number, trace.tip * kilogram, "#94764a")
+
+  has_stopped = chart.current is some(trace) and trace.drawn >= 1.0
+  if has_stopped and chart.current is some(trace) and chart.compared is some(from) {
+    paint_change(pen, from * kilogram, trace.tip * kilogram)
   }
 
-  if chart.current is some(trace) and trace.drawn >= 1.0 {
-    if chart.compared is some(from) { paint_change(pen, from * kilogram, trace.tip * kilogram) }
-    color = if trace.tip == origin { colors.steady } else { colors.loop_ink }
-    paint_number(pen, trace.number, trace.tip * kilogram, color)
-  }
+  paint_lettering(pen, Lettering(chart, letter_size), has_stopped)
 }
 
 // There's a ring for each kilogram, and a spoke toward each slot.
@@ -48,16 +46,6 @@ fn paint_ruling(pen: Pen, reach: Int, kilogram: F64) {
 
   for count in 1..=reach { ring(pen, origin, F64(count) * kilogram, ruling, 2.0) }
   disc(pen, origin, 4.0, colors.ink)
-}
-
-fn paint_scale(pen: Pen, reach: Int, kilogram: F64) {
-  step = if reach > 7 { 3 } else if reach > 4 { 2 } else { 1 }
-  for count in step..=reach by step {
-    place = Vector.toward(1.0 / 16.0) * (F64(count) * kilogram)
-    box(pen, place, 52.0, 24.0, 8.0)
-    fill(pen, colors.paper)
-    label(pen, "{count} kg", place, 20, "#8d6c3f")
-  }
 }
 
 fn paint_faded(pen: Pen, tip: Vector) {
@@ -122,10 +110,28 @@ fn paint_change(pen: Pen, from: Vector, to: Vector) {
   stroke(pen, colors.ink, 3.0)
 }
 
-// The number goes just beyond the tip, where it hides none of the loop.
-fn paint_number(pen: Pen, trial: Int?, tip: Vector, color: Str) {
-  number = trial else return
-  place = if tip == origin { tip } else { tip + Vector.toward(tip.turns()) * 24.0 }
-  disc(pen, place, 17.0, color)
-  label(pen, "{number}", place, 22, "white")
+// This comes last, so that nothing covers it.
+fn paint_lettering(pen: Pen, lettering: Lettering, has_stopped: Bool) {
+  shown = lettering.numbers.filter(number => has_stopped or not number.is_current)
+
+  // A number that's been pushed away from its loop is tied to it.
+  for number in shown {
+    if (number.tag.center - number.tip).length() > number.tag.radius + 10.0 {
+      line(pen, number.tip, number.tag.center, number_color(number), 3.0)
+    }
+  }
+
+  for tag in lettering.scale { paint_tag(pen, tag, lettering.size, colors.paper, scale_ink) }
+  for number in shown { paint_tag(pen, number.tag, lettering.size, number_color(number), "white") }
+}
+
+fn number_color(number: Number) -> Str {
+  if not number.is_current { return "#94764a" }
+  if number.tip == origin { colors.steady } else { colors.loop_ink }
+}
+
+fn paint_tag(pen: Pen, tag: Tag, size: Int, ground: Str, ink: Str) {
+  box(pen, tag.center, 2.0 * (tag.radius + tag.stretch), 2.0 * tag.radius, tag.radius)
+  fill(pen, ground)
+  label(pen, tag.text, tag.center, size, ink)
 }

@@ -12,8 +12,8 @@ import ./machine
 import ./shapes { Pen, origin, placed }
 import ./tracks
 
-// `size` is the canvas's, in its own pixels.
-pub fn paint(pen: Pen, scene: Scene, size: Vector, edit boards: Floor) {
+// `size` is the canvas's, in its own pixels, and `letter_size` is for the chart.
+pub fn paint(pen: Pen, scene: Scene, size: Vector, letter_size: Int, edit boards: Floor) {
   camera = Camera(scene, size)
   boards.paint(pen, camera)
   camera.aim(pen)
@@ -23,17 +23,17 @@ pub fn paint(pen: Pen, scene: Scene, size: Vector, edit boards: Floor) {
   }
 
   pose = scene.pose
-  placed(pen, pose.stand + pose.sway, pose.twist, () => paint_extractor(pen, scene))
+  placed(pen, pose.stand + pose.sway, pose.twist, () => paint_extractor(pen, scene, letter_size))
 }
 
-fn paint_extractor(pen: Pen, scene: Scene) {
+fn paint_extractor(pen: Pen, scene: Scene, letter_size: Int) {
   drained = scene.spin?.drained() else 0.0
   machine.paint_shadow(pen)
   honey.paint_pail(pen, drained)
   machine.paint_drum(pen)
   honey.paint_pool(pen, drained)
   placed(pen, origin, scene.pose.turns, () => machine.paint_basket(pen))
-  chart.paint(pen, scene.chart)
+  chart.paint(pen, scene.chart, letter_size)
   honey.paint_seal(
     pen,
     drained,

@@ -17,7 +17,7 @@
 
 .reply {
   display: flex;
-  flex: 1 1 8rem;
+  flex: 1 1 6rem;
   flex-wrap: wrap;
   align-items: baseline;
   gap: 0 0.6rem;

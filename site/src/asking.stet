@@ -13,6 +13,9 @@ pub view AskBeekeeper() {
 
   <div class="asking">
     if not play.game.is_over() {
+      <small id="price-of-asking">
+        "Each new answer counts as one trial, and asking gives up the third jar."
+      </small>
       // This stays focusable while the drum spins, so that the keyboard doesn't lose its place.
       <button
         class="priced"
@@ -38,11 +41,6 @@ pub view AskBeekeeper() {
         </button>
       }
     </div>
-    if not play.game.is_over() {
-      <small id="price-of-asking">
-        "Each new answer counts as one trial, and asking gives up the third jar."
-      </small>
-    }
   </div>
 }
 

@@ -158,3 +158,14 @@ test "a save with weights that its batch doesn't allow still gets an answer" {
   tab.reload()
   expect ask(tab) != "" and tally_of(tab) == "1 trial + 1 hint · par 2"
 }
+
+test "on a small phone, the price is in view above the button, and the answer comes beside it" {
+  tab = open_deal("chestnut", 7)
+  tab.resize(340, 640)
+  trial(tab)
+  expect ask(tab) == "Try ABCDFGHE next."
+  (price, button) = (tab.bounding_box(css(".asking small")), tab.bounding_box(ask_button))
+  answer = tab.bounding_box(css(".answer"))
+  expect price.y < button.y and answer.y < button.y + button.height
+  expect not tab.overflows_horizontally(css("html"))
+}

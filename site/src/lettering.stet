@@ -54,7 +54,7 @@ const scale_sides = [1.0 / 16.0, 15.0 / 16.0, 7.0 / 16.0, 9.0 / 16.0]
 
 fn scale_toward(turns: F64, reach: Int, size: F64) -> List<Tag> {
   kilogram = ruled_radius / F64(reach)
-  step = (2.5 * size / kilogram).ceil().to_int_clamped(low: 1)
+  step = (2.1 * size / kilogram).ceil().to_int_clamped(low: 1)
   List.filled_by(reach / step, i => {
     count = (i + 1) * step
     text = "{count} kg"

@@ -40,6 +40,30 @@ test "the help's pictures match their captions, and keys don't reach the drum be
   expect letters(tab) == "ABCDEFGH"
 }
 
+test "the help explains the hints, and its arrows match their caption" {
+  tab = open_deal("clover", 7)
+  tab.press("?")
+  for hint in ["Read this loop", "Ask the beekeeper", "The price."] {
+    expect tab.is_visible(css("dialog b", text: hint))
+  }
+
+  expect tab.texts(css(".tugs-of-war p")) == [
+    "A is 3 kg heavier than E.",
+    "B and F weigh the same.",
+    "C is 2 kg heavier than G.",
+    "D is 1 kg heavier than H.",
+  ]
+
+  // These are the colors of A, C and D. A kilogram is 9.5 units, and the fourth point is the tip.
+  tips = ["#bf3b2f", "#5c7a1c", "#13796c"].map(color => {
+    points = tab.attribute(css(".tug[fill='{color}']"), "points") else ""
+    "{points.split(' ').list()[3]}"
+  })
+
+  expect tips == ["0.0,-28.5", "19.0,-28.5", "25.7,-21.8"] and tab.count(css(".tug")) == 3
+  expect (tab.attribute(css(".tugs-of-war .loop"), "points") else "").contains(" 25.7,-21.8 ")
+}
+
 test "a copied link gives a friend the same deal" {
   tab = open_deal("chestnut", 7)
   tab.click("Copy a link to this deal")

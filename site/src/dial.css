@@ -23,6 +23,13 @@ text {
   stroke-width: 2.5;
 }
 
+.tug {
+  stroke: white;
+  stroke-width: 1.2;
+  stroke-linejoin: round;
+  paint-order: stroke;
+}
+
 .predicted {
   fill: none;
   stroke: var(--pencil);

@@ -3,6 +3,7 @@ import ./colors
 import ./game { Trial }
 import ./layout
 import ./pull { Pull }
+import ./tugs
 import ./vector { Vector }
 import ./wobble
 
@@ -11,7 +12,7 @@ const face_radius = 38.0
 const letter_radius = 50.0
 
 // `reach` is the pull at the edge of the face, in kilograms.
-pub view Dial(trial: Trial, reach: Int, predicted: Pull? = none) {
+pub view Dial(trial: Trial, reach: Int, predicted: Pull? = none, shows_tugs: Bool = false) {
   <svg
     viewBox="-60 -60 120 120"
     role="img"
@@ -30,6 +31,15 @@ pub view Dial(trial: Trial, reach: Int, predicted: Pull? = none) {
     } else {
       <polygon class="loop" points={loop_points(trial.pull, reach)}/>
     }
+    if shows_tugs {
+      for arrow in tugs.arrows_for(trial).reversed() key arrow.heavier {
+        <polygon
+          class="tug"
+          points={svg_points(arrow.outline(face_radius / F64(reach), 2.6))}
+          fill={colors.tag_color(arrow.heavier)}
+        />
+      }
+    }
     if predicted is some(pull) {
       <polygon class="predicted" points={loop_points(pull, reach)}/>
     }
@@ -37,6 +47,9 @@ pub view Dial(trial: Trial, reach: Int, predicted: Pull? = none) {
 }
 
 fn loop_points(pull: Pull, reach: Int) -> Text {
-  points = wobble.loop_to(pull.arrow() * (face_radius / F64(reach)))
+  svg_points(wobble.loop_to(pull.arrow() * (face_radius / F64(reach))))
+}
+
+fn svg_points(points: [Vector]) -> Text {
   points.map(point => "{point.x.to_fixed(1)},{point.y.to_fixed(1)}").join(" ")
 }

@@ -36,6 +36,26 @@ figcaption {
   color: var(--faint-ink);
 }
 
+h3 {
+  margin-block: 0.9rem 0.3rem;
+  font-size: 1.2rem;
+}
+
+.tugs-of-war {
+  display: flex;
+  flex-wrap: wrap;
+  align-items: center;
+  justify-content: center;
+  gap: 0.25rem 1.5rem;
+  margin-block: 0.6rem;
+  text-align: start;
+}
+
+.tugs-of-war :global(svg) {
+  width: 13rem;
+  margin: 0;
+}
+
 footer {
   display: flex;
   align-items: center;

@@ -5,6 +5,7 @@ import ./dial { Dial }
 import ./drum { Load }
 import ./game { Trial, spare_trials }
 import ./pull { Weight, Weights }
+import ./reading
 
 pub view Help(on.close) {
   <dialog.Dialog class="help" aria-label="How to play" on.close={on.close()}>
@@ -34,6 +35,25 @@ pub view Help(on.close) {
         " ends the deal. A balanced drum earns three jars within par, two within {spare_trials} more trials, and one after that. Any other walks off."
       </li>
     </ul>
+    <h3>"Hints"</h3>
+    <p>
+      "A loop is four tugs of war, one for each opposite pair. The heavier frame pulls its way by the difference, and those pulls, laid tip to tail, reach the loop's tip."
+    </p>
+    <TugsOfWar/>
+    <ul>
+      <li>
+        <b>"Read this loop"</b>
+        ", in the log, spells out a trial's tugs of war, and draws them on the chart while that load is in the drum."
+      </li>
+      <li>
+        <b>"Ask the beekeeper"</b>
+        " what to do next. The beekeeper knows only your trials and the batch, and gets you to a win with one more trial at most."
+      </li>
+      <li>
+        <b>"The price."</b>
+        " Each reading and each new answer counts as one trial, and asking gives up the third jar. Once the deal has ended, every loop is read for free."
+      </li>
+    </ul>
     <footer>
       <p class="keys wide-only">
         <KeyCaps keys="a"/>
@@ -56,5 +76,17 @@ view Example(kilograms: [Weight; 8], children: view()) {
   <figure>
     <Dial trial={Trial { load: @load, pull: Weights { kilograms }.pull(@load) }} reach={3}/>
     <figcaption>children()</figcaption>
+  </figure>
+}
+
+view TugsOfWar() {
+  live load = Load.alphabetical()
+  live trial = Trial { load: @load, pull: Weights { kilograms: [4, 1, 3, 2, 1, 1, 1, 1] }.pull(@load) }
+
+  <figure class="tugs-of-war">
+    <Dial trial={@trial} reach={4} shows_tugs={true}/>
+    <figcaption>
+      for slot, tug in reading.tugs_of_war(@trial) key slot { <p>{tug.sentence()}</p> }
+    </figcaption>
   </figure>
 }

@@ -29,23 +29,6 @@ test said {
   :wildflower, 0, "ABCDEFGH BACDEFGH", "FACGEBDH" => "FACGEBDH will balance."
 }
 
-test "the beekeeper allows for just the weights that a riddle does" {
-  set_time_limit(120s)
-  (batch, count) = each(
-    (Batch.clover, 28),
-    (Batch.linden, 70),
-    (Batch.lavender, 420),
-    (Batch.chestnut, 2520),
-    (Batch.wildflower, 18_145),
-  )
-
-  allowed = allowed_in(batch.name)
-  expect allowed.size == count
-  weights = Deal(batch, 0).weights
-  expect Possibilities(batch, trials_of(weights, [Load.alphabetical()])).all.size
-    == still_possible(allowed, weights.kilograms.map(weight => Int(weight)), ["ABCDEFGH"]).size
-}
-
 // Few trials, of loads that are close together, leave the most in doubt.
 type Swaps = List<(Slot, Slot)> where it.size <= 3
 

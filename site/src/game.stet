@@ -187,9 +187,10 @@ pub fn Game.read_loop(edit self, index: Int) {
 }
 
 pub fn Game.can_ask(self) -> Bool {
-  claim result == (@stage == :testing
-    and not @trials.is_empty()
-    and @trials.all(trial => trial.load != @load or not trial.pull.is_balanced()))
+  claim result
+    == (@stage == :testing
+      and not @trials.is_empty()
+      and @trials.all(trial => trial.load != @load or not trial.pull.is_balanced()))
 
   if @current_trial() is some(index) and @trials[index].pull.is_balanced() { return false }
   not @is_over() and not @trials.is_empty()
@@ -204,6 +205,12 @@ pub fn Game.ask_beekeeper(edit self) {
     answer = beekeeper.answer_for(@batch, @trials, @load)
     @fresh_answer == answer
       and @hint_count() == old @hint_count() + if (old @answers).has(answer) { 0 } else { 1 }
+  }
+
+  // It's true of the real frames, unless the save was edited to have weights that aren't its
+  // batch's.
+  claim if old @can_ask() and @batch.allows(@deal.weights) {
+    @fresh_answer is some(answer) and answer.is_true_of(@deal.weights)
   }
 
   if not @can_ask() { return }

@@ -81,7 +81,10 @@ view Example(kilograms: [Weight; 8], children: view()) {
 
 view TugsOfWar() {
   live load = Load.alphabetical()
-  live trial = Trial { load: @load, pull: Weights { kilograms: [4, 1, 3, 2, 1, 1, 1, 1] }.pull(@load) }
+  live trial = Trial {
+    load: @load,
+    pull: Weights { kilograms: [4, 1, 3, 2, 1, 1, 1, 1] }.pull(@load),
+  }
 
   <figure class="tugs-of-war">
     <Dial trial={@trial} reach={4} shows_tugs={true}/>

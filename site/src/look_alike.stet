@@ -48,3 +48,11 @@ pub proof fn question_hides_the_deal(one: Game, other: Game) {
   require identical(one.load, other.load), identical(one.trials, other.trials)
   claim one.wobbled_in() == other.wobbled_in() and one.current_trial() == other.current_trial()
 }
+
+// Not even a button that's on offer gives the deal away. What a hint then says comes from
+// `tugs_of_war` or `answer_for`, neither of which is given the deal.
+pub proof fn offers_hide_the_deal(one: Session, other: Session, index: Int) {
+  require have_same_history(one, other), is_covered(one), is_covered(other)
+  claim one.can_ask() == other.can_ask()
+  claim one.game.can_read(index) == other.game.can_read(index)
+}

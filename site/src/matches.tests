@@ -21,3 +21,20 @@ test "the first trial that's enough to be sure agrees with a plain model" (
 
   expect first_sure_trial(batch, trials) == is_sure.find(true)
 }
+
+test "the beekeeper allows for just the weights that a riddle does" {
+  set_time_limit(120s)
+  (batch, count) = each(
+    (Batch.clover, 28),
+    (Batch.linden, 70),
+    (Batch.lavender, 420),
+    (Batch.chestnut, 2520),
+    (Batch.wildflower, 18_145),
+  )
+
+  allowed = allowed_in(batch.name)
+  expect allowed.size == count
+  (weights, load) = (Deal(batch, 0).weights, Load.alphabetical())
+  expect possible_weights(batch, [Trial { load, pull: weights.pull(load) }]).size
+    == still_possible(allowed, weights.kilograms.map(weight => Int(weight)), ["ABCDEFGH"]).size
+}

@@ -40,7 +40,7 @@ pub type Session { pub readonly game: Game, pub readonly notes: Notes, running: 
   // There's one full-speed run, and only after a trial.
   claim every method except [start] {
     if old @latest().is_over() {
-      @latest() == old @latest()
+      identical(@latest(), old @latest())
     } else {
       not @latest().is_over() or not (old @game).trials.is_empty()
     }
@@ -51,7 +51,7 @@ pub type Session { pub readonly game: Game, pub readonly notes: Notes, running: 
   claim every method except [start, pencil_in, clear_notes] { @notes == old @notes }
 
 pub fn Session.new(sitting: Sitting) -> Session {
-  claim result.sitting() == sitting and not result.is_spinning()
+  claim identical(result.sitting(), sitting) and not result.is_spinning()
 
   Session { game: sitting.game, notes: sitting.notes }
 }
@@ -71,7 +71,7 @@ fn Session.latest(self) -> Game { @running?.outcome else @game }
 
 // What's saved has the outcome of a spin that's under way, so a reload can't take it back.
 pub fn Session.sitting(self) -> Sitting {
-  claim result.game == @latest() and result.notes == @notes
+  claim identical(result.game, @latest()) and result.notes == @notes
 
   Sitting { game: @latest(), notes: @notes }
 }
@@ -98,7 +98,7 @@ pub fn Session.spin(self, seconds: F64) -> Spin? {
 }
 
 pub fn Session.start(edit self, batch: Batch, seed: Seed) {
-  claim @game == Game(batch, seed) and @notes.is_blank() and not @is_spinning()
+  claim identical(@game, Game(batch, seed)) and @notes.is_blank() and not @is_spinning()
 
   self = Session(Sitting(batch, seed))
 }
@@ -106,7 +106,7 @@ pub fn Session.start(edit self, batch: Batch, seed: Seed) {
 pub fn Session.swap(edit self, first: Slot, second: Slot) {
   claim if old @can_move() { @game.load == (old @game).load.swapped(first, second) }
   claim @game.trials == old @game.trials and @game.stage == old @game.stage
-  claim @notes == old @notes and @running == old @running
+  claim @notes == old @notes and identical(@running, old @running)
 
   if @can_move() { @game.swap(first, second) }
 }
@@ -114,13 +114,13 @@ pub fn Session.swap(edit self, first: Slot, second: Slot) {
 pub fn Session.rearrange(edit self, load: Load) {
   claim if old @can_move() { @game.load == load }
   claim @game.trials == old @game.trials and @game.stage == old @game.stage
-  claim @notes == old @notes and @running == old @running
+  claim @notes == old @notes and identical(@running, old @running)
 
   if @can_move() { @game.rearrange(load) }
 }
 
 pub fn Session.pencil_in(edit self, frame: Frame, weight: Weight) {
-  claim @game == old @game and @running == old @running
+  claim identical(@game, old @game) and identical(@running, old @running)
   claim @notes.guess(frame) == if (old @notes).guess(frame) == weight { none } else { some(weight) }
   claim every other: Frame {
     other == frame or @notes.guess(other) == (old @notes).guess(other)
@@ -130,7 +130,7 @@ pub fn Session.pencil_in(edit self, frame: Frame, weight: Weight) {
 }
 
 pub fn Session.clear_notes(edit self) {
-  claim @notes.is_blank() and @game == old @game and @running == old @running
+  claim @notes.is_blank() and identical(@game, old @game) and identical(@running, old @running)
 
   @notes = Notes.blank()
 }
@@ -138,11 +138,11 @@ pub fn Session.clear_notes(edit self) {
 pub fn Session.read_loop(edit self, index: Int) {
   claim @game.load == old @game.load and @game.trials == old @game.trials
   claim @game.stage == old @game.stage
-  claim @notes == old @notes and @running == old @running
+  claim @notes == old @notes and identical(@running, old @running)
   claim if old @can_move() and (old @game).can_read(index) {
     @game.is_read(index) and @game.hint_count() == (old @game).hint_count() + 1
   } else {
-    @game == old @game
+    identical(@game, old @game)
   }
 
   if @can_move() { @game.read_loop(index) }
@@ -151,21 +151,21 @@ pub fn Session.read_loop(edit self, index: Int) {
 pub fn Session.ask_beekeeper(edit self) {
   claim @game.load == old @game.load and @game.trials == old @game.trials
   claim @game.stage == old @game.stage
-  claim @notes == old @notes and @running == old @running
+  claim @notes == old @notes and identical(@running, old @running)
   claim if old @can_ask() {
     answer = beekeeper.answer_for(@game.batch, @game.trials, @game.load)
     price = if (old @game).answers.has(answer) { 0 } else { 1 }
     @game.fresh_answer == answer and @game.hint_count() == (old @game).hint_count() + price
   } else {
-    @game == old @game
+    identical(@game, old @game)
   }
 
   if @can_move() { @game.ask_beekeeper() }
 }
 
 pub fn Session.trial_spin(edit self) {
-  claim @game == old @game and @notes == old @notes
-  claim if not old @can_move() { @running == old @running }
+  claim identical(@game, old @game) and @notes == old @notes
+  claim if not old @can_move() { identical(@running, old @running) }
 
   // The load goes in the log, unless it's there already.
   spec load = (old @game).load
@@ -184,11 +184,11 @@ pub fn Session.trial_spin(edit self) {
 }
 
 pub fn Session.run_at_full_speed(edit self) {
-  claim @game == old @game and @notes == old @notes
+  claim identical(@game, old @game) and @notes == old @notes
   claim if old @can_run() {
     @is_spinning() and @latest().is_over() and @latest().trials == @game.trials
   } else {
-    @running == old @running
+    identical(@running, old @running)
   }
 
   if not @can_run() { return }
@@ -199,7 +199,7 @@ pub fn Session.run_at_full_speed(edit self) {
 
 // Stops the drum, and shows the spin's outcome.
 pub fn Session.settle(edit self) {
-  claim @game == old @latest() and @notes == old @notes and not @is_spinning()
+  claim identical(@game, old @latest()) and @notes == old @notes and not @is_spinning()
 
   @game = @latest()
   @running = none

@@ -122,7 +122,9 @@ fn paint_lettering(pen: Pen, lettering: Lettering, has_stopped: Bool) {
   }
 
   for tag in lettering.scale { paint_tag(pen, tag, lettering.size, colors.paper, scale_ink) }
-  for number in shown { paint_tag(pen, number.tag, lettering.size, number_color(number), "white") }
+  for number in shown {
+    paint_tag(pen, number.tag, lettering.size, number_color(number), "white")
+  }
 }
 
 fn number_color(number: Number) -> Str {

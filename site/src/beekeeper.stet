@@ -122,10 +122,8 @@ pub proof fn one_more_trial_is_enough(
   claim answer_for(batch, after, later) is not :try_next(_)
 
   prove next == linking_load(before)
-  prove any trial in before { are_linked(trial.load, next) }
 
   tried = before.first_where(trial => are_linked(trial.load, next)) else return
-  prove is_possible(batch, after, real)
   pairing.linked_trials_pair_up(batch, after, real, tried, Trial {
     load: next,
     pull: real.pull(next),

@@ -124,11 +124,6 @@ fn chosen(trial: Trial, choice: Int) -> Weights? {
   near = [1 + choice % 5, 1 + choice / 5 % 5, 1 + choice / 25 % 5, 1 + choice / 125]
   var kilograms: [Weight; 8] = [lightest; 8]
   for slot, weight in near {
-    invariant every done in 0..slot {
-      kilograms[Int(trial.load.frames[done])] == near[done]
-        and kilograms[Int(trial.load.frames[done + 4])] == near[done] - trial.pull.toward(done)
-    }
-
     kilograms[Int(trial.load.frames[slot])] = weight
     kilograms[Int(trial.load.frames[opposite(slot)])] =
       try Weight.of(weight - trial.pull.toward(slot))
@@ -141,9 +136,6 @@ fn chosen(trial: Trial, choice: Int) -> Weights? {
   } by {
     if weights.pull(trial.load) == trial.pull and choice_of(weights, trial.load) == choice {
       prove every slot in 0..4 { near[slot] == weights.of(trial.load.frames[slot]) }
-      prove every slot: Slot {
-        kilograms[Int(trial.load.frames[slot])] == weights.of(trial.load.frames[slot])
-      }
 
       prove every frame: Frame { kilograms[Int(frame)] == weights.of(frame) } by {
         prove trial.load.frames[trial.load.slot_of(frame)] == frame

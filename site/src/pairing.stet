@@ -60,8 +60,6 @@ proof fn differences_agree(
   prove every slot: Slot {
     guessed.of(first.frames[slot]) - real.of(first.frames[slot]) == guessed.of(top) - real.of(top)
   }
-
-  prove first.frames[first.slot_of(one)] == one and first.frames[first.slot_of(other)] == other
 }
 
 proof fn real_matches_pair_up(sure: Matches, real: Weights) {
@@ -107,15 +105,11 @@ pub proof fn another_is_free(sure: Matches, load: Load, frame: Frame) {
     sure.has(frame, load.frames[6]),
     sure.has(frame, load.frames[7]),
   ]
-  prove every slot: Slot { is_in[slot] == sure.has(frame, load.frames[slot]) }
   prove is_in.count(it => it) == load.frames.count(other => sure.has(frame, other))
-  prove is_in[at] and not is_in[opposite(at)]
   spec free = another_unmatched(is_in, at)
-  prove free != at and is_in[free] and not is_in[opposite(free)]
   prove load.frames[free] != frame
     and sure.has(frame, load.frames[free])
     and not sure.has(load.frames[free], load.partner(load.frames[free]))
-  prove Frame.all[Int(load.frames[free])] == load.frames[free]
 }
 
 spec fn another_unmatched(is_in: [Bool; 8], slot: Slot) -> Slot {

@@ -2,7 +2,6 @@
 import ./layout { chart_radius, ruled_radius, scene_size }
 import ./scene { Chart }
 import ./vector { Vector }
-import ./wobble
 
 // A circle that's stretched sideways, by `stretch` each way, to hold its text.
 pub data Tag { text: Text = "", center: Vector, radius: F64, stretch: F64 = 0.0 }
@@ -24,7 +23,7 @@ pub fn Lettering.new(chart: Chart, size: Int) -> Lettering {
   // The current trial has the first choice of place, and then the newest.
   var traces = chart.others.reversed()
   if chart.current is some(trace) { traces.insert(0, trace) }
-  loops = traces.flat_map(trace => dots_round(trace.tip * kilogram))
+  loops = traces.flat_map(trace => dots_over(trace.tip * kilogram))
 
   // The scale is painted over the loops, so it goes on the side where it hides the least.
   scale = scale_sides
@@ -33,10 +32,8 @@ pub fn Lettering.new(chart: Chart, size: Int) -> Lettering {
     else panic("there are four sides")
 
   // The numbers keep off the current loop too, except at the hub, where a steady trial's belongs.
-  current_tip = (chart.current?.tip else Vector {}) * kilogram
-  current_loop = (dots_round(current_tip) + dots_along(Vector {}, current_tip)).filter(
-    dot => dot.center.length() > 1.5 * F64(size)
-  )
+  current_loop = dots_over((chart.current?.tip else Vector {}) * kilogram)
+    .filter(dot => dot.center.length() - dot.radius > F64(size))
   var taken = scale + arrows + current_loop, numbers = List<Number>()
   for trace in traces {
     number = trace.number else continue
@@ -105,6 +102,9 @@ fn dots_along(from: Vector, to: Vector) -> List<Tag> {
   List.filled_by(6, i => Tag { center: from + (to - from) * (F64(i) / 6.0), radius: 6.0 })
 }
 
-fn dots_round(tip: Vector) -> List<Tag> {
-  wobble.loop_to(tip).map(center => Tag { center, radius: 0.5 })
+// Four circles are close enough to a loop's shape.
+fn dots_over(tip: Vector) -> List<Tag> {
+  [(0.25, 0.13), (0.45, 0.2), (0.65, 0.23), (0.8, 0.2)].map(((along, width)) => {
+    Tag { center: tip * along, radius: tip.length() * width }
+  })
 }

@@ -86,6 +86,12 @@ test "the scale steps aside for a loop" {
   expect scale[1].center.turns().is_near(1.0 / 16.0, 0.001) == (turns == 0.75)
 }
 
+test "the scale doesn't settle inside a loop that's wider than its labels" {
+  others = [15.0, 7.0, 9.0].map(side => Trace { number: 1, tip: Vector.toward(side / 16.0) * 7.8 })
+  scale = Lettering(Chart { reach: 10, others }, 22).scale
+  expect scale[0].center.turns().is_near(1.0 / 16.0, 0.001)
+}
+
 // In clover's deal 7, A and E weigh the same, so swapping them leaves the pull as it was.
 test "two trials with the same pull both have their numbers painted" with test_tabs {
   tab = open_deal("clover", 7)

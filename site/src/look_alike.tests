@@ -3,7 +3,7 @@ import ./batch { Batch }
 import ./deal { Deal }
 import ./drum { Frame }
 import ./layout
-import ./player { frame, full_speed, swap, trial }
+import ./player { frame, full_speed, read_loop, swap, tally_of, trial }
 import ./vector { Vector }
 
 with test_tabs
@@ -90,6 +90,16 @@ test "two deals whose trials agree look the same until full speed" {
     trial(tab)
   }
 
+  expect_alike(tabs)
+
+  // Nor can a hint of either kind.
+  for tab in tabs {
+    read_loop(tab, 2)
+    tab.click("Ask the beekeeper")
+    expect tally_of(tab).starts_with("2 trials + 2 hints")
+  }
+
+  wait(1s)
   expect_alike(tabs)
 
   // A trial of this load could, but none is made.

@@ -51,7 +51,7 @@ These hold for every deal and every order of moves. Each says where its proof st
 - Each frame is in exactly one slot. A swap trades two frames and leaves the other six (`drum`, `game`).
 - Each frame weighs a whole number of kilograms, and no swap, spin or note changes that. So a trial removes no honey, and every trial in the log stays true (`game`, `session`).
 - A trial's pull is the sum of all eight frames' pulls. It's worked out exactly, with no rounding, and is zero just when every frame is opposite one of the same weight (`pull`).
-- **The frames look alike.** Until full speed, two deals of a batch with the same load, trials and notes give the same advice, and the same scene to paint, even in the middle of a spin (`look_alike`). Painting that scene is only tested, and so are the notebook, the log and the labels for screen readers.
+- **The frames look alike.** Until full speed, two deals of a batch with the same load, trials, notes and readings give the same advice, and the same scene to paint, even in the middle of a spin (`look_alike`). Painting that scene is only tested, and so are the notebook, the log and the labels for screen readers.
 
 **The deal**
 
@@ -76,22 +76,33 @@ These hold for every deal and every order of moves. Each says where its proof st
 - Notes fit a trial just when each opposite pair differs on paper by as much as it did in the drum (`notes`).
 - Par can be reached in every batch with no luck. After trials of ABCDEFGH and ABCDFGHE, any notes that fit both, and any load that they say will balance, win three jars. The real weights are always such notes (`par`). That relies on the notebook's exact verdict, and says nothing of how hard the notes are to find.
 
-The proofs of moves are about `Session`, which holds one tab's copy of the game. The compiler checks that no handler makes a deal or a spin in another way (`app`). Nothing but the tests shows that each control calls the right move, that `play` never puts back an older session or shelf, that the game is saved, or that tabs keep up with each other. A claim says nothing of a call that panics. Those about dialogs don't say what was asked, and rest on Stet's experimental model of a page.
+**Hints**
+
+- A reading compares the four opposite pairs, clockwise from the top, and each difference is the real one (`reading`). Its words and its arrows are only tested.
+- The beekeeper takes two frames to match just when they're equal under all the weights that the batch and the trials allow (`matches`). Every deal has such weights (`deal`), so a load that "will balance" does, and two frames to put opposite do weigh the same (`beekeeper`, `game`).
+- The answer follows the three rules above, down to which two frames it names, and is "Try" only when no load is made of sure matches (`beekeeper`, `pairing`). Putting it into words is only tested.
+- After the trial that it suggests, whatever that shows, the beekeeper doesn't say "Try". Each "Put" that's followed leaves more frames facing a sure match, whichever of the two is moved (`beekeeper`). That these steps add up to a win is only tested.
+- A game's answer follows from its batch, trials and load alone (`game`), and two deals with the same history are offered the same hints (`look_alike`).
+- A hint is given only while the drum is still, and moves no frame and changes no note. It adds one to the count, unless that loop has been read or that answer is listed. No other move adds to that count, and none but a new deal takes a hint back (`game`, `session`).
+
+The proofs of moves are about `Session`, which holds one tab's copy of the game. The compiler checks that no handler makes a deal or a spin, or gets an answer, in another way (`app`). Nothing but the tests shows that each control calls the right move, that `play` never puts back an older session or shelf, that the game is saved, or that tabs keep up with each other. A claim says nothing of a call that panics. Those about dialogs don't say what was asked, and rest on Stet's experimental model of a page.
 
 ### Checked as the page runs
 
-A saved game is dropped if its frames, its trials or its ending don't agree with its weights, or if those can't balance. It isn't checked against its deal's number, so it may have been edited by hand.
+A saved game is dropped if its frames, its trials or its ending don't agree with its weights, or if those can't balance. So is one with a reading of no trial that wobbled, or with an answer by the drum that isn't listed. It isn't checked against its deal's number, so it may have been edited by hand.
 
 ### Only tested
 
 - **A link keeps giving the same deal,** and dealing comes to an end. test/every_deal.stet makes all five million deals and compares them with fixed fingerprints. A deal of each batch is checked in the browser too.
+- **Doing what the beekeeper says wins.** test/follow_the_beekeeper.stet does so from a trial of ABCDEFGH, with all 21,183 sets of weights that the batches allow. On other trials, the answers are compared with a plain model, and so is the trial that a loss names.
+- The arrows are tested for every possible pull. That they stay inside the chart, and that no number or label on it hides another, are tested on generated games.
 - Turning an exact pull into the loop and into words. The words are tested for every possible pull, and no wobble is so small that it reads as zero.
 - The words are rounded, so different pulls can read the same. Even so, the words of those two trials single out the weights in the first four batches. Wildflower can need a third trial, of ABCDGHEF, which is within its par. That's tested for all the weights that each riddle allows.
-- Five sample pairs of deals whose trials agree show the same text and labels, and the same colors at 48 points of the canvas, until full speed.
-- Moves that are made in two tabs add up to one game, which both show.
+- Five sample pairs of deals whose trials agree show the same text and labels, and the same colors at 48 points of the canvas, until full speed. Two of the pairs also take a hint of each kind.
+- Moves and hints in two tabs add up to one game, which both show.
 - All else that the page shows and does: the canvas, dragging, the keys, links, saving and the advice. The tests read the canvas by its pixels, so the words and numbers painted on it have only been checked by eye.
 
-The sounds are played during the tests, but nobody has listened to them. The notice of a damaged link is tested to arrive in a live region, but nobody has heard a screen reader say it.
+The sounds are played during the tests, but nobody has listened to them. The notice of a damaged link and the beekeeper's answer are tested to arrive in live regions, but nobody has heard a screen reader say them.
 
 ## Choices that the brief left open
 
@@ -104,9 +115,13 @@ The sounds are played during the tests, but nobody has listened to them. The not
 - A spin's outcome and any jars are saved when it starts, so neither a reload nor a link can lose the jars, and a reload can't take the spin back.
 - An address that has a `batch` or a `deal` but names no deal is a damaged link. The page doesn't guess, and opens as it would with no link. Half a second later, so that a screen reader will announce it, it says "That link is damaged, so this may not be the deal you were sent." That stays until it's dismissed, and a reload doesn't bring it back. Other parts of an address are ignored.
 - A deal that's been seen may be replayed from its link, for jars.
-- On the chart, no trial's number hides another, no loop covers the scale's labels, and both stay large enough to read on a phone.
+- The load to try is the tried one that comes first alphabetically, with its last four frames each moved back a slot among themselves. So the order of the trials doesn't matter.
+- An answer that has left the drum's side doesn't come back when the load does, but asking again is free. The list has every answer, including the one by the drum.
+- Once the deal has ended, a trial with no wobble is read too, as four pairs that weigh the same.
+- The chart zooms out to hold the arrows of every loop that's been read, so that it stays still as frames are swapped.
+- On the chart, a number moves aside for any other, and the scale goes on the side where it hides the least. Both are 12 pixels tall or more on a picture that's at least 300 across, until the extractor walks off.
 - A to H and S work with Shift or without. Keys that are held with Ctrl, Alt or Meta are left to the browser.
-- The browser keeps the best scores and one game, which every open tab follows. If two tabs move within a few milliseconds, one move may be lost. A link to another deal replaces that game, and the page asks first if it's unfinished and has trials. The game's weights are kept there too, so nothing stops a determined player from looking.
+- The browser keeps the best scores and one game, which every open tab follows. If two tabs move within a few milliseconds, one move may be lost. A tab that still runs the page from before hints drops them when it moves. A link to another deal replaces that game, and the page asks first if it's unfinished and has trials. The game's weights are kept there too, so nothing stops a determined player from looking.
 - A save that was edited by hand isn't refused for that, so it can have other weights than its batch and link give. It has only to pass the checks above.
 
 ## The code
@@ -115,11 +130,11 @@ The page is all in site/src.
 
 | Part | Files |
 |-|-|
-| The rules, with no vars or views | `drum`, `pull`, `batch`, `deal`, `game`, `reading`, `notes`, `shelf`, `sitting`, `session` |
-| Proofs that the page doesn't run | `look_alike`, `par` |
-| What to show, as plain functions | `advice`, `scene`, `motion`, `glide`, `wobble`, `layout`, `colors`, `vector` |
+| The rules, with no vars or views | `drum`, `pull`, `batch`, `deal`, `game`, `reading`, `matches`, `beekeeper`, `notes`, `shelf`, `sitting`, `session` |
+| Proofs that the page doesn't run | `look_alike`, `pairing`, `par` |
+| What to show, as plain functions | `advice`, `scene`, `motion`, `glide`, `wobble`, `tugs`, `lettering`, `layout`, `colors`, `vector` |
 | The state and the input | `play`, `hand`, `keys`, `sound` |
-| The views | `app`, `stage`, `slots`, `controls`, `notebook`, `trial_log`, `dial`, `batch_picker`, `jars`, `help` |
+| The views | `app`, `stage`, `slots`, `controls`, `asking`, `notebook`, `trial_log`, `dial`, `batch_picker`, `jars`, `help` |
 | The canvas | `paint/` |
 
 The page uses Stet's look, icons, dialogs, toasts, tooltips and shortcuts. It leaves two parts that might seem to fit. extra/sortable moves a row along a list and shifts the others, but here two frames trade places around a circle on a canvas. extra/data_table is for records to sort and filter, but the notebook is a grid of toggles, and the log is a list of pictures in a fixed order.

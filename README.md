@@ -3,6 +3,7 @@
 A puzzle in a web page. An extractor spins eight covered frames that look alike but hold different amounts of honey. Each trial spin draws a loop that shows which way the drum pulls, and how hard. Work out the weights, put each frame opposite its equal, and run it at full speed. A balanced drum turns to gold, and any other walks off across the floor.
 
 - **Swap** two frames by dragging one onto the other, by picking each in turn, or by typing their letters. S makes a trial spin, and ? opens the help.
+- **Undo,** or U, takes back a slip of the hand.
 - **One swap between two trials** tells you how those two frames compare.
 - **The notebook** draws your guesses as a dashed loop, and the log says which trials they fit.
 - **Two kinds of hint** help a player who's stuck. One reads a loop as four tugs of war, and the other asks the beekeeper what to do next.
@@ -39,6 +40,23 @@ Three things must always hold:
 - A hint is never wrong, and never peeks at the deal. A save that was edited by hand need only not crash.
 - Doing what the beekeeper says always wins, with at most one more trial.
 - Nothing takes back a hint's price, or charges it twice.
+
+## Undo
+
+A *move* is a swap, a "Load again" or a "Load it" that changes the load. **Undo** puts the frames back as they were just before the last move, and each further press goes back another, as far as the last 50. It's free, asks no question and isn't itself a move, so there's no redo.
+
+The frames glide back, and one that's been picked is put down. The notes stay. The answer by the drum leaves, as it does at any change of load, and none comes back. Moves are saved with the game, are shared by every tab, and go with a new deal. An old save opens with none.
+
+Two things must always hold:
+
+- A move and then Undo leave every frame in the slot where it was.
+- Undo only ever gives a load that the drum has had in this game.
+
+The ticket for Undo says that it "puts the game back as it was", and "works whenever there's a move to take back". Where that would break an older rule, the rule is kept:
+
+- **No trial or hint's price is taken back.** One that came after the move stays in the log and in the count. Otherwise a swap, a trial and Undo would be a free trial.
+- **Frames can't be moved during a spin.** Undo is dimmed until the drum stops, and then works as before.
+- **A game has one full-speed run.** Undo is dimmed from then on, so it can't reopen a deal that has ended.
 
 ## The rules that it keeps
 
@@ -120,8 +138,8 @@ The sounds are played during the tests, but nobody has listened to them. The not
 - Once the deal has ended, a trial with no wobble is read too, as four pairs that weigh the same.
 - The chart zooms out to hold the arrows of every loop that's been read, so that it stays still as frames are swapped.
 - On the chart, a number moves aside for any other, and the scale goes on the side where it hides the least. Both are 12 pixels tall or more on a picture that's at least 300 across, until the extractor walks off.
-- A to H and S work with Shift or without. Keys that are held with Ctrl, Alt or Meta are left to the browser.
-- The browser keeps the best scores and one game, which every open tab follows. If two tabs move within a few milliseconds, one move may be lost. A tab that still runs the page from before hints drops them when it moves. A link to another deal replaces that game, and the page asks first if it's unfinished and has trials. The game's weights are kept there too, so nothing stops a determined player from looking.
+- A to H, S and U work with Shift or without. Keys that are held with Ctrl, Alt or Meta are left to the browser.
+- The browser keeps the best scores and one game, which every open tab follows. If two tabs move within a few milliseconds, one move may be lost. A tab that still runs an older page drops what that page didn't have, whether hints or moves to undo, when it next saves. A link to another deal replaces that game, and the page asks first if it's unfinished and has trials. The game's weights are kept there too, so nothing stops a determined player from looking.
 - A save that was edited by hand isn't refused for that, so it can have other weights than its batch and link give. It has only to pass the checks above.
 
 ## The code

@@ -10,10 +10,14 @@ pub type Stage = testing | harvested | walked_off
 
 pub data Trial { load: Load, pull: Pull }
 
+// How many moves Undo can take back.
+pub const undo_limit = 50
+
 // The deal is private, so the page can learn of it only from a trial, or once the game is over.
 // - `readings` has the place in `trials` of each one whose loop the player has paid to have read.
 // - `answers` has all that the beekeeper has said, from the earliest.
 // - `fresh_answer` is the last that was given, until the load or the trials change.
+// - `earlier_loads` has the load from just before each move that can be undone, from the earliest.
 pub type Game {
   pub readonly batch: Batch,
   pub readonly seed: Seed,
@@ -24,6 +28,7 @@ pub type Game {
   pub readonly readings: Set<Int> = Set(),
   pub readonly answers: Set<Answer> = Set(),
   pub readonly fresh_answer: Answer? = none,
+  pub readonly earlier_loads: List<Load> = [],
 }
   // Every trial on record is true of the frames as they are now, so none has lost any honey.
   claim every trial in @trials { trial.pull == @deal.weights.pull(trial.load) }
@@ -113,16 +118,23 @@ pub fn Game.rearrange(edit self, load: Load) {
   claim if old @is_over() or load == old @load {
     identical(self, old self)
   } else {
-    identical(self, Game { ..old self, load, fresh_answer: none })
+    identical(self, Game { ..old self, load, fresh_answer: none, earlier_loads: @earlier_loads })
   }
 
   if @is_over() or load == @load { return }
+  @earlier_loads.push(@load)
+  if @earlier_loads.size > undo_limit { @earlier_loads.remove(0) }
   @load = load
   @fresh_answer = none
 }
 
 pub fn Game.swap(edit self, first: Slot, second: Slot) {
-  claim identical(self, Game { ..old self, load: @load, fresh_answer: @fresh_answer })
+  claim identical(self, Game {
+    ..old self,
+    load: @load,
+    fresh_answer: @fresh_answer,
+    earlier_loads: @earlier_loads,
+  })
 
   // The two frames trade places, and the other six stay where they were.
   spec was = (old @load).frames
@@ -133,6 +145,16 @@ pub fn Game.swap(edit self, first: Slot, second: Slot) {
   }
 
   @rearrange(@load.swapped(first, second))
+}
+
+pub fn Game.can_undo(self) -> Bool { not @is_over() and not @earlier_loads.is_empty() }
+
+// Only the frames go back. The player has seen any trial or hint since the move, so it still
+// counts.
+pub fn Game.undo(edit self) {
+  if @is_over() { return }
+  @load = @earlier_loads.pop() else return
+  @fresh_answer = none
 }
 
 // Spinning a load for a second time teaches nothing, so it isn't counted again.

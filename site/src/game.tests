@@ -18,6 +18,7 @@ test "a balanced run is harvested, and then nothing moves" {
   game.swap(5, 7)
   expect game.run_at_full_speed().is_balanced()
   game.swap(0, 3)
+  game.undo()
   _ = game.trial_spin()
   expect game.stage == :harvested and game.jars() == 3
   expect game.load.letters() == "ABCDEHGF" and game.trials.is_empty()
@@ -28,6 +29,25 @@ test "an unbalanced run walks off, and shows the weights" {
   _ = game.run_at_full_speed()
   expect game.stage == :walked_off and game.jars() == 0
   expect game.revealed()?.weights.kilograms == [1, 1, 1, 3, 1, 3, 1, 1]
+}
+
+test "Undo goes back through the last 50 moves, newest first, and no further" {
+  count = each(0, 49, 50, 51, 120)
+  var game = clover(), loads: List<Load> = [game.load]
+  for move in 0..count {
+    game.swap(move % 7, 7)
+    loads.push(game.load)
+  }
+
+  for back in 1..=min(count, 50) {
+    expect game.can_undo()
+    game.undo()
+    expect game.load == loads[count - back]
+  }
+
+  expect not game.can_undo()
+  game.undo()
+  expect game.load == loads[max(count - 50, 0)]
 }
 
 test "every deal can be won" (batch: Batch, seed: Seed) {

@@ -63,6 +63,7 @@ pub fn Session.can_move(self) -> Bool { not @is_spinning() and not @game.is_over
 pub fn Session.can_run(self) -> Bool { @can_move() and not @game.trials.is_empty() }
 
 pub fn Session.can_ask(self) -> Bool { @can_move() and @game.can_ask() }
+pub fn Session.can_undo(self) -> Bool { @can_move() and @game.can_undo() }
 
 pub fn Session.has_work_to_lose(self) -> Bool { @latest().has_work_to_lose() }
 
@@ -117,6 +118,10 @@ pub fn Session.rearrange(edit self, load: Load) {
   claim @notes == old @notes and identical(@running, old @running)
 
   if @can_move() { @game.rearrange(load) }
+}
+
+pub fn Session.undo(edit self) {
+  if @can_move() { @game.undo() }
 }
 
 pub fn Session.pencil_in(edit self, frame: Frame, weight: Weight) {

@@ -8,6 +8,7 @@ type Place = Int where -1 <= it <= 4
 type Step =
   | swap(Slot, Slot)
   | load_solution
+  | undo
   | pencil_in(Frame, Weight)
   | read_loop(Place)
   | ask
@@ -21,6 +22,8 @@ data Model {
   batch: Text,
   kilograms: [Weight; 8],
   load: Text = "ABCDEFGH",
+  before_moves: List<Text> = [],
+  undos_left: Int = 0,
   tried: List<Text> = [],
   loops_read: Set<Text> = Set(),
   answers: List<Text> = [],
@@ -72,6 +75,10 @@ fn Model.follow(edit self, step: Step, solution: Str) {
       @load = letters.map(letter => "{letter}").join("")
     }
     :load_solution => @load = solution
+    :undo if @undos_left > 0 => {
+      @load = @before_moves.pop() else panic("there's a move")
+      @undos_left -= 1
+    }
     :read_loop(place) => if @tried.get(place) is some(load) and @excesses(load) != [0, 0, 0, 0] {
       @loops_read.add(load)
     }
@@ -85,6 +92,10 @@ fn Model.follow(edit self, step: Step, solution: Str) {
   }
 
   if before != ("{@load}", @tried.size) { @by_the_drum = none }
+  if step is not :undo and before.0 != @load {
+    @before_moves.push(before.0)
+    @undos_left = min(@undos_left + 1, 50)
+  }
 }
 
 test "a session agrees with a plain model" (batch: Batch, seed: Seed, steps: List<Step>) {
@@ -97,6 +108,7 @@ test "a session agrees with a plain model" (batch: Batch, seed: Seed, steps: Lis
     match step {
       :swap(first, second) => session.swap(first, second)
       :load_solution => session.rearrange(deal.solution)
+      :undo => session.undo()
       :pencil_in(frame, weight) => session.pencil_in(frame, weight)
       :read_loop(place) => session.read_loop(place)
       :ask => session.ask_beekeeper()
@@ -109,6 +121,8 @@ test "a session agrees with a plain model" (batch: Batch, seed: Seed, steps: Lis
     saved = session.sitting().game
     expect session.game.load.letters() == model.load
     expect session.is_spinning() == model.is_spinning
+    expect session.can_undo()
+      == (model.undos_left > 0 and not model.is_spinning and not model.has_run)
     expect saved.trials.map(trial => trial.load.letters()) == model.tried
     expect saved.trials.map(trial => List.filled_by(4, slot => trial.pull.toward(slot)))
       == model.tried.map(load => model.excesses(load))

@@ -148,6 +148,7 @@ fn press_key(event: KeyEvent) {
     :pick(frame) => hand.choose(play.game.load.slot_of(frame))
     :put_back => hand.let_go()
     :trial_spin => play.trial_spin()
+    :undo => play.undo()
     :help => @shows_help = true
   }
 }

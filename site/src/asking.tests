@@ -1,16 +1,12 @@
 import test_tabs { BrowserTab, css, wait }
 import ./player {
-  advice_of, full_speed, letters, load, open_again, open_deal, read_loop, swap, tally_of, trial,
+  advice_of, answer_of, full_speed, letters, listed, load, open_again, open_deal, read_loop, swap,
+  tally_of, trial,
 }
 
 with test_tabs
 
 const ask_button = "Ask the beekeeper"
-
-// The answer that's by the drum, in the region that a screen reader announces.
-fn answer_of(tab: BrowserTab) -> Text { tab.texts(css(".asking [role=status] .answer")).join("") }
-
-fn listed(tab: BrowserTab) -> List<Text> { tab.texts(css(".answers li")) }
 
 fn ask(tab: BrowserTab) -> Text {
   tab.click(ask_button)

@@ -1,9 +1,7 @@
-import test_tabs { BrowserTab, TestColor, css, open_tab, wait }
-import ./player { color_at, frame, letters, open_deal, swap }
+import test_tabs { TestColor, css, open_tab, wait }
+import ./player { chosen_count, color_at, frame, letters, open_deal, swap }
 
 with test_tabs
-
-fn chosen_count(tab: BrowserTab) -> Int { tab.count(css(".slot[aria-pressed=true]")) }
 
 test "choosing two frames swaps them, on the canvas too" {
   tab = open_tab("/")

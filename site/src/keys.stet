@@ -2,12 +2,12 @@
 import widgets/shortcuts { Command }
 import ./drum { Frame }
 
-pub type Shortcut = pick(Frame) | put_back | trial_spin | help
+pub type Shortcut = pick(Frame) | put_back | trial_spin | undo | help
 
 pub fn commands() -> List<Command<Shortcut>> {
   picks = Frame.all.flat_map(frame => either_case(:pick(frame), "Pick {frame.letter}", frame.name))
 
-  picks + either_case(:trial_spin, "Trial spin", "s") + [
+  picks + either_case(:trial_spin, "Trial spin", "s") + either_case(:undo, "Undo", "u") + [
     Command { id: Shortcut.put_back, label: "Put the frame back", keys: "escape" },
     Command { id: Shortcut.help, label: "How to play", keys: "?" },
   ]

@@ -30,6 +30,7 @@ pub live spin = @current.spin(@seconds)
 pub live can_move = @current.can_move()
 pub live can_run = @current.can_run()
 pub live can_ask = @current.can_ask()
+pub live can_undo = @current.can_undo()
 pub live shelf = @shelf_before_run else @saved_shelf.value
 live to_save = @current.sitting()
 
@@ -113,6 +114,11 @@ pub fn swap(first: Slot, second: Slot) {
 pub fn rearrange(load: Load) {
   if @can_move { sound.knock() }
   @current.rearrange(load)
+}
+
+pub fn undo() {
+  if @can_undo { sound.knock() }
+  @current.undo()
 }
 
 pub fn pencil_in(frame: Frame, weight: Weight) { @current.pencil_in(frame, weight) }

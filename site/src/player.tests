@@ -1,5 +1,7 @@
 // Steps and questions that the page's tests share.
 import test_tabs { BrowserTab, TestColor, css, open_tab, wait }
+import ./colors
+import ./drum { Frame }
 
 const places = [
   "top", "top right", "right", "bottom right", "bottom", "bottom left", "left", "top left",
@@ -45,8 +47,15 @@ pub fn reading_of(tab: BrowserTab, number: Int) -> List<Text> {
   tab.texts(css(".log li:nth-last-child({number}) .tugs p"))
 }
 
+// The answer that's by the drum, in the region that a screen reader announces.
+pub fn answer_of(tab: BrowserTab) -> Text { tab.texts(css(".asking [role=status] .answer")).join("") }
+
+pub fn listed(tab: BrowserTab) -> List<Text> { tab.texts(css(".answers li")) }
+
 // The button of the frame with this letter.
 pub fn frame(letter: Str) -> Text { css(".slot[aria-label^='{letter},']") }
+
+pub fn chosen_count(tab: BrowserTab) -> Int { tab.count(css(".slot[aria-pressed=true]")) }
 
 pub fn swap(tab: BrowserTab, first: Str, second: Str) {
   tab.click(frame(first))
@@ -76,4 +85,14 @@ pub fn color_at(tab: BrowserTab, x: F64, y: F64) -> TestColor {
   canvas = tab.bounding_box(css("canvas"))
   scale = min(canvas.width, canvas.height) / 1020.0
   tab.color_at(css("canvas"), canvas.width / 2.0 + x * scale, canvas.height / 2.0 + y * scale)
+}
+
+// The frames whose colors are where the arrows of chestnut 7's first trial go. A kilogram is 44.8 units.
+pub fn arrows_on(tab: BrowserTab) -> List<Frame> {
+  wait(1s)
+  [(16.0, -16.0), (-10.0, -31.7), (-100.0, -74.0)].filter_map(((x, y)) => {
+    seen = color_at(tab, x, y)
+    hex = "#{seen.r.hex(2)}{seen.g.hex(2)}{seen.b.hex(2)}"
+    Frame.all.first_where(tagged => colors.tag_color(tagged) == hex)
+  })
 }

@@ -1,8 +1,6 @@
-import test_tabs { BrowserTab, css, open_blank_tab, wait }
-import ./colors
-import ./drum { Frame }
+import test_tabs { css, open_blank_tab, wait }
 import ./player {
-  advice_of, color_at, frame, full_speed, letters, load, open_again, open_deal, read_loop,
+  advice_of, arrows_on, frame, full_speed, letters, load, open_again, open_deal, read_loop,
   reading_of, swap, tally_of, trial,
 }
 
@@ -32,16 +30,6 @@ test "a loop is read as four sentences, for good, at the price that was shown" {
     expect reading_of(either, 1) == first_reading and not either.is_visible("Read this loop")
     expect tally_of(either) == "1 trial + 1 hint · par 3"
   }
-}
-
-// The frames whose colors are where the first trial's arrows go. A kilogram is 44.8 units.
-fn arrows_on(tab: BrowserTab) -> List<Frame> {
-  wait(1s)
-  [(16.0, -16.0), (-10.0, -31.7), (-100.0, -74.0)].filter_map(((x, y)) => {
-    seen = color_at(tab, x, y)
-    hex = "#{seen.r.hex(2)}{seen.g.hex(2)}{seen.b.hex(2)}"
-    Frame.all.first_where(tagged => colors.tag_color(tagged) == hex)
-  })
 }
 
 test "a loop that's been read has its arrows, in every tab, while its load is in the drum" {

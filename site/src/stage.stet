@@ -1,5 +1,6 @@
-// The canvas, and the loop that keeps it painted.
+// The canvas, the buttons that lie over it, and the loop that keeps it painted.
 import browser
+import icons { Icon }
 import ./glide { Glide }
 import ./hand
 import ./lettering
@@ -18,7 +19,21 @@ pub view Stage() {
       on.mount={await keep_painted(element)}
     ></canvas>
     <SlotButtons/>
+    <UndoButton/>
   </div>
+}
+
+// This stays focusable when the moves run out, so that the keyboard doesn't lose its place.
+view UndoButton() {
+  <button
+    class="undo"
+    aria-keyshortcuts="U"
+    aria-disabled={not play.can_undo}
+    on.click={play.undo()}
+  >
+    <Icon name={icons.undo_2}/>
+    "Undo"
+  </button>
 }
 
 fn current_scene(glide: Glide) -> Scene {

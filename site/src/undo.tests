@@ -1,0 +1,149 @@
+import test_tabs { BrowserTab, css, open_blank_tab, wait }
+import ./player {
+  advice_of, answer_of, arrows_on, chosen_count, color_at, frame, letters, listed, open_again,
+  open_deal, read_loop, swap, tally_of, trial,
+}
+
+with test_tabs
+
+// Returns the load that Undo gives.
+fn undo(tab: BrowserTab) -> Text {
+  tab.click("Undo")
+  letters(tab)
+}
+
+fn expect_no_undo(tab: BrowserTab) {
+  before = (letters(tab), chosen_count(tab), tab.stored(:local, "sitting"))
+  expect tab.is_disabled("Undo")
+  tab.fire_event("Undo", "click")
+  tab.press("u")
+  expect (letters(tab), chosen_count(tab), tab.stored(:local, "sitting")) == before
+}
+
+test "Undo and U each take back one swap, and do nothing when there's none" {
+  tab = open_deal("chestnut", 7)
+  expect_no_undo(tab)
+  swap(tab, "A", "B")
+  tab.drag(frame("C"), frame("H"))
+  expect letters(tab) == "BAHDEFGC"
+  expect undo(tab) == "BACDEFGH"
+  tab.press("u")
+  expect letters(tab) == "ABCDEFGH" and tab.is_focused("Undo")
+  tab.click(frame("A"))
+  expect_no_undo(tab)
+}
+
+test "going back to a load that was read brings back its advice and its arrows, for free" {
+  tab = open_deal("chestnut", 7)
+  trial(tab)
+  read_loop(tab, 1)
+  swap(tab, "A", "B")
+  expect advice_of(tab)[0] == "This load hasn't been tried"
+  expect undo(tab) == "ABCDEFGH"
+  expect advice_of(tab)[0] == "4.43 kg toward H, leaning to G" and arrows_on(tab) == [:b, :g, :h]
+  expect tally_of(tab) == "1 trial + 1 hint · par 3"
+}
+
+test "\"Load it\" is one move, and its answer doesn't come back to the drum" {
+  tab = open_deal("chestnut", 7)
+  trial(tab)
+  for target in ["Ask the beekeeper", "Load it"] { tab.click(target) }
+  expect letters(tab) == "ABCDFGHE"
+  expect undo(tab) == "ABCDEFGH"
+  expect listed(tab) == ["Try ABCDFGHE next."] and answer_of(tab) == ""
+}
+
+test "\"Load again\" is one move, and Undo isn't one" {
+  tab = open_deal("clover", 7)
+  trial(tab)
+  swap(tab, "A", "B")
+  swap(tab, "C", "D")
+  tab.click("Load trial 1 again")
+  expect undo(tab) == "BADCEFGH"
+  swap(tab, "G", "H")
+  expect undo(tab) == "BADCEFGH"
+  expect undo(tab) == "BACDEFGH"
+}
+
+test "neither a note nor a pick is a move, and Undo keeps the note and puts the frame down" {
+  tab = open_deal("clover", 7)
+  swap(tab, "A", "B")
+  for target in ["D weighs 3 kg", frame("C"), frame("C"), frame("E")] { tab.click(target) }
+  expect chosen_count(tab) == 1
+  tab.press("shift+u")
+  expect letters(tab) == "ABCDEFGH" and chosen_count(tab) == 0
+  expect tab.attribute("D weighs 3 kg", "aria-pressed") == "true"
+  expect_no_undo(tab)
+}
+
+test "moves survive a reload, are shared by every tab, and go with a new deal" {
+  tab = open_deal("linden", 7)
+  swap(tab, "A", "B")
+  swap(tab, "C", "D")
+  tab.reload()
+  expect undo(tab) == "BACDEFGH"
+  other = open_again()
+  expect undo(other) == "ABCDEFGH" and letters(tab) == "ABCDEFGH"
+  swap(tab, "E", "F")
+  tab.click("Lavender, best 0 of 3 jars")
+  for either in [tab, other] { expect_no_undo(either) }
+}
+
+test "Undo takes back 50 of 51 swaps" {
+  set_time_limit(120s)
+  tab = open_deal("clover", 7)
+  for _ in 0..51 {
+    for key in ["a", "b"] { tab.press(key) }
+  }
+
+  for _ in 0..50 {
+    expect not tab.is_disabled("Undo")
+    tab.press("u")
+  }
+
+  expect_no_undo(tab)
+  expect letters(tab) == "BACDEFGH"
+}
+
+test "the frames glide back" {
+  tab = open_deal("clover", 7)
+  swap(tab, "A", "E")
+  wait(1s)
+  tab.set_frame_rate(60)
+  wait(250ms)
+  tab.press("u")
+
+  // A's red tag passes over the chart on its way to the top.
+  wait(70ms)
+  expect List.filled_by(41, i => F64(i * 10 - 200)).any(y => color_at(tab, -27.0, y).g == 0x3b)
+  wait(1s)
+  expect color_at(tab, -27.0, -345.0).g == 0x3b
+}
+
+test "on a phone, Undo is in view by the drum, and clear of the frames and of full speed" {
+  (width, height) = each((390, 844), (320, 568), (640, 360), (844, 390))
+  tab = open_deal("wildflower", 0)
+  tab.resize(width, height)
+  (stage, button) = (tab.bounding_box(css("canvas")), tab.bounding_box("Undo"))
+  expect 0.0 <= stage.y <= button.y and stage.y + stage.height <= F64(height)
+  expect button.x >= 0.0 and min(button.width, button.height) >= 44.0
+  expect button.x + button.width <= tab.bounding_box(frame("H")).x
+  expect button.y + button.height <= tab.bounding_box(frame("G")).y
+
+  // The whole drum is between the two buttons, either down the screen or across it.
+  run = tab.bounding_box("Full speed")
+  expect run.y >= stage.y + stage.height or run.x >= stage.x + stage.width
+}
+
+// The page wrote this before it had Undo, after a trial, a reading and a swap.
+const old_save = `{"game":{"batch":"chestnut","seed":7,"deal":{"weights":{"kilograms":[3,2,2,1,3,1,4,4]},"solution":{"frames":["f","b","a","h","d","c","e","g"]}},"load":{"frames":["b","a","c","d","e","f","g","h"]},"trials":[{"load":{"frames":["a","b","c","d","e","f","g","h"]},"pull":{"north":0,"north_east":1,"east":-2,"south_east":-3}}],"stage":"testing","readings":[0],"answers":[]},"notes":{"guesses":[null,null,null,null,null,null,null,null]}}`
+
+test "an old save opens with no moves" {
+  tab = open_blank_tab()
+  tab.store(:local, "sitting", old_save)
+  tab.visit("/")
+  expect letters(tab) == "BACDEFGH" and tally_of(tab) == "1 trial + 1 hint · par 3"
+  expect_no_undo(tab)
+  swap(tab, "C", "D")
+  expect undo(tab) == "BACDEFGH"
+}

@@ -88,6 +88,19 @@ test "a hint that's taken while another tab spins is kept, and paid for once" {
   for either in [tab, other] { expect tally_of(either) == "2 trials + 2 hints · par 2" }
 }
 
+test "an Undo while another tab spins keeps that tab's trial" {
+  tab = open_deal("clover", 7)
+  other = open_again()
+  swap(tab, "A", "B")
+  tab.click("Trial spin")
+  other.click("Undo")
+  wait(3.5s)
+  for either in [tab, other] {
+    expect letters(either) == "ABCDEFGH" and either.is_disabled("Undo")
+    expect either.texts(css(".log text")).join("") == "BACDEFGH"
+  }
+}
+
 test "a save that fails, or is erased or damaged, doesn't take the game back" {
   tab = open_deal("clover", 7)
   tab.set_storage_full(true)
@@ -191,6 +204,7 @@ fn expect_shows(tab: BrowserTab, model: Session) {
     == model.game.trials.reversed().map(logged => logged.load.letters()).join("")
   expect tab.count(css(".cell[aria-pressed=true]")) == model.notes.count(3)
   expect tab.is_visible("Trial spin") == not model.game.is_over()
+  expect tab.is_disabled("Undo") == not model.can_undo()
   expect tally_of(tab) == "{advice.spent(model.game, "+")} · par {model.game.batch.par}"
   expect tab.texts(css(".answers li")) == model.game.answers.keys().map(said => said.sentence())
   expect tab.texts(css(".answer")).join("") == (model.game.fresh_answer?.sentence() else "")
@@ -200,7 +214,7 @@ fn expect_shows(tab: BrowserTab, model: Session) {
 test "whichever tab a move is made in, both show the one game" {
   set_time_limit(300s)
   seed = each(1, 2, 3)
-  var rng = random.new(seed), hint_rng = random.stream(seed, 1)
+  var rng = random.new(seed), hint_rng = random.stream(seed, 1), undo_rng = random.stream(seed, 2)
   tabs = [open_deal("clover", 7), open_again()]
   var model = Session(Sitting(:clover, 7))
   for _ in 0..42 {
@@ -211,5 +225,10 @@ test "whichever tab a move is made in, both show the one game" {
     }
 
     for tab in tabs { expect_shows(tab, model) }
+    if undo_rng.below(5) == 0 {
+      tabs[undo_rng.below(2)].press("u")
+      model.undo()
+      for tab in tabs { expect_shows(tab, model) }
+    }
   }
 }

@@ -105,6 +105,63 @@ test "Undo takes back 50 of 51 swaps" {
   expect letters(tab) == "BACDEFGH"
 }
 
+test "Undo takes back no trial and no hint that came after the move" {
+  tab = open_deal("chestnut", 7)
+  swap(tab, "A", "B")
+  trial(tab)
+  read_loop(tab, 1)
+  tab.click("Ask the beekeeper")
+  answer = answer_of(tab)
+  expect undo(tab) == "ABCDEFGH"
+  expect tab.texts(css(".log strong")) == ["1 3.71 kg toward H, leaning to G"]
+  expect tally_of(tab) == "1 trial + 2 hints · par 3"
+  expect listed(tab) == [answer] and answer_of(tab) == ""
+}
+
+test "Undo is dimmed until a spin has stopped" {
+  tab = open_deal("clover", 7)
+  swap(tab, "A", "B")
+  tab.click("Trial spin")
+  expect_no_undo(tab)
+  wait(3.5s)
+  expect undo(tab) == "ABCDEFGH" and tally_of(tab) == "1 trial · par 2"
+}
+
+// In clover's deal 7, D and F weigh 3 kg and the rest weigh 1.
+test "Undo can't stop a full-speed run, or reopen a deal that has ended" {
+  (other, ending) = each(("H", "A golden run!"), ("A", "It walked off!"))
+  tab = open_deal("clover", 7)
+  trial(tab)
+  swap(tab, "F", other)
+  tab.click("Full speed")
+  expect_no_undo(tab)
+  wait(8s)
+  expect_no_undo(tab)
+  expect advice_of(tab)[0] == ending
+}
+
+test "U in the middle of a drag puts that frame down, and swaps nothing" {
+  tab = open_deal("clover", 7)
+  swap(tab, "G", "H")
+  tab.hover(frame("A"))
+  tab.pointer_down()
+  tab.point_at(frame("C"), 40.0, 40.0)
+  tab.press("u")
+  tab.pointer_up()
+  expect letters(tab) == "ABCDEFGH" and chosen_count(tab) == 0
+}
+
+test "U does nothing with Ctrl, Alt or Meta, or behind a question" {
+  tab = open_deal("clover", 7)
+  trial(tab)
+  swap(tab, "A", "E")
+  for key in ["ctrl+u", "alt+u", "meta+u"] { tab.press(key) }
+  tab.click("Full speed")
+  tab.press("u")
+  tab.click("Keep testing")
+  expect letters(tab) == "EBCDAFGH"
+}
+
 test "the frames glide back" {
   tab = open_deal("clover", 7)
   swap(tab, "A", "E")

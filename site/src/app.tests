@@ -40,6 +40,13 @@ test "the help's pictures match their captions, and keys don't reach the drum be
   expect letters(tab) == "ABCDEFGH"
 }
 
+test "the help explains Undo and its key" {
+  tab = open_deal("clover", 7)
+  tab.press("?")
+  expect tab.texts(css("dialog li"))[1]
+    == "Undo takes back a swap, “Load again” or “Load it”, for free, as far as the last 50. Trials and hints stay. U does the same, with Shift or without."
+}
+
 test "the help explains the hints, and its arrows match their caption" {
   tab = open_deal("clover", 7)
   tab.press("?")

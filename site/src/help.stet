@@ -3,7 +3,7 @@ import widgets/dialog
 import widgets/shortcuts { KeyCaps }
 import ./dial { Dial }
 import ./drum { Load }
-import ./game { Trial, spare_trials }
+import ./game { Trial, spare_trials, undo_limit }
 import ./pull { Weight, Weights }
 import ./reading
 
@@ -27,6 +27,10 @@ pub view Help(on.close) {
     <ul>
       <li>
         <b>"Swap"</b>" two frames by dragging one onto the other, or by picking each in turn."
+      </li>
+      <li>
+        <b>"Undo"</b>
+        " takes back a swap, “Load again” or “Load it”, for free, as far as the last {undo_limit}. Trials and hints stay. U does the same, with Shift or without."
       </li>
       <li><b>"One swap"</b>" between two trials tells you how those two frames compare."</li>
       <li><b>"The notebook"</b>" draws your guesses as a dashed loop. Make it fit every trial."</li>
@@ -61,7 +65,9 @@ pub view Help(on.close) {
         <KeyCaps keys="h"/>
         " pick a frame, "
         <KeyCaps keys="escape"/>
-        " puts it back, and "
+        " puts it back, "
+        <KeyCaps keys="u"/>
+        " undoes, and "
         <KeyCaps keys="s"/>
         " spins."
       </p>

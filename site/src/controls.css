@@ -3,9 +3,11 @@
   gap: 0.7rem;
 }
 
+/* A count that doesn't fit beside the title goes under it. */
 .batch {
-  display: grid;
-  grid-template-columns: 1fr auto;
+  display: flex;
+  flex-wrap: wrap;
+  justify-content: space-between;
   align-items: baseline;
   gap: 0.15rem 1rem;
 }
@@ -20,7 +22,7 @@
 }
 
 .riddle {
-  grid-column: 1 / -1;
+  flex-basis: 100%;
 }
 
 /* It's tall enough for two lines of advice, so the buttons and the notebook stay where they are. */

@@ -1,5 +1,5 @@
 import test_tabs { css, open_tab, wait }
-import ./player { advice_of, color_at, frame, letters, open_deal, swap, trial }
+import ./player { advice_of, color_at, frame, letters, open_deal, read_loop, swap, tally_of, trial }
 
 with test_tabs
 
@@ -93,6 +93,26 @@ test "frames can't be moved while the drum spins, and a chosen one is put back" 
   wait(3s)
   tab.click(frame("B"))
   expect letters(tab) == "ABCDEFGH"
+}
+
+test "on a phone, a long count leaves the title on one line" {
+  tab = open_deal("wildflower", 0)
+  tab.resize(1280, 720)
+  one_line = tab.bounding_box(css(".batch h2")).height
+  tab.resize(390, 844)
+  for other in ["B", "C", "D"] {
+    trial(tab)
+    swap(tab, "A", other)
+  }
+
+  for number in [1, 2] { read_loop(tab, number) }
+  expect tally_of(tab) == "3 trials + 2 hints · par 4"
+  for (width, height) in [(390, 844), (340, 640), (667, 375)] {
+    tab.resize(width, height)
+    expect tab.bounding_box(css(".batch h2")).height == one_line
+    expect not tab.overflows_horizontally(css(".batch"))
+      and not tab.overflows_horizontally(css("html"))
+  }
 }
 
 test "a link that names no deal opens an ordinary game" {

@@ -40,7 +40,7 @@ pub type Game {
   }
   // No answer is shown that hasn't been paid for.
   claim if @fresh_answer is some(answer) { @answers.has(answer) }
-  // No move, even one that's added later, changes the deal, drops a trial or a hint, or alters a
+  // No method, even one that's added later, changes the deal, drops a trial or a hint, or alters a
   // finished game.
   claim every method {
     @batch == old @batch
@@ -59,7 +59,7 @@ pub Game is Json
 pub fn Game.new(batch: Batch, seed: Seed) -> Game {
   claim result.batch == batch and result.seed == seed and result.deal == Deal(batch, seed)
   claim result.stage == :testing and result.trials.is_empty() and result.hint_count() == 0
-  claim result.load == Load.alphabetical()
+  claim result.load == Load.alphabetical() and result.earlier_loads.is_empty()
   claim not result.deal.weights.pull(result.load).is_balanced()
 
   Game { batch, seed, deal: Deal(batch, seed) }
@@ -72,6 +72,18 @@ pub spec fn Game.has_hints_of(self, earlier: Game) -> Bool {
   @hint_count() >= earlier.hint_count()
     and (every index in earlier.readings { @readings.has(index) })
     and every answer in earlier.answers { @answers.has(answer) }
+}
+
+// If the load has changed, the old one is next for Undo, and only the earliest of 50 is forgotten
+// to make room. Otherwise there's been no move.
+pub spec fn Game.remembers_move_from(self, before: Game) -> Bool {
+  if @load == before.load {
+    @earlier_loads == before.earlier_loads
+  } else if before.earlier_loads.size < 50 {
+    @earlier_loads == before.earlier_loads + [before.load]
+  } else {
+    @earlier_loads == before.earlier_loads[1..] + [before.load]
+  }
 }
 
 pub fn Game.is_over(self) -> Bool { @stage != :testing }
@@ -121,6 +133,8 @@ pub fn Game.rearrange(edit self, load: Load) {
     identical(self, Game { ..old self, load, fresh_answer: none, earlier_loads: @earlier_loads })
   }
 
+  claim @remembers_move_from(old self)
+
   if @is_over() or load == @load { return }
   @earlier_loads.push(@load)
   if @earlier_loads.size > undo_limit { @earlier_loads.remove(0) }
@@ -136,6 +150,8 @@ pub fn Game.swap(edit self, first: Slot, second: Slot) {
     earlier_loads: @earlier_loads,
   })
 
+  claim @remembers_move_from(old self)
+
   // The two frames trade places, and the other six stay where they were.
   spec was = (old @load).frames
   claim if not old @is_over() {
@@ -149,9 +165,15 @@ pub fn Game.swap(edit self, first: Slot, second: Slot) {
 
 pub fn Game.can_undo(self) -> Bool { not @is_over() and not @earlier_loads.is_empty() }
 
-// Only the frames go back. The player has seen any trial or hint since the move, so it still
-// counts.
+// Only the frames go back. A trial or a hint since the move has been seen, so it still counts.
 pub fn Game.undo(edit self) {
+  claim identical(self, Game {
+    ..old self,
+    load: @load,
+    fresh_answer: @fresh_answer,
+    earlier_loads: @earlier_loads,
+  })
+
   if @is_over() { return }
   @load = @earlier_loads.pop() else return
   @fresh_answer = none

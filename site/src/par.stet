@@ -35,9 +35,13 @@ pub fn notes_that_fit_win(batch: Batch, seed: Seed, notes: Notes, last_load: Loa
     second_load(),
   )
 
+  // The load really balances, so the run is a harvest. These steps also keep the proof quick.
+  prove session.game.hidden_deal().weights.pull(last_load).is_balanced()
   session.rearrange(last_load)
+  prove session.can_run() and session.game.hint_count() == 0
   session.run_at_full_speed()
   session.settle()
+  prove session.game.stage == :harvested
   session.game.jars() == 3
 }
 

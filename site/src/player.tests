@@ -48,7 +48,9 @@ pub fn reading_of(tab: BrowserTab, number: Int) -> List<Text> {
 }
 
 // The answer that's by the drum, in the region that a screen reader announces.
-pub fn answer_of(tab: BrowserTab) -> Text { tab.texts(css(".asking [role=status] .answer")).join("") }
+pub fn answer_of(tab: BrowserTab) -> Text {
+  tab.texts(css(".asking [role=status] .answer")).join("")
+}
 
 pub fn listed(tab: BrowserTab) -> List<Text> { tab.texts(css(".answers li")) }
 
@@ -87,7 +89,8 @@ pub fn color_at(tab: BrowserTab, x: F64, y: F64) -> TestColor {
   tab.color_at(css("canvas"), canvas.width / 2.0 + x * scale, canvas.height / 2.0 + y * scale)
 }
 
-// The frames whose colors are where the arrows of chestnut 7's first trial go. A kilogram is 44.8 units.
+// The frames whose colors are where the arrows of chestnut 7's first trial go. A kilogram is 44.8
+// units.
 pub fn arrows_on(tab: BrowserTab) -> List<Frame> {
   wait(1s)
   [(16.0, -16.0), (-10.0, -31.7), (-100.0, -74.0)].filter_map(((x, y)) => {

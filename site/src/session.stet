@@ -27,10 +27,11 @@ pub type Session { pub readonly game: Game, pub readonly notes: Notes, running: 
     not @game.is_over()
       and is_same_deal(running.outcome, @game)
       and running.outcome.load == @game.load
+      and running.outcome.earlier_loads == @game.earlier_loads
       and have_same_hints(running.outcome, @game)
       and running.pull == @game.hidden_deal().weights.pull(@game.load)
   }
-  // Each of the rest is true of every move but a new deal, including moves that are added later.
+  // Each of the rest is true of every method but a new deal, including any that's added later.
   claim every method except [start] { is_same_deal(@game, old @game) }
   // A trial counts from the moment that it starts, and is never taken back.
   claim every method except [start] { @latest().trials.starts_with((old @latest()).trials) }
@@ -47,8 +48,16 @@ pub type Session { pub readonly game: Game, pub readonly notes: Notes, running: 
   }
   // Frames stay where they are while the drum spins.
   claim every method except [start] { not old @is_spinning() or @game.load == old @game.load }
-  // No move changes the notes on the side, so there's no other way to wipe them.
+  // Nothing changes the notes on the side, so there's no other way to wipe them.
   claim every method except [start, pencil_in, clear_notes] { @notes == old @notes }
+  // Each change of load is one move, and nothing else is.
+  claim every method except [start, undo] { @game.remembers_move_from(old @game) }
+  // Undo has no load to give but those that the drum has had, since a new deal starts with none.
+  claim every method except [start] {
+    every kept in @game.earlier_loads {
+      kept == (old @game).load or (old @game).earlier_loads.has(kept)
+    }
+  }
 
 pub fn Session.new(sitting: Sitting) -> Session {
   claim identical(result.sitting(), sitting) and not result.is_spinning()
@@ -63,7 +72,12 @@ pub fn Session.can_move(self) -> Bool { not @is_spinning() and not @game.is_over
 pub fn Session.can_run(self) -> Bool { @can_move() and not @game.trials.is_empty() }
 
 pub fn Session.can_ask(self) -> Bool { @can_move() and @game.can_ask() }
-pub fn Session.can_undo(self) -> Bool { @can_move() and @game.can_undo() }
+
+pub fn Session.can_undo(self) -> Bool {
+  claim result == (@game.earlier_loads.size > 0 and @running is none and @game.stage == :testing)
+
+  @can_move() and @game.can_undo()
+}
 
 pub fn Session.has_work_to_lose(self) -> Bool { @latest().has_work_to_lose() }
 
@@ -100,6 +114,7 @@ pub fn Session.spin(self, seconds: F64) -> Spin? {
 
 pub fn Session.start(edit self, batch: Batch, seed: Seed) {
   claim identical(@game, Game(batch, seed)) and @notes.is_blank() and not @is_spinning()
+  claim @game.earlier_loads.is_empty()
 
   self = Session(Sitting(batch, seed))
 }
@@ -121,6 +136,14 @@ pub fn Session.rearrange(edit self, load: Load) {
 }
 
 pub fn Session.undo(edit self) {
+  claim @game.trials == old @game.trials and @game.stage == old @game.stage
+  claim @notes == old @notes and identical(@running, old @running)
+  claim if old @can_undo() {
+    @game.earlier_loads + [@game.load] == (old @game).earlier_loads and @game.fresh_answer is none
+  } else {
+    identical(@game, old @game)
+  }
+
   if @can_move() { @game.undo() }
 }
 

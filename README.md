@@ -62,7 +62,7 @@ The ticket for Undo says that it "puts the game back as it was", and "works when
 
 ### Proved
 
-These hold for every deal and every order of moves. Each says where its proof stops.
+These hold for every deal, whatever the player does and in whatever order. Each says where its proof stops.
 
 **The frames and the pull**
 
@@ -80,12 +80,12 @@ These hold for every deal and every order of moves. Each says where its proof st
 
 **Playing**
 
-- Frames can't be moved during a spin. A trial counts from when it starts, a repeat isn't counted, and no move takes one back (`session`).
+- Frames can't be moved during a spin. A trial counts from when it starts, a repeat isn't counted, and nothing but a new deal takes one back (`session`).
 - A game has one full-speed run, and only after a trial. It wins if the drum is balanced, and loses if it isn't (`session`, `game`).
 - Four pairs that wobbled together in a trial go to full speed only after the player has confirmed a dialog, whatever their slots and whichever way round (`app`).
 - The warning is due for just those loads, so never for one that would win (`game`). Whether it's due, and which trial it names, follow from the load and the log alone (`look_alike`). That it names the right trial, and that the page asks about no other load, are only tested.
 - An unfinished game's trials give way to a new deal or a link only after the player has confirmed a dialog (`app`, `sitting`).
-- Once an unfinished game has a trial, even one that's spinning, its notes are wiped only after the player has confirmed a dialog (`app`). No move but penciling, rubbing out and a new deal changes them (`session`).
+- Once an unfinished game has a trial, even one that's spinning, its notes are wiped only after the player has confirmed a dialog (`app`). Nothing but penciling, rubbing out and a new deal changes them (`session`).
 - A win earns the jars that are given below. Only a won game adds to the shelf, and recording one never lowers the best for any batch (`game`, `shelf`).
 
 **Reasoning**
@@ -101,9 +101,16 @@ These hold for every deal and every order of moves. Each says where its proof st
 - The answer follows the three rules above, down to which two frames it names, and is "Try" only when no load is made of sure matches (`beekeeper`, `pairing`). Putting it into words is only tested.
 - After the trial that it suggests, whatever that shows, the beekeeper doesn't say "Try". Each "Put" that's followed leaves more frames facing a sure match, whichever of the two is moved (`beekeeper`). That these steps add up to a win is only tested.
 - A game's answer follows from its batch, trials and load alone (`game`), and two deals with the same history are offered the same hints (`look_alike`).
-- A hint is given only while the drum is still, and moves no frame and changes no note. It adds one to the count, unless that loop has been read or that answer is listed. No other move adds to that count, and none but a new deal takes a hint back (`game`, `session`).
+- A hint is given only while the drum is still, and moves no frame and changes no note. It adds one to the count, unless that loop has been read or that answer is listed. Nothing else adds to that count, and nothing but a new deal takes a hint back (`game`, `session`).
 
-The proofs of moves are about `Session`, which holds one tab's copy of the game. The compiler checks that no handler makes a deal or a spin, or gets an answer, in another way (`app`). Nothing but the tests shows that each control calls the right move, that `play` never puts back an older session or shelf, that the game is saved, or that tabs keep up with each other. A claim says nothing of a call that panics. Those about dialogs don't say what was asked, and rest on Stet's experimental model of a page.
+**Undo**
+
+- A move and then Undo leave every frame in the slot where it was. So do a move, a trial and Undo, and that trial stays in the log (`undo`).
+- Undo only gives a load that the drum has had in this game: a new deal has none to go back to, nothing adds one but the load that's leaving the drum, and Undo gives the last that was added (`session`). A save that was edited by hand can list any loads.
+- Each change of load but Undo's is one move, and nothing else is. A move is forgotten only when it's the earliest of 50 and another is made (`game`, `session`).
+- Undo works just when there's a move to take back, the drum is still and the deal hasn't ended. It takes back one move, leaves no answer by the drum, and changes no trial, hint or note (`session`).
+
+The proofs of playing are about `Session`, which holds one tab's copy of the game. The compiler checks that no handler makes a deal or a spin, or gets an answer, in another way (`app`). Nothing but the tests shows that each control calls the right method, that `play` never puts back an older session or shelf, that the game is saved, or that tabs keep up with each other. A claim says nothing of a call that panics. Those about dialogs don't say what was asked, and rest on Stet's experimental model of a page.
 
 ### Checked as the page runs
 
@@ -117,8 +124,8 @@ A saved game is dropped if its frames, its trials or its ending don't agree with
 - Turning an exact pull into the loop and into words. The words are tested for every possible pull, and no wobble is so small that it reads as zero.
 - The words are rounded, so different pulls can read the same. Even so, the words of those two trials single out the weights in the first four batches. Wildflower can need a third trial, of ABCDGHEF, which is within its par. That's tested for all the weights that each riddle allows.
 - Five sample pairs of deals whose trials agree show the same text and labels, and the same colors at 48 points of the canvas, until full speed. Two of the pairs also take a hint of each kind.
-- Moves and hints in two tabs add up to one game, which both show.
-- All else that the page shows and does: the canvas, dragging, the keys, links, saving and the advice. The tests read the canvas by its pixels, so the words and numbers painted on it have only been checked by eye.
+- Moves, Undo and hints in two tabs add up to one game, which both show.
+- All else that the page shows and does: the canvas, dragging, putting a picked frame down, the keys, links, saving and the advice. The tests read the canvas by its pixels, so the words and numbers painted on it have only been checked by eye.
 
 The sounds are played during the tests, but nobody has listened to them. The notice of a damaged link and the beekeeper's answer are tested to arrive in live regions, but nobody has heard a screen reader say them.
 
@@ -138,7 +145,9 @@ The sounds are played during the tests, but nobody has listened to them. The not
 - Once the deal has ended, a trial with no wobble is read too, as four pairs that weigh the same.
 - The chart zooms out to hold the arrows of every loop that's been read, so that it stays still as frames are swapped.
 - On the chart, a number moves aside for any other, and the scale goes on the side where it hides the least. Both are 12 pixels tall or more on a picture that's at least 300 across, until the extractor walks off.
-- A to H, S and U work with Shift or without. Keys that are held with Ctrl, Alt or Meta are left to the browser.
+- Undo is on the floor at the drum's top left, away from both spin buttons, and stays in view with the drum as a phone scrolls. While it's dimmed, U doesn't even put a picked frame down.
+- A count that doesn't fit beside the batch's title goes under it.
+- A to H, S and U work with Shift or without, and don't repeat while they're held. Keys that are held with Ctrl, Alt or Meta are left to the browser.
 - The browser keeps the best scores and one game, which every open tab follows. If two tabs move within a few milliseconds, one move may be lost. A tab that still runs an older page drops what that page didn't have, whether hints or moves to undo, when it next saves. A link to another deal replaces that game, and the page asks first if it's unfinished and has trials. The game's weights are kept there too, so nothing stops a determined player from looking.
 - A save that was edited by hand isn't refused for that, so it can have other weights than its batch and link give. It has only to pass the checks above.
 
@@ -149,10 +158,10 @@ The page is all in site/src.
 | Part | Files |
 |-|-|
 | The rules, with no vars or views | `drum`, `pull`, `batch`, `deal`, `game`, `reading`, `matches`, `beekeeper`, `notes`, `shelf`, `sitting`, `session` |
-| Proofs that the page doesn't run | `look_alike`, `pairing`, `par` |
+| Proofs that the page doesn't run | `look_alike`, `pairing`, `par`, `undo` |
 | What to show, as plain functions | `advice`, `scene`, `motion`, `glide`, `wobble`, `tugs`, `lettering`, `layout`, `colors`, `vector` |
 | The state and the input | `play`, `hand`, `keys`, `sound` |
 | The views | `app`, `stage`, `slots`, `controls`, `asking`, `notebook`, `trial_log`, `dial`, `batch_picker`, `jars`, `help` |
 | The canvas | `paint/` |
 
-The page uses Stet's look, icons, dialogs, toasts, tooltips and shortcuts. It leaves two parts that might seem to fit. extra/sortable moves a row along a list and shifts the others, but here two frames trade places around a circle on a canvas. extra/data_table is for records to sort and filter, but the notebook is a grid of toggles, and the log is a list of pictures in a fixed order.
+The page uses Stet's look, icons, dialogs, toasts, tooltips and shortcuts. It leaves three parts that might seem to fit. extra/sortable moves a row along a list and shifts the others, but here two frames trade places around a circle on a canvas. extra/data_table is for records to sort and filter, but the notebook is a grid of toggles, and the log is a list of pictures in a fixed order. extra/undo keeps whole earlier copies of a value, with redo, in a history that's cleared when another tab makes a change. Here only the load goes back, and the moves are saved in the game, where tabs share them and claims speak of them.

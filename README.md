@@ -62,55 +62,64 @@ The ticket for Undo says that it "puts the game back as it was", and "works when
 
 ### Proved
 
-These hold for every deal, whatever the player does and in whatever order. Each says where its proof stops.
+A *deal* gives each frame its hidden weight, and a *load* is the order of the frames in the drum. The names in parentheses are the files that have the proofs.
+
+These rules hold for every deal, whatever the player does in one tab. They share these limits:
+
+- **The proofs are about the game's rules, and not the page around them.** It's only tested that each button and key does its job, and that the results are put into the right words and pictures.
+- **Saving, reloading and other tabs are only tested.** So is that the page never goes back to an older game or score. If the browser can't save, the page says so, and a reload loses what wasn't saved.
+- **A save that was edited by hand** can have any weights that balance, and any loads for Undo to go back to. Its hints may be wrong.
+- **Where the page has to ask first,** it's proved that the player said yes to a dialog, but not what that dialog asked. Those proofs rest on Stet's experimental model of a page.
+- The proofs don't rule out an error that stops a step partway.
 
 **The frames and the pull**
 
 - Each frame is in exactly one slot. A swap trades two frames and leaves the other six (`drum`, `game`).
 - Each frame weighs a whole number of kilograms, and no swap, spin or note changes that. So a trial removes no honey, and every trial in the log stays true (`game`, `session`).
 - A trial's pull is the sum of all eight frames' pulls. It's worked out exactly, with no rounding, and is zero just when every frame is opposite one of the same weight (`pull`).
-- **The frames look alike.** Until full speed, two deals of a batch with the same load, trials, notes and readings give the same advice, and the same scene to paint, even in the middle of a spin (`look_alike`). Painting that scene is only tested, and so are the notebook, the log and the labels for screen readers.
+- **The frames look alike.** Until full speed, the advice and what's to be drawn on the canvas give away no more than the trials have shown, even in the middle of a spin (`look_alike`). For the notebook, the log and the labels for screen readers, that's only tested.
 
 **The deal**
 
 - Every deal has an arrangement that balances. A new game doesn't start in one, and has no trials (`deal`, `game`).
 - A deal has the weights that its batch lists, and wildflower's lightest is 1 kg. Lavender, chestnut and wildflower never start one swap from balance (`deal`). That the riddles' words match those lists was checked by eye.
-- A link's batch and number read back as they were written, and open the game with that batch and number, unless an unfinished game has trials (`sitting`). Then the page asks. That a yes opens the link's deal is only tested, and so are the weights that a link gives.
-- An address with a batch or a deal is read either as the very deal that it names or as damaged, and a damaged one resumes the saved game unchanged (`sitting`). Taking those two parts from the address, and showing the notice, are only tested.
+- A link opens a game with its batch and number, unless an unfinished game has trials (`sitting`). It's only tested that the page then asks, that a yes opens the link's deal, and that a link always gives the same weights.
+- A link is either read as the very deal that it names, or counts as damaged and leaves the saved game as it was (`sitting`). Finding the batch and number in the address, and showing the notice, are only tested.
 
 **Playing**
 
-- Frames can't be moved during a spin. A trial counts from when it starts, a repeat isn't counted, and nothing but a new deal takes one back (`session`).
+- Frames can't be moved in a tab while its drum spins. A trial counts from when it starts, a repeat isn't counted, and nothing but a new deal takes one back (`session`).
 - A game has one full-speed run, and only after a trial. It wins if the drum is balanced, and loses if it isn't (`session`, `game`).
 - Four pairs that wobbled together in a trial go to full speed only after the player has confirmed a dialog, whatever their slots and whichever way round (`app`).
-- The warning is due for just those loads, so never for one that would win (`game`). Whether it's due, and which trial it names, follow from the load and the log alone (`look_alike`). That it names the right trial, and that the page asks about no other load, are only tested.
+- The check behind that dialog picks out just those loads, so never one that would win (`game`). It gives away nothing that the log doesn't show (`look_alike`). It's only tested that the dialog names the right trial, and appears for no other load.
 - An unfinished game's trials give way to a new deal or a link only after the player has confirmed a dialog (`app`, `sitting`).
 - Once an unfinished game has a trial, even one that's spinning, its notes are wiped only after the player has confirmed a dialog (`app`). Nothing but penciling, rubbing out and a new deal changes them (`session`).
-- A win earns the jars that are given below. Only a won game adds to the shelf, and recording one never lowers the best for any batch (`game`, `shelf`).
+- A win earns three jars within par, two within three more trials, and one after that. Hints count as trials, and asking the beekeeper gives up the third jar (`game`).
+- Only a win changes a batch's best score, and it never lowers one (`shelf`).
 
 **Reasoning**
 
-- Whenever two trials are a single swap apart, the two frames that moved are compared, and the difference is the real one (`reading`). Putting that into the log and the advice is only tested.
+- Whenever two trials are a single swap apart, the two frames that moved are compared, and the difference is the real one (`reading`).
 - Notes fit a trial just when each opposite pair differs on paper by as much as it did in the drum (`notes`).
-- Par can be reached in every batch with no luck. After trials of ABCDEFGH and ABCDFGHE, any notes that fit both, and any load that they say will balance, win three jars. The real weights are always such notes (`par`). That relies on the notebook's exact verdict, and says nothing of how hard the notes are to find.
+- Three jars can be won from any deal with no luck. Try ABCDEFGH and ABCDFGHE, find notes that the log says fit both, and run any load that those notes say will balance. There are always such notes, though they may be hard to find (`par`).
 
 **Hints**
 
-- A reading compares the four opposite pairs, clockwise from the top, and each difference is the real one (`reading`). Its words and its arrows are only tested.
-- The beekeeper takes two frames to match just when they're equal under all the weights that the batch and the trials allow (`matches`). Every deal has such weights (`deal`), so a load that "will balance" does, and two frames to put opposite do weigh the same (`beekeeper`, `game`).
-- The answer follows the three rules above, down to which two frames it names, and is "Try" only when no load is made of sure matches (`beekeeper`, `pairing`). Putting it into words is only tested.
+- A reading compares the four opposite pairs, clockwise from the top, and each difference is the real one (`reading`).
+- The beekeeper is never wrong. A load that "will balance" does, and two frames to put opposite do weigh the same (`beekeeper`, `deal`, `game`).
+- The beekeeper finds every sure match, and answers by the three rules under "Hints" above, down to which two frames it names. So it says "Try" only when no load is made of sure matches (`matches`, `beekeeper`, `pairing`).
 - After the trial that it suggests, whatever that shows, the beekeeper doesn't say "Try". Each "Put" that's followed leaves more frames facing a sure match, whichever of the two is moved (`beekeeper`). That these steps add up to a win is only tested.
-- A game's answer follows from its batch, trials and load alone (`game`), and two deals with the same history are offered the same hints (`look_alike`).
-- A hint is given only while the drum is still, and moves no frame and changes no note. It adds one to the count, unless that loop has been read or that answer is listed. Nothing else adds to that count, and nothing but a new deal takes a hint back (`game`, `session`).
+- The beekeeper never peeks: the answer follows from the batch, the trials and the load alone (`game`). Which hints are on offer gives nothing away either (`look_alike`).
+- A hint is given only while the drum is still, and moves no frame and changes no note. It's charged once, so an answer that's already listed is free. Nothing else is charged as a hint, and nothing but a new deal takes one back (`game`, `session`).
 
 **Undo**
 
 - A move and then Undo leave every frame in the slot where it was. So do a move, a trial and Undo, and that trial stays in the log (`undo`).
-- Undo only gives a load that the drum has had in this game: a new deal has none to go back to, nothing adds one but the load that's leaving the drum, and Undo gives the last that was added (`session`). A save that was edited by hand can list any loads.
-- Each change of load but Undo's is one move, and nothing else is. A move is forgotten only when it's the earliest of 50 and another is made (`game`, `session`).
+- Undo only gives a load that the drum has had in this game (`session`).
+- Apart from Undo and a new deal, each change of load is one move, and nothing else is. The last 50 are kept, and Undo takes them back from the latest (`game`, `session`).
 - Undo works just when there's a move to take back, the drum is still and the deal hasn't ended. It takes back one move, leaves no answer by the drum, and changes no trial, hint or note (`session`).
 
-The proofs of playing are about `Session`, which holds one tab's copy of the game. The compiler checks that no handler makes a deal or a spin, or gets an answer, in another way (`app`). Nothing but the tests shows that each control calls the right method, that `play` never puts back an older session or shelf, that the game is saved, or that tabs keep up with each other. A claim says nothing of a call that panics. Those about dialogs don't say what was asked, and rest on Stet's experimental model of a page.
+The compiler also checks that no button or key goes around these rules to make a deal, spin the drum or ask the beekeeper (`app`).
 
 ### Checked as the page runs
 
@@ -139,7 +148,7 @@ The sounds are played during the tests, but nobody has listened to them. The not
 - A win within par earns three jars, within three more trials two, and after that one. Hints count as trials, and a player who has asked the beekeeper earns two at most.
 - A spin's outcome and any jars are saved when it starts, so neither a reload nor a link can lose the jars, and a reload can't take the spin back.
 - An address that has a `batch` or a `deal` but names no deal is a damaged link. The page doesn't guess, and opens as it would with no link. Half a second later, so that a screen reader will announce it, it says "That link is damaged, so this may not be the deal you were sent." That stays until it's dismissed, and a reload doesn't bring it back. Other parts of an address are ignored.
-- A deal that's been seen may be replayed from its link, for jars.
+- A deal that's been seen may be replayed from its link, for jars. But a link to the saved game resumes it, even if it has ended, so take another deal first.
 - The load to try is the tried one that comes first alphabetically, with its last four frames each moved back a slot among themselves. So the order of the trials doesn't matter.
 - An answer that has left the drum's side doesn't come back when the load does, but asking again is free. The list has every answer, including the one by the drum.
 - Once the deal has ended, a trial with no wobble is read too, as four pairs that weigh the same.

@@ -62,7 +62,8 @@ class Browser:
     def start(self):
         program = os.environ.get("CHROME") or os.environ.get("CHROME_PATH") or "chromium"
         flags = ["--headless", "--remote-debugging-pipe", f"--user-data-dir={self.profile}"]
-        flags += ["--no-first-run", "--disable-background-networking", "--mute-audio", *self.flags]
+        flags += ["--no-first-run", "--disable-background-networking", "--mute-audio"]
+        flags += ["--hide-scrollbars", *self.flags]
         if os.getuid() == 0:
             flags.append("--no-sandbox")  # Chromium won't start as root without this.
 
@@ -101,8 +102,9 @@ class Browser:
         message, self.unread = self.unread.split(b"\0", 1)
         return json.loads(message)
 
-    def open(self, query=""):
+    def open(self, query="", size=(1280, 800)):
         tab = Tab(self)
+        tab.resize(*size)
         tab.send("Page.navigate", url=f"http://127.0.0.1:{self.server.server_port}/{query}")
         tab.wait_for(" honey")
         return tab
@@ -118,15 +120,23 @@ class Browser:
 
 
 class Tab:
+    """Each has its own window, so that none hides another."""
+
     def __init__(self, browser):
-        target = browser.send("Target.createTarget", url="about:blank")["targetId"]
+        target = browser.send("Target.createTarget", url="about:blank", newWindow=True)["targetId"]
         session = browser.send("Target.attachToTarget", targetId=target, flatten=True)["sessionId"]
         self.send = functools.partial(browser.send, session=session)
-        self.resize(1280, 800)
+        self.close = functools.partial(browser.send, "Target.closeTarget", targetId=target)
 
     def resize(self, width, height, pixel_ratio=1):
         size = {"width": width, "height": height, "deviceScaleFactor": pixel_ratio}
         self.send("Emulation.setDeviceMetricsOverride", mobile=False, **size)
+
+    def set_hidden(self, is_hidden):
+        window = self.send("Browser.getWindowForTarget")["windowId"]
+        state = "minimized" if is_hidden else "normal"
+        self.send("Browser.setWindowBounds", windowId=window, bounds={"windowState": state})
+        wait_until(f"the window is {state}", lambda: self.run("document.hidden") == is_hidden)
 
     def run(self, script):
         reply = self.send("Runtime.evaluate", expression=script, returnByValue=True, awaitPromise=True)

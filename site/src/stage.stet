@@ -11,6 +11,9 @@ import ./scene { Scene }
 import ./slots { SlotButtons }
 import ./vector { Vector }
 
+// When the browser's graphics restart, it gives each canvas back blank, in its own time.
+var is_wiped = false
+
 pub view Stage() {
   <div class="stage">
     <canvas
@@ -43,18 +46,28 @@ fn current_scene(glide: Glide) -> Scene {
 
 fn keep_painted(canvas: HTMLCanvasElement) {
   pen = canvas.get_context("2d") else return
+  spare = OffscreenCanvas(1, 1)
+  canvas.on_contextrestored(_ => @is_wiped = true)
+  spare.on_contextrestored(_ => @is_wiped = true)
+
   var glide = Glide(play.game.load)
-  var boards = Floor()
-  var painted: (Scene, Vector)? = none
+  var boards = Floor(spare)
+  var painted: (Scene, Vector, Int)? = none
   var last_frame = await Window.next_frame()
   loop {
+    if @is_wiped {
+      boards = Floor(spare)
+      painted = none
+      @is_wiped = false
+    }
+
     (shown, size) = (current_scene(glide), fit_to_screen(canvas))
-    if painted != (shown, size) {
-      letter_size = lettering.size_for(min(canvas.client_width, canvas.client_height))
+    letter_size = lettering.size_for(min(canvas.client_width, canvas.client_height))
+    if painted != (shown, size, letter_size) {
       picture.paint(pen, shown, size, letter_size, edit boards)
     }
 
-    painted = (shown, size)
+    painted = (shown, size, letter_size)
 
     now = await Window.next_frame()
     glide.advance(play.game.load, (now - last_frame) / 1000.0)

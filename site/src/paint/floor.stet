@@ -10,21 +10,29 @@ const plank_length = 760.0
 // The floor is slow to paint and seldom changes, so a copy is kept until the camera moves.
 pub type Floor { kept: OffscreenCanvas, kept_for: Camera? = none }
 
-pub fn Floor.new() -> Floor { Floor { kept: OffscreenCanvas(1, 1) } }
+pub fn Floor.new(spare: OffscreenCanvas) -> Floor { Floor { kept: spare } }
 
 pub fn Floor.paint(edit self, pen: Pen, camera: Camera) {
-  if @kept_for == camera {
-    pen.reset_transform()
-    return pen.draw_image(@kept, 0, 0)
+  if @kept_for != camera {
+    wipe(pen)
+    camera.aim(pen)
+    paint_boards(pen, camera.corner())
+    @kept.width = pen.canvas.width
+    @kept.height = pen.canvas.height
+    copier = @kept.get_context("2d") else return
+    copier.draw_image(pen.canvas, 0, 0)
+    @kept_for = camera
   }
 
-  camera.aim(pen)
-  paint_boards(pen, camera.corner())
-  @kept.width = pen.canvas.width
-  @kept.height = pen.canvas.height
-  copier = @kept.get_context("2d") else return
-  copier.draw_image(pen.canvas, 0, 0)
-  @kept_for = camera
+  // Even new boards give way to their copy, since paint on the two can come out a shade apart.
+  wipe(pen)
+  pen.draw_image(@kept, 0, 0)
+}
+
+// Whatever was on the canvas would show through the cracks between the boards.
+fn wipe(pen: Pen) {
+  pen.reset_transform()
+  pen.clear_rect(0, 0, pen.canvas.width, pen.canvas.height)
 }
 
 fn paint_boards(pen: Pen, corner: Vector) {

@@ -1,0 +1,106 @@
+// The best scores, through crashes, upgrades and tabs that run an older page.
+import random
+import test_tabs { BrowserTab, css, open_blank_tab, wait }
+import ./player { open_again }
+import ./sitting { Sitting }
+
+with test_tabs
+
+// A game that's balanced, and has had enough trials to earn just this many jars.
+fn ready_to_win(batch: Batch, jars: Jars) -> Sitting {
+  var sitting = Sitting(batch, 7)
+  var ended = copy sitting.game
+  _ = ended.run_at_full_speed()
+  weights = ended.revealed()?.weights else panic("the deal has ended")
+
+  var rng = random.new(1)
+  while sitting.game.trials.size < batch.par + [4, 1, 0][jars - 1] {
+    sitting.game.swap(rng.below(8), rng.below(8))
+    _ = sitting.game.trial_spin()
+  }
+
+  while not weights.pull(sitting.game.load).is_balanced() {
+    sitting.game.swap(rng.below(8), rng.below(8))
+  }
+
+  sitting
+}
+
+fn won(batch: Batch, jars: Jars) -> Sitting {
+  var sitting = ready_to_win(batch, jars)
+  _ = sitting.game.run_at_full_speed()
+  sitting
+}
+
+// The page before this one kept its scores here alone.
+fn win_in_older_page(tab: BrowserTab, batch: Batch, jars: Jars) {
+  var shelf = json.try_decode<Shelf>(tab.stored(:local, "shelf") else "") else Shelf.empty()
+  shelf.record(won(batch, jars).game)
+  tab.store(:local, "shelf", json.encode(shelf))
+}
+
+fn win(tab: BrowserTab, batch: Batch, jars: Jars) {
+  tab.store(:local, "sitting", json.encode(ready_to_win(batch, jars)))
+  tab.click("Full speed")
+
+  // A new deal cuts the run short.
+  tab.click(css("nav button:first-child"))
+}
+
+// A crash takes these back to an earlier moment, and leaves the browser's files.
+data Texts { sitting: Text? = none, shelf: Text? = none }
+
+fn texts_of(tab: BrowserTab) -> Texts {
+  Texts { sitting: tab.stored(:local, "sitting"), shelf: tab.stored(:local, "shelf") }
+}
+
+fn open_after_crash(texts: Texts) -> BrowserTab {
+  tab = open_blank_tab()
+  tab.store(:local, "sitting", texts.sitting)
+  tab.store(:local, "shelf", texts.shelf)
+  tab.resize(760, 640)
+  tab.set_frame_rate(5)
+  tab.visit("/")
+  tab
+}
+
+fn best_scores(tab: BrowserTab) -> List<Int> {
+  List.filled_by(5, i => tab.count(css("nav button:nth-child({i + 1}) .full")))
+}
+
+test "each batch shows its best win, whichever tab or page made it and whatever a crash undid" {
+  set_time_limit(120s)
+  var rng = random.new(each(1, 2, 3))
+  var tabs = [open_again(), open_again()]
+  var history: List<Texts> = [Texts {}]
+  var best = List.filled(5, 0)
+  for _ in 0..14 {
+    (place, jars, tab) = (rng.below(5), 1 + rng.below(3), tabs[rng.below(2)])
+    if rng.below(3) == 0 {
+      win_in_older_page(tab, Batch.all[place], jars)
+    } else {
+      win(tab, Batch.all[place], jars)
+    }
+
+    best[place] = max(best[place], jars)
+    for open in tabs { expect best_scores(open) == best }
+    history.push(texts_of(tab))
+    if rng.below(3) == 0 {
+      for open in tabs { open.close() }
+      history.truncate(1 + rng.below(history.size))
+      tabs = [open_after_crash(history[history.size - 1]), open_again()]
+      for open in tabs { expect best_scores(open) == best }
+    }
+  }
+}
+
+test "scores and a game that the page before this one saved are kept, even through a crash" {
+  var linden = Sitting(:linden, 7)
+  _ = linden.game.trial_spin()
+  tab = open_after_crash(Texts { sitting: json.encode(linden), shelf: `{"best":[["clover",3]]}` })
+  expect best_scores(tab) == [3, 0, 0, 0, 0]
+  expect tab.is_visible("Linden honey") and tab.is_visible("1 trial · par 2")
+
+  tab.close()
+  expect best_scores(open_after_crash(Texts {})) == [3, 0, 0, 0, 0]
+}

@@ -2,11 +2,12 @@
 import ./batch { Batch }
 import ./jars { JarRow }
 import ./play
+import ./shelving
 
 pub view BatchPicker() {
   <nav aria-label="Batches">
     for batch in Batch.all {
-      jars = play.shelf.jars(batch)
+      jars = shelving.shelf.jars(batch)
       <button
         class="plain"
         aria-label="{batch.title}, best {jars} of 3 jars"

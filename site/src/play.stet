@@ -6,23 +6,18 @@ import widgets/toasts
 import ./batch { Batch }
 import ./deal { Seed, seed_count }
 import ./drum { Frame, Load, Slot }
-import ./game { Game }
 import ./pull { Weight }
 import ./session { Session }
-import ./shelf { Shelf }
+import ./shelving { shelve }
 import ./sitting { Address, Sitting }
 import ./sound
 
 live saved_sitting = storage.slot<Sitting?>("sitting", none, on.outside_change: catch_up())
-live saved_shelf = storage.slot("shelf", Shelf.empty())
 
 pub var current = open_session()
 
 // How long the drum has been spinning.
 pub var seconds = 0.0
-
-// Jars are saved as their run starts, but aren't shown until it stops.
-var shelf_before_run: Shelf? = none
 
 pub live game = @current.game
 pub live notes = @current.notes
@@ -31,7 +26,6 @@ pub live can_move = @current.can_move()
 pub live can_run = @current.can_run()
 pub live can_ask = @current.can_ask()
 pub live can_undo = @current.can_undo()
-pub live shelf = @shelf_before_run else @saved_shelf.value
 live to_save = @current.sitting()
 
 fn read_address() -> Address { Address.read(router.query("batch"), router.query("deal")) }
@@ -150,7 +144,6 @@ pub fn trial_spin() {
 pub fn run_at_full_speed() {
   if not @can_run { return }
   @current.run_at_full_speed()
-  @shelf_before_run = @saved_shelf.value
   shelve(@to_save.game)
   play_out()
 }
@@ -170,21 +163,11 @@ action play_out() {
     last_frame = now
   }
 
-  settle()
+  @current.settle()
 }
 
 fn cut_spin_short() {
   play_out.stop()
   sound.hush()
-  settle()
-}
-
-// Stops the drum, and shows what came of its spin.
-fn settle() {
   @current.settle()
-  @shelf_before_run = none
-}
-
-fn shelve(played: Game) {
-  if played.jars() > 0 { @saved_shelf.change(it => it.record(played)) }
 }

@@ -26,3 +26,30 @@ pub fn Shelf.record(edit self, game: Game) {
 
   if game.jars() > @jars(game.batch) { @best[game.batch] = game.jars() }
 }
+
+// One batch's best score, to be saved by itself. Only a shelf gives one out.
+pub type Score { pub readonly batch: Batch, pub readonly jars: Jars }
+pub Score is Json
+
+// Each score has its own key, so no tab can save a lower one over a higher.
+pub fn Score.key(self) -> Text { "{@batch.name}-{@jars}" }
+
+pub proof fn keys_differ(one: Score, other: Score) {
+  claim if one.key() == other.key() { one == other }
+}
+
+pub fn Shelf.scores(self) -> List<Score> {
+  claim every score in result { score.jars == @jars(score.batch) }
+  claim every batch: Batch {
+    @jars(batch) == 0 or result.has(Score { batch, jars: @jars(batch) })
+  }
+
+  Batch.all.map(batch => Score { batch, jars: @jars(batch) }).filter(score => score.jars > 0)
+}
+
+pub fn Shelf.restore(edit self, score: Score) {
+  claim @jars(score.batch) == max(score.jars, old @jars(score.batch))
+  claim every other: Batch { other == score.batch or @jars(other) == old @jars(other) }
+
+  if score.jars > @jars(score.batch) { @best[score.batch] = score.jars }
+}

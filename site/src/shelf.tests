@@ -104,3 +104,12 @@ test "scores and a game that the page before this one saved are kept, even throu
   tab.close()
   expect best_scores(open_after_crash(Texts {})) == [3, 0, 0, 0, 0]
 }
+
+test "jars that can't be saved are still shown, and the page says so" {
+  tab = open_after_crash(Texts { sitting: json.encode(ready_to_win(:linden, 2)) })
+  tab.set_storage_full(true)
+  tab.click("Full speed")
+  wait(8s)
+  expect best_scores(tab) == [0, 2, 0, 0, 0]
+  expect tab.is_visible("Your changes couldn't be saved on this device.")
+}

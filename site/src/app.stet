@@ -1,6 +1,7 @@
 // The page: the extractor on one side, and the beekeeper's bench on the other.
 import browser
 import icons { Icon }
+import router
 import site
 import widgets/dialog
 import widgets/shortcuts
@@ -71,6 +72,11 @@ claim before Session.run_at_full_speed(session) {
     or session.game.trials.all(
       trial => not pair_alike(trial.load, session.game.load) or trial.pull.is_balanced()
     )
+}
+
+// A link stays in the address until it has been answered, its deal is open or it's called damaged.
+claim before router.replace(_) {
+  dialog.confirm returned _ or Link.names returned true or play.own_up_to_damaged_link returned _
 }
 
 var listener = shortcuts.Listener()

@@ -1,6 +1,10 @@
 // What a link does to the game that the browser has, and the question that it may ask first.
-import test_tabs { BrowserTab, wait }
-import ./player { advice_of, open_deal, swap, tally_of, trial }
+import json
+import random { Rng }
+import test_tabs { BrowserTab, css, wait }
+import ./batch { Batch }
+import ./player { advice_of, open_again, open_deal, swap, tally_of, trial }
+import ./sitting { Sitting }
 
 with test_tabs
 
@@ -60,4 +64,95 @@ test "a link's question goes when another tab opens that very deal" {
   trial(tab)
   again = open_deal("chestnut", 7)
   expect not again.is_visible(question) and tally_of(again) == "1 trial · par 3"
+}
+
+// The one game, and the batch whose deal 7 each tab is asking about.
+data Model { sitting: Sitting, waiting: List<Batch?> }
+
+fn Model.start(edit self, batch: Batch) {
+  @sitting = Sitting(batch, 7)
+  for edit asked in @waiting {
+    if asked == batch { asked = none }
+  }
+}
+
+fn Model.open_link(edit self, place: Int, batch: Batch) {
+  game = @sitting.game
+  @waiting[place] = none
+  if game.batch == batch { return }
+  if game.stage == :testing and game.trials.size > 0 {
+    @waiting[place] = batch
+  } else {
+    @start(batch)
+  }
+}
+
+fn answer(tab: BrowserTab, place: Int, batch: Batch, edit model: Model, edit rng: Rng) {
+  model.waiting[place] = none
+  match rng.below(4) {
+    0 => tab.click("Keep playing")
+    1 => tab.press("escape")
+    else => {
+      tab.click("Deal {batch.name}")
+      model.start(batch)
+    }
+  }
+}
+
+fn play_on(tab: BrowserTab, edit sitting: Sitting, edit rng: Rng) {
+  if sitting.game.is_over() { return }
+  if sitting.game.trials.is_empty() {
+    trial(tab)
+    _ = sitting.game.trial_spin()
+    return
+  }
+
+  match rng.below(3) {
+    0 => {
+      swap(tab, "A", "B")
+      sitting.game.swap(0, 1)
+    }
+    1 => {
+      tab.click("D weighs 3 kg")
+      sitting.notes.toggle(:d, 3)
+    }
+    else => {
+      tab.click("Full speed")
+      if sitting.game.wobbled_in() is not none { tab.click("Run it anyway") }
+      _ = sitting.game.run_at_full_speed()
+    }
+  }
+}
+
+test "each link is asked about until it's answered or open, whatever the other tabs do" {
+  set_time_limit(200s)
+  var rng = random.new(each(1, 2, 3))
+  tabs = [open_deal("clover", 7), open_again(), open_again()]
+  var model = Model { sitting: Sitting(:clover, 7), waiting: [none, none, none] }
+  for _ in 0..45 {
+    // The first tab only plays, so that the game changes under the others.
+    place = max(0, rng.below(4) - 1)
+    tab = tabs[place]
+    match (place, rng.below(4), model.waiting[place]) {
+      (0, _, _) => play_on(tab, edit model.sitting, edit rng)
+      (_, 0, asked) => {
+        tab.reload()
+        if asked is some(batch) { model.open_link(place, batch) }
+      }
+      (_, 1 | 2, some(batch)) => answer(tab, place, batch, edit model, edit rng)
+      else => {
+        batch = Batch.all[rng.below(3)]
+        tab.visit("/?batch={batch.name}&deal=7")
+        model.open_link(place, batch)
+      }
+    }
+
+    expect json.try_decode<Sitting>(tab.stored(:local, "sitting") else "") == model.sitting
+    for i, shown in tabs {
+      asked = model.waiting[i]
+      expect shown.texts(css("dialog button", showing: "Deal")).join("")
+        == (asked.map(batch => "Deal {batch.name}") else "")
+      expect shown.address().contains("batch") == (asked is not none)
+    }
+  }
 }

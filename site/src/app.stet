@@ -48,7 +48,7 @@ claim never uses Game.ask_beekeeper except [Session.ask_beekeeper]
 claim never uses Session.start except [
   batch_picker.BatchPicker,
   controls.NextButtons,
-  play.finish_opening,
+  play.follow_link,
   play.catch_up,
 ]
 

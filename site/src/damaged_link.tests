@@ -94,6 +94,7 @@ test "any batch and deal are opened, asked about or called damaged, and then for
       expect tab.is_visible("Leave these frames?") == (is_whole and has_trial)
       expect json.try_decode<Sitting>(tab.stored(:local, "sitting") else "")
         == if is_whole and not has_trial { Sitting(:linden, 8) } else { saved }
+      if is_whole and has_trial { tab.click("Keep playing") }
       expect not tab.address().contains("batch") and not tab.address().contains("deal")
     }
   }

@@ -27,6 +27,7 @@ pub live can_run = @current.can_run()
 pub live can_ask = @current.can_ask()
 pub live can_undo = @current.can_undo()
 live to_save = @current.sitting()
+live is_link_open = read_address() is :link(link) and link.names(@game)
 
 fn read_address() -> Address { Address.read(router.query("batch"), router.query("deal")) }
 
@@ -40,10 +41,17 @@ fn open_session() -> Session {
 task finish_opening {
   // An earlier version of the page may have been closed before it shelved a win.
   shelve(@game)
+}
+
+// A link's question outlasts whatever other tabs do to the game, unless they open its very deal.
+task follow_link {
+  restart on @is_link_open
 
   match read_address() {
     :no_link => return
-    :link(link) => if not link.names(@game) { ask_to_start(link.batch, seed: link.seed) }
+    :link(link) => if not link.names(@game) and await confirm_deal("the link's", link.batch) {
+      start(link.batch, link.seed)
+    }
     :damaged => await own_up_to_damaged_link()
   }
 
@@ -76,27 +84,29 @@ fn catch_up() {
   @current = Session(newer)
   cut_spin_short()
 
-  // A question that's open was about the game as it used to be.
+  // These questions were about the game as it used to be.
   ask_to_start.stop()
   ask_to_rub_out.stop()
 }
 
-// With no seed, the deal is picked at random.
-pub action ask_to_start(batch: Batch, seed: Seed? = none) {
+pub action ask_to_start(batch: Batch) {
   skip if running
 
-  if @current.has_work_to_lose() {
-    which = if seed is none { "a new" } else { "the link's" }
-    is_sure = await dialog.confirm(
-      "Leave these frames?",
-      detail: "You'll get {which} deal of {batch.name}, and this one's trials and notes will go.",
-      accept: "Deal {batch.name}",
-      decline: "Keep playing",
-    )
-    if not is_sure { return }
-  }
+  if @current.has_work_to_lose() and not await confirm_deal("a new", batch) { return }
+  start(batch, Random.below(seed_count))
+}
 
-  @current.start(batch, seed else Random.below(seed_count))
+fn confirm_deal(which: Str, batch: Batch) -> Bool {
+  await dialog.confirm(
+    "Leave these frames?",
+    detail: "You'll get {which} deal of {batch.name}, and this one's trials and notes will go.",
+    accept: "Deal {batch.name}",
+    decline: "Keep playing",
+  )
+}
+
+fn start(batch: Batch, seed: Seed) {
+  @current.start(batch, seed)
   cut_spin_short()
 }
 

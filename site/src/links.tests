@@ -3,7 +3,9 @@ import json
 import random { Rng }
 import test_tabs { BrowserTab, css, wait }
 import ./batch { Batch }
-import ./player { advice_of, open_again, open_deal, swap, tally_of, trial }
+import ./player {
+  advice_of, frame, full_speed, letters, open_again, open_deal, swap, tally_of, trial,
+}
 import ./sitting { Sitting }
 
 with test_tabs
@@ -64,6 +66,32 @@ test "a link's question goes when another tab opens that very deal" {
   trial(tab)
   again = open_deal("chestnut", 7)
   expect not again.is_visible(question) and tally_of(again) == "1 trial · par 3"
+}
+
+test "a link replays the deal that has just ended" {
+  tab = clover_with_a_trial()
+  tab.click("D weighs 3 kg")
+  swap(tab, "A", "B")
+  full_speed(tab)
+  tab.reload()
+  expect advice_of(tab)[0] == "It walked off!" and tab.name_of(frame("D")).contains("3 kg")
+
+  tab.visit("/?batch=clover&deal=7")
+  expect_fresh_clover(tab)
+  trial(tab)
+  expect advice_of(tab)[0] == "2.83 kg toward E"
+  swap(tab, "F", "H")
+  full_speed(tab)
+  tab.visit("/?batch=clover&deal=7")
+  expect_fresh_clover(tab)
+  expect tab.is_visible("Clover, best 3 of 3 jars")
+}
+
+fn expect_fresh_clover(tab: BrowserTab) {
+  expect not tab.is_visible(question) and tally_of(tab) == "0 trials · par 2"
+  expect letters(tab) == "ABCDEFGH" and tab.is_disabled("Undo")
+  expect tab.count(css(".cell[aria-pressed=true]")) == 0
+  expect tab.count(css(".slot[aria-label*=kg]")) == 0
 }
 
 // The one game, and the batch whose deal 7 each tab is asking about.

@@ -107,7 +107,7 @@ fn Model.start(edit self, batch: Batch) {
 fn Model.open_link(edit self, place: Int, batch: Batch) {
   game = @sitting.game
   @waiting[place] = none
-  if game.batch == batch { return }
+  if game.stage == :testing and game.batch == batch { return }
   if game.stage == :testing and game.trials.size > 0 {
     @waiting[place] = batch
   } else {

@@ -51,6 +51,18 @@ pub fn resume(saved: Sitting?, address: Address) -> Sitting? {
     result is some(opened) and opened.game.batch == named.batch and opened.game.seed == named.seed
   }
 
+  // A link resumes its own deal only if that's unfinished, and otherwise starts from nothing.
+  claim if address is :link(named) and not is_under_way {
+    if saved is some(kept) and kept.game.stage == :testing and named.names(kept.game) {
+      result == saved
+    } else {
+      result == Sitting(named.batch, named.seed)
+    }
+  }
+
+  // So no link opens on an ending.
+  claim if address is :link(_) { result is some(opened) and opened.game.stage == :testing }
+
   :link(wanted) = address else return saved
   if saved is some(left) and (wanted.names(left.game) or left.game.has_work_to_lose()) {
     return left

@@ -112,14 +112,15 @@ test "a link to another deal asks before it throws trials away" with test_tabs {
   expect tab.is_visible("0 trials · par 2")
 }
 
-test "a saved win that never reached the shelf is put there" with test_tabs {
+test "a saved win that never reached the shelf is put there, even if a link replaces it"
+    with test_tabs {
   var sitting = Sitting(:clover, 7)
   _ = sitting.game.trial_spin()
   sitting.game.swap(5, 7)
   _ = sitting.game.run_at_full_speed()
   tab = open_blank_tab()
   tab.store(:local, "sitting", json.encode(sitting))
-  tab.visit("/")
+  tab.visit(each("/", "/?batch=clover&deal=7", "/?batch=linden&deal=7"))
   expect tab.is_visible("Clover, best 3 of 3 jars")
 }
 

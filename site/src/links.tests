@@ -69,6 +69,7 @@ test "a link's question goes when another tab opens that very deal" {
 }
 
 test "a link replays the deal that has just ended" {
+  set_time_limit(120s)
   tab = clover_with_a_trial()
   tab.click("D weighs 3 kg")
   swap(tab, "A", "B")

@@ -38,9 +38,10 @@ fn open_session() -> Session {
   )
 }
 
-task finish_opening {
-  // An earlier version of the page may have been closed before it shelved a win.
-  shelve(@game)
+// An earlier version of the page may have been closed before it shelved a win. This comes before
+// `save`, which may put a link's game in that one's place.
+task shelve_saved_win {
+  if @saved_sitting.value is some(left) { shelve(left.game) }
 }
 
 // A link's question outlasts whatever other tabs do to the game, unless they open its very deal.

@@ -40,7 +40,7 @@ pub proof fn link_reads_back(link: Link) {
   claim Address.read(link.batch.name, "{link.seed}") == :link(link)
 }
 
-// A link to the deal that's already being played carries on with it. So does any other link, if
+// A link to the deal that's still being played carries on with it. So does any other link, if
 // there are trials to lose, since the page has to ask first.
 pub fn resume(saved: Sitting?, address: Address) -> Sitting? {
   // No address costs the player the trials of a game that isn't finished.
@@ -64,8 +64,8 @@ pub fn resume(saved: Sitting?, address: Address) -> Sitting? {
   claim if address is :link(_) { result is some(opened) and opened.game.stage == :testing }
 
   :link(wanted) = address else return saved
-  if saved is some(left) and (wanted.names(left.game) or left.game.has_work_to_lose()) {
-    return left
+  if saved is some(left) and not left.game.is_over() {
+    if wanted.names(left.game) or left.game.has_work_to_lose() { return left }
   }
 
   Sitting(wanted.batch, wanted.seed)

@@ -88,3 +88,21 @@ test "Escape or a spin in the middle of a drag swaps nothing" {
   swap(tab, "G", "H")
   expect letters(tab) == "ABCDEFHG"
 }
+
+test "a frame lands where it's let go, though the page scrolled in mid-drag" {
+  tab = open_deal("chestnut", 7)
+  tab.resize(700, 900)
+  top = tab.bounding_box(frame("A"))
+  middle = top.width / 2.0
+  tab.point_at(frame("A"), middle, middle)
+  tab.pointer_down()
+  tab.point_at(frame("A"), middle + 20.0, middle)
+  tab.scroll_by(frame("A"), 0.0, 240.0)
+  expect tab.bounding_box(frame("A")).y < top.y - 80.0
+
+  tab.point_at(frame("C"), middle, middle)
+  tab.pointer_up()
+  expect letters(tab) == "CBADEFGH"
+  tab.click("Undo")
+  expect letters(tab) == "ABCDEFGH"
+}

@@ -1,4 +1,7 @@
-import test_tabs { TestColor, css, open_tab, wait }
+import random { Rng }
+import test_tabs { BrowserTab, TestColor, css, open_tab, wait }
+import ./colors
+import ./drum { Frame, Load }
 import ./player { chosen_count, color_at, frame, letters, open_deal, swap }
 
 with test_tabs
@@ -105,4 +108,67 @@ test "a frame lands where it's let go, though the page scrolled in mid-drag" {
   expect letters(tab) == "CBADEFGH"
   tab.click("Undo")
   expect letters(tab) == "ABCDEFGH"
+}
+
+const windows = [(700, 900), (390, 700), (900, 600)]
+
+fn shift_page(tab: BrowserTab, edit rng: Rng) {
+  if rng.below(4) == 0 {
+    (width, height) = windows[rng.below(windows.size)]
+    tab.resize(width, height)
+  } else {
+    tab.scroll_by(css(".slots"), 0.0, F64(rng.below(400) - 200))
+  }
+}
+
+// `spot` is where to point, as a share of the button's width and height.
+fn point_in(tab: BrowserTab, shown: Frame, spot: Vector) {
+  button = tab.bounding_box(frame(shown.letter))
+  tab.point_at(frame(shown.letter), spot.x * button.width, spot.y * button.height)
+}
+
+test "a dragged frame stays under the pointer and lands there, however the page shifts" {
+  set_time_limit(120s)
+  var rng = random.new(each(1, 2, 3))
+  var load = Load.alphabetical()
+  tab = open_deal("chestnut", 7)
+  tab.resize(700, 900)
+  for _ in 0..5 {
+    from = rng.below(8)
+    held = load.frames[from]
+    spot = Vector { x: 0.25 + rng.float() / 2.0, y: 0.25 + rng.float() / 2.0 }
+    point_in(tab, held, spot)
+    tab.pointer_down()
+    var to = from
+    for _ in 0..3 {
+      shift_page(tab, edit rng)
+      to = (from + 1 + rng.below(7)) % 8
+      point_in(tab, load.frames[to], spot)
+      wait(400ms)
+
+      // It's held by the same spot, so it covers that slot. This is beside the letter on its tag.
+      center = layout.slot_center(to)
+      seen = color_at(tab, center.x - 27.0, center.y)
+      expect "#{seen.r.hex(2)}{seen.g.hex(2)}{seen.b.hex(2)}" == colors.tag_color(held)
+    }
+
+    tab.pointer_up()
+    load.swap(from, to)
+    expect letters(tab) == load.letters()
+  }
+}
+
+test "a frame lands under the pointer even if that hasn't moved since the page scrolled" {
+  tab = open_deal("chestnut", 7)
+  tab.resize(700, 900)
+  middle = tab.bounding_box(frame("A")).width / 2.0
+  tab.point_at(frame("A"), middle, middle)
+  tab.pointer_down()
+
+  // The drum sticks at the top of the window, which brings C up to here.
+  tab.point_at(frame("C"), middle, middle - tab.bounding_box(css("canvas")).y)
+  tab.focus("H weighs 4 kg")
+  expect tab.bounding_box(css("canvas")).y == 0.0
+  tab.pointer_up()
+  expect letters(tab) == "CBADEFGH"
 }

@@ -8,8 +8,9 @@ import ./vector { Vector }
 // A press becomes a drag once it has gone this many pixels.
 const drag_threshold = 8.0
 
-// `start` is in pixels on the screen, and `position` is in the picture.
-pub data Grip { pointer: Int, slot: Slot, start: Vector, position: Vector? = none }
+// `start` is in pixels on the screen. `spot`, where the frame is held, and `position` are in the
+// picture's units, so they stay true if the page scrolls or changes size.
+pub data Grip { pointer: Int, slot: Slot, start: Vector, spot: Vector, position: Vector? = none }
 
 // The slot whose frame is waiting for a second one to swap with.
 pub var chosen: Slot? = none
@@ -57,7 +58,7 @@ pub fn click(slot: Slot, event: PointerEvent) {
 pub fn press(slot: Slot, event: PointerEvent) {
   is_second_finger = @grip is some(held) and held.pointer != event.id
   if not play.can_move or event.button != 0 or is_second_finger { return }
-  @grip = Grip { pointer: event.id, slot, start: on_screen(event) }
+  @grip = Grip { pointer: event.id, slot, start: on_screen(event), spot: from_button(event) }
   @has_dragged = false
 }
 
@@ -66,8 +67,7 @@ pub fn drag(event: PointerEvent) {
   moved = on_screen(event) - held.start
   if held.pointer != event.id or (moved.length() < drag_threshold and not @has_dragged) { return }
 
-  // The event's element is a slot's button, whose size in the picture is known.
-  position = layout.slot_center(held.slot) + moved * (layout.button_size / event.width)
+  position = layout.slot_center(held.slot) + from_button(event) - held.spot
   @grip = Grip { ..held, position }
   @chosen = none
   @has_dragged = true
@@ -76,8 +76,16 @@ pub fn drag(event: PointerEvent) {
 pub fn release(event: PointerEvent) {
   held = @grip else return
   if held.pointer != event.id { return }
+
+  // The page may have scrolled since the pointer last moved.
+  drag(event)
   if @target is some(slot) { play.swap(held.slot, slot) }
   @grip = none
 }
 
 fn on_screen(event: PointerEvent) -> Vector { Vector { x: event.client_x, y: event.client_y } }
+
+// The event's element is a slot's button, whose size in the picture is known.
+fn from_button(event: PointerEvent) -> Vector {
+  Vector { x: event.x, y: event.y } * (layout.button_size / event.width)
+}

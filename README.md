@@ -10,7 +10,7 @@ A puzzle in a web page. An extractor spins eight covered frames that look alike 
 - **Five batches** run from two heavy frames to four secret pairs. Fewer trials earn more jars.
 - **The link button** copies an address that gives a friend the same deal.
 
-It's written in Stet, whose pages are experimental. It has been tried only in Chromium, and needs Node 22.15 or later to build.
+It's written in Stet, whose pages are experimental. It has been tried only in Chromium, and needs Node 22.15 or later to build. The scripts that crash Chromium need Python 3.
 
     stet run --watch       # serves it at http://127.0.0.1:8080
     stet prove             # proves the claims
@@ -52,11 +52,34 @@ Two things must always hold:
 - A move and then Undo leave every frame in the slot where it was.
 - Undo only ever gives a load that the drum has had in this game.
 
-The ticket for Undo says that it "puts the game back as it was", and "works whenever there's a move to take back". Where that would break an older rule, the rule is kept:
+Undo takes back only moves, as the owner wants:
 
 - **No trial or hint's price is taken back.** One that came after the move stays in the log and in the count. Otherwise a swap, a trial and Undo would be a free trial.
 - **Frames can't be moved during a spin.** Undo is dimmed until the drum stops, and then works as before.
 - **A game has one full-speed run.** Undo is dimmed from then on, so it can't reopen a deal that has ended.
+
+## Links
+
+A link names one deal. It resumes that deal if it's the unfinished game, and otherwise starts it afresh, even if it has just ended. Jars stay, and a plain reload still shows an ending.
+
+If another unfinished game has trials, the page first asks "Leave these frames?". The question stays whatever other tabs do, even if that game ends, and goes unanswered only if one of them opens that very deal. The link stays in the address until then, so a reload is like opening it again, and opens it unasked if there are no longer trials to lose. After either answer, a reload doesn't bring it back. Escape counts as "Keep playing". Any other question is dropped when another tab changes the game.
+
+One thing must always hold:
+
+- A link's question waits for its answer, and no link wipes an unfinished game's trials unless the player confirms.
+
+## Crashes
+
+**If the browser's graphics restart,** the whole picture comes back by itself once the browser has restored them, even during a spin or in a tab that was hidden.
+
+**If the browser is killed,** the best scores are kept, though they may appear a moment after the page opens. **The game itself may go back to an earlier moment,** by a minute or so in Chromium, along with its trials, hints, notes and ending.
+
+Jars are saved as their run starts, and a new best is shown once it's on the disk. If the browser won't store it, it's shown anyway, the page says that it couldn't be saved, and the browser may ask before the tab is closed. Scores that an older page saved are kept, and are safe from a crash a moment after this page has opened.
+
+Two things must always hold:
+
+- The picture shows the game as it is, whatever was painted before.
+- A best score that has been shown is never lost or lowered, even if the browser is killed.
 
 ## The rules that it keeps
 
@@ -83,7 +106,8 @@ These rules hold for every deal, whatever the player does in one tab. They share
 
 - Every deal has an arrangement that balances. A new game doesn't start in one, and has no trials (`deal`, `game`).
 - A deal has the weights that its batch lists, and wildflower's lightest is 1 kg. Lavender, chestnut and wildflower never start one swap from balance (`deal`). That the riddles' words match those lists was checked by eye.
-- A link opens a game with its batch and number, unless an unfinished game has trials (`sitting`). It's only tested that the page then asks, that a yes opens the link's deal, and that a link always gives the same weights.
+- A link resumes its own deal if that's unfinished, and otherwise opens a fresh game of it, unless an unfinished game has trials. So it never opens on an ending (`sitting`). It's only tested that the page asks about those trials, that a yes opens the link's deal, and that a link always gives the same weights.
+- The page takes a link out of the address only after a dialog has been answered, the link's deal has been found open, or the link has been called damaged (`app`). That its question stays in view meanwhile is only tested.
 - A link is either read as the very deal that it names, or counts as damaged and leaves the saved game as it was (`sitting`). Finding the batch and number in the address, and showing the notice, are only tested.
 
 **Playing**
@@ -95,7 +119,7 @@ These rules hold for every deal, whatever the player does in one tab. They share
 - An unfinished game's trials give way to a new deal or a link only after the player has confirmed a dialog (`app`, `sitting`).
 - Once an unfinished game has a trial, even one that's spinning, its notes are wiped only after the player has confirmed a dialog (`app`). Nothing but penciling, rubbing out and a new deal changes them (`session`).
 - A win earns three jars within par, two within three more trials, and one after that. Hints count as trials, and asking the beekeeper gives up the third jar (`game`).
-- Only a win changes a batch's best score, and it never lowers one (`shelf`).
+- Only a win, or a saved score that's read back, changes a batch's best score, and neither lowers one. No two different scores are saved under the same key (`shelf`). That they reach the disk and come back is only tested.
 
 **Reasoning**
 
@@ -133,8 +157,10 @@ A saved game is dropped if its frames, its trials or its ending don't agree with
 - Turning an exact pull into the loop and into words. The words are tested for every possible pull, and no wobble is so small that it reads as zero.
 - The words are rounded, so different pulls can read the same. Even so, the words of those two trials single out the weights in the first four batches. Wildflower can need a third trial, of ABCDGHEF, which is within its par. That's tested for all the weights that each riddle allows.
 - Five sample pairs of deals whose trials agree show the same text and labels, and the same colors at 48 points of the canvas, until full speed. Two of the pairs also take a hint of each kind.
-- Moves, Undo and hints in two tabs add up to one game, which both show.
-- All else that the page shows and does: the canvas, dragging, putting a picked frame down, the keys, links, saving and the advice. The tests read the canvas by its pixels, so the words and numbers painted on it have only been checked by eye.
+- Moves, Undo and hints in two tabs add up to one game, which both show. Links, reloads and answers in three tabs are compared with a plain model.
+- **The picture comes back.** test/graphics_restart.py and test/same_picture.py restart a real Chromium's graphics. After that, and after moves, spins and a zoom, the picture has to match one that had no such past, pixel for pixel.
+- **Jars outlast a crash.** test/killed_browser.py kills a real Chromium after each of two wins. Drawn wins in two tabs and an older page are tested with simulated crashes. A power cut hasn't been tried.
+- All else that the page shows and does: the canvas, dragging as the page scrolls or keeps still, putting a picked frame down, the keys, links, saving and the advice. The tests read the canvas by its pixels, so the words and numbers painted on it have only been checked by eye.
 
 The sounds are played during the tests, but nobody has listened to them. The notice of a damaged link and the beekeeper's answer are tested to arrive in live regions, but nobody has heard a screen reader say them.
 
@@ -148,16 +174,17 @@ The sounds are played during the tests, but nobody has listened to them. The not
 - A win within par earns three jars, within three more trials two, and after that one. Hints count as trials, and a player who has asked the beekeeper earns two at most.
 - A spin's outcome and any jars are saved when it starts, so neither a reload nor a link can lose the jars, and a reload can't take the spin back.
 - An address that has a `batch` or a `deal` but names no deal is a damaged link. The page doesn't guess, and opens as it would with no link. Half a second later, so that a screen reader will announce it, it says "That link is damaged, so this may not be the deal you were sent." That stays until it's dismissed, and a reload doesn't bring it back. Other parts of an address are ignored.
-- A deal that's been seen may be replayed from its link, for jars. But a link to the saved game resumes it, even if it has ended, so take another deal first.
+- A deal that's been seen may be replayed from its link, for jars. A deal has ended from the moment that its full-speed run starts.
 - The load to try is the tried one that comes first alphabetically, with its last four frames each moved back a slot among themselves. So the order of the trials doesn't matter.
 - An answer that has left the drum's side doesn't come back when the load does, but asking again is free. The list has every answer, including the one by the drum.
 - Once the deal has ended, a trial with no wobble is read too, as four pairs that weigh the same.
 - The chart zooms out to hold the arrows of every loop that's been read, so that it stays still as frames are swapped.
 - On the chart, a number moves aside for any other, and the scale goes on the side where it hides the least. Both are 12 pixels tall or more on a picture that's at least 300 across, until the extractor walks off.
 - Undo is on the floor at the drum's top left, away from both spin buttons, and stays in view with the drum as a phone scrolls. While it's dimmed, U doesn't even put a picked frame down.
+- A dragged frame is held by the spot where it was pressed, however the page scrolls, and lands in the slot that's nearest to its middle.
 - A count that doesn't fit beside the batch's title goes under it.
-- A to H, S and U work with Shift or without, and don't repeat while they're held. Keys that are held with Ctrl, Alt or Meta are left to the browser.
-- The browser keeps the best scores and one game, which every open tab follows. If two tabs move within a few milliseconds, one move may be lost. A tab that still runs an older page drops what that page didn't have, whether hints or moves to undo, when it next saves. A link to another deal replaces that game, and the page asks first if it's unfinished and has trials. The game's weights are kept there too, so nothing stops a determined player from looking.
+- A to H, S and U work with Shift or without, and don't repeat while they're held. Keys that are held with Ctrl, Alt or Meta are left to the browser. The letter keys need a keyboard layout with Latin letters.
+- The browser keeps the best scores and one game, which every open tab follows. If two tabs move within a few milliseconds, one move may be lost. A tab that still runs an older page may be unable to save, and then says so. The game's weights are kept there too, so nothing stops a determined player from looking.
 - A save that was edited by hand isn't refused for that, so it can have other weights than its batch and link give. It has only to pass the checks above.
 
 ## The code
@@ -169,7 +196,7 @@ The page is all in site/src.
 | The rules, with no vars or views | `drum`, `pull`, `batch`, `deal`, `game`, `reading`, `matches`, `beekeeper`, `notes`, `shelf`, `sitting`, `session` |
 | Proofs that the page doesn't run | `look_alike`, `pairing`, `par`, `undo` |
 | What to show, as plain functions | `advice`, `scene`, `motion`, `glide`, `wobble`, `tugs`, `lettering`, `layout`, `colors`, `vector` |
-| The state and the input | `play`, `hand`, `keys`, `sound` |
+| The state and the input | `play`, `shelving`, `hand`, `keys`, `sound` |
 | The views | `app`, `stage`, `slots`, `controls`, `asking`, `notebook`, `trial_log`, `dial`, `batch_picker`, `jars`, `help` |
 | The canvas | `paint/` |
 

@@ -34,6 +34,7 @@ with Browser() as browser:
 
         # Another deal makes way for clover 7, whichever moment the game has gone back to.
         tab.click("Linden")
-        if "Leave these frames?" in tab.run("document.body.innerText"):
+        wait_until("linden is dealt or offered", lambda: tab.shows("Linden honey") or tab.shows("Deal linden"))
+        if tab.shows("Deal linden"):
             tab.click("Deal linden")
         tab.wait_for("Linden honey")

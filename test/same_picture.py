@@ -26,8 +26,9 @@ def note():
 
 def trial(meanwhile=lambda: None):
     tab.press("s")
+    tab.wait_for("Spinning…")
     meanwhile()
-    wait_until("the drum stops", lambda: "Spinning…" not in tab.run("document.body.innerText"))
+    wait_until("the drum stops", lambda: not tab.shows("Spinning…"))
 
 
 def restart():

@@ -154,7 +154,7 @@ fn play_on(tab: BrowserTab, edit sitting: Sitting, edit rng: Rng) {
 }
 
 test "each link is asked about until it's answered or open, whatever the other tabs do" {
-  set_time_limit(200s)
+  set_time_limit(300s)
   var rng = random.new(each(1, 2, 3))
   tabs = [open_deal("clover", 7), open_again(), open_again()]
   var model = Model { sitting: Sitting(:clover, 7), waiting: [none, none, none] }

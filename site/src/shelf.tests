@@ -32,7 +32,7 @@ fn won(batch: Batch, jars: Jars) -> Sitting {
   sitting
 }
 
-// The page before this one kept its scores here alone.
+// An older page keeps its scores here alone.
 fn win_in_older_page(tab: BrowserTab, batch: Batch, jars: Jars) {
   var shelf = json.try_decode<Shelf>(tab.stored(:local, "shelf") else "") else Shelf.empty()
   shelf.record(won(batch, jars).game)
@@ -94,7 +94,7 @@ test "each batch shows its best win, whichever tab or page made it and whatever 
   }
 }
 
-test "scores and a game that the page before this one saved are kept, even through a crash" {
+test "scores and a game that an older page saved are kept, even through a crash" {
   var linden = Sitting(:linden, 7)
   _ = linden.game.trial_spin()
   tab = open_after_crash(Texts { sitting: json.encode(linden), shelf: `{"best":[["clover",3]]}` })

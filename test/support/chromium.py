@@ -143,8 +143,11 @@ class Tab:
         assert "exceptionDetails" not in reply, f"{script}: {reply['result'].get('description')}"
         return reply["result"].get("value")
 
+    def shows(self, text):
+        return text in (self.run("document.body?.innerText") or "")
+
     def wait_for(self, text):
-        wait_until(f"'{text}' shows", lambda: text in (self.run("document.body?.innerText") or ""))
+        wait_until(f"'{text}' shows", lambda: self.shows(text))
 
     def press(self, keys):
         for key in keys:

@@ -85,6 +85,23 @@ test "full speed does nothing before the first trial has stopped" {
   expect advice_of(tab)[0] == "Full speed…"
 }
 
+test "a dimmed button's tip says why it's dimmed" {
+  tab = open_deal("clover", 7)
+  buttons = ["Full speed", "Ask the beekeeper"]
+  for button in buttons {
+    expect tab.attribute(button, "data-tip") == "Make a trial spin first"
+  }
+
+  trial(tab)
+  for button in buttons { expect tab.attribute(button, "data-tip") is none }
+  expect advice_of(tab)[1]
+    == "The loop points to the heavy side. Pick two frames, or drag one, to swap them."
+
+  swap(tab, "F", "H")
+  trial(tab)
+  expect tab.attribute("Ask the beekeeper", "data-tip") == "This load had no wobble"
+}
+
 test "frames can't be moved while the drum spins, and a chosen one is put back" {
   tab = open_deal("clover", 7)
   tab.click(frame("A"))

@@ -1,5 +1,5 @@
 import test_tabs { BrowserTab, css, wait }
-import ./player { advice_of, color_at, frame, full_speed, letters, open_deal, swap, trial }
+import ./player { advice_of, color_at, frame, full_speed, letters, load, open_deal, swap, trial }
 
 with test_tabs
 
@@ -166,6 +166,17 @@ test "a win leads to the next batch, with a clean notebook" {
   tab.click("On to linden")
   expect tab.is_visible("Linden honey")
   expect tab.texts(css(".weight small")) == ["0 of 4", "0 of 4"]
+}
+
+test "a win in the last batch leads only to a new deal" {
+  tab = open_deal("wildflower", 0)
+  trial(tab)
+  expect advice_of(tab)[0] == "7.84 kg midway between D and E"
+  load(tab, "AECHBFDG")
+  full_speed(tab)
+  expect advice_of(tab)[1]
+    == "You spun out 24 kg of honey after 1 trial. That's as good as it gets."
+  expect tab.texts(css(".controls button")) == ["Try a new deal"]
 }
 
 test "honey reaches the pail in a golden run, and never in a trial" {

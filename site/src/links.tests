@@ -43,6 +43,21 @@ test "a link waits while another tab finishes the game" {
   }
 }
 
+test "a link waits over another tab's new deal, and a reload then opens it unasked" {
+  tab = clover_with_a_trial()
+  linked = open_deal("chestnut", 7)
+  warning = "You'll get the link's deal of chestnut, and this one's trials and notes will go."
+  expect linked.is_visible(warning)
+  for target in ["Linden, best 0 of 3 jars", "Deal linden"] { tab.click(target) }
+  expect linked.is_visible(warning) and linked.texts(css(".batch h2")) == ["Linden honey"]
+
+  linked.reload()
+  for either in [tab, linked] {
+    expect not either.is_visible(question) and deal_in(either) == "batch=chestnut&deal=7"
+    expect tally_of(either) == "0 trials · par 3"
+  }
+}
+
 test "a reload asks again until the link has had its answer" {
   tab = clover_with_a_trial()
   tab.visit("/?batch=chestnut&deal=7")

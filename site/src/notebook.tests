@@ -30,6 +30,22 @@ test "the log says which trials the notes fit" {
   expect tab.texts(css(".weight small")) == ["0 of 6", "0 of 2"]
 }
 
+test "the notebook says how many trials the notes fit, and the advice trusts notes that fit all" {
+  tab = open_deal("clover", 7)
+  trial(tab)
+  tab.click("D weighs 3 kg")
+  expect tab.is_visible(
+    "Your notes fit 0 of 1 trial. Change them until each dashed loop lies on its golden one. A blank counts as 1 kg."
+  )
+  tab.click("F weighs 3 kg")
+  expect tab.is_visible(
+    "Your notes fit 1 of 1 trial. A trial compares only opposite frames, so other weights may fit too."
+  )
+  swap(tab, "F", "H")
+  expect advice_of(tab)[1]
+    == "Your notes predict no wobble at all. Check it, or trust them at full speed."
+}
+
 test "the prediction follows the notes and the load, and not the real weights" {
   tab = open_deal("clover", 7)
   trial(tab)

@@ -1,7 +1,7 @@
 import test_tabs { css, open_blank_tab, wait }
 import ./player {
-  advice_of, arrows_on, frame, full_speed, letters, load, open_again, open_deal, read_loop,
-  reading_of, swap, tally_of, trial,
+  advice_of, arrows_on, color_at, frame, full_speed, letters, load, open_again, open_deal,
+  read_loop, reading_of, swap, tally_of, trial,
 }
 
 with test_tabs
@@ -44,6 +44,21 @@ test "a loop that's been read has its arrows, in every tab, while its load is in
   expect arrows_on(tab) == [:b, :g, :h]
   tab.reload()
   expect arrows_on(tab) == [:b, :g, :h] and arrows_on(open_again()) == [:b, :g, :h]
+}
+
+test "a reading can zoom the chart out, but leaves the log's dial as it was" {
+  tab = open_deal("wildflower", 0)
+  load(tab, "ABCHEFGD")
+  trial(tab)
+  expect advice_of(tab)[0] == "3.25 kg midway between E and F"
+  in_dial = tab.attribute(css(".log .loop"), "points") else panic("the dial has a loop")
+
+  // The golden loop reaches 182 units on a chart of 4 kg, and 121 on one of 6 kg.
+  expect color_at(tab, -66.0, 160.0).b < 120
+  read_loop(tab, 1)
+  wait(1s)
+  expect color_at(tab, -66.0, 160.0).b > 200
+  expect tab.attribute(css(".log .loop"), "points") == in_dial
 }
 
 test "a win counts the loops that were paid for, and shows the rest read for free" {

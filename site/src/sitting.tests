@@ -1,6 +1,8 @@
 import test_tabs { css, open_blank_tab }
 import ./drum { Frame, Slot }
-import ./player { advice_of, frame, letters, open_deal, swap, trial }
+import ./player {
+  advice_of, answer_of, frame, letters, open_deal, reading_of, swap, tally_of, trial,
+}
 
 test "a sitting reads back as it was saved" (
   batch: Batch,
@@ -132,4 +134,20 @@ test "the game can be played with storage that's damaged or full" with test_tabs
   tab.visit("/")
   swap(tab, "A", "B")
   expect letters(tab) == "BACDEFGH" and tab.is_visible("Clover, best 0 of 3 jars")
+}
+
+// The page wrote this after a trial, a reading, a note, a swap and an answer.
+const full_save = `{"game":{"batch":"chestnut","seed":7,"deal":{"weights":{"kilograms":[3,2,2,1,3,1,4,4]},"solution":{"frames":["f","b","a","h","d","c","e","g"]}},"load":{"frames":["b","a","c","d","e","f","g","h"]},"trials":[{"load":{"frames":["a","b","c","d","e","f","g","h"]},"pull":{"north":0,"north_east":1,"east":-2,"south_east":-3}}],"stage":"testing","readings":[0],"answers":[{"try_next":{"frames":["a","b","c","d","f","g","h","e"]}}],"fresh_answer":{"try_next":{"frames":["a","b","c","d","f","g","h","e"]}},"earlier_loads":[{"frames":["a","b","c","d","e","f","g","h"]}]},"notes":{"guesses":[3,null,null,null,null,null,null,null]}}`
+
+test "a save opens with its jars, its hints, its note and its move" with test_tabs {
+  tab = open_blank_tab()
+  tab.store(:local, "sitting", full_save)
+  tab.store(:local, "shelf", `{"best":[["clover",3]]}`)
+  tab.visit("/")
+  expect tab.is_visible("Clover, best 3 of 3 jars")
+  expect letters(tab) == "BACDEFGH" and tally_of(tab) == "1 trial + 2 hints · par 3"
+  expect reading_of(tab, 1).size == 4 and answer_of(tab) == "Try ABCDFGHE next."
+  expect tab.attribute("A weighs 3 kg", "aria-pressed") == "true"
+  tab.click("Undo")
+  expect letters(tab) == "ABCDEFGH"
 }

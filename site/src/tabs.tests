@@ -63,6 +63,23 @@ test "the question about rubbing out is dropped when another tab changes the gam
   expect tab.is_visible("Rub out all your notes?")
 }
 
+test "a note in another tab drops the question about a new deal, but not the one about full speed" {
+  tab = open_deal("clover", 7)
+  trial(tab)
+  other = open_again()
+  tab.click("Full speed")
+  other.click("D weighs 3 kg")
+  expect tab.is_visible("This load wobbled in trial 1")
+  other.click("Ask the beekeeper")
+  expect not tab.is_visible("This load wobbled in trial 1")
+
+  warning = "You'll get a new deal of linden, and this one's trials and notes will go."
+  tab.click("Linden, best 0 of 3 jars")
+  expect tab.is_visible(warning)
+  other.click("F weighs 3 kg")
+  expect not tab.is_visible(warning)
+}
+
 test "a spin goes on while another tab opens, and is counted once if that tab moves" {
   tab = open_deal("clover", 7)
   tab.click("Trial spin")

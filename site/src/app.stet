@@ -19,6 +19,7 @@ import ./help { Help }
 import ./keys
 import ./notebook { Notebook }
 import ./play
+import ./questions
 import ./session { Session }
 import ./sitting { Link }
 import ./sound
@@ -43,13 +44,13 @@ claim never uses Session.run_at_full_speed except [play.run_at_full_speed]
 claim never uses beekeeper.answer_for except [Game.ask_beekeeper]
 claim never uses Game.ask_beekeeper except [Session.ask_beekeeper]
 
-// Only the batch picker, a finished game's buttons and a link make a new deal. catch_up is listed
-// because it stops the action that asks.
+// Only the batch picker, a finished game's buttons and a link make a new deal. The last is listed
+// because it stops the action that deals.
 claim never uses Session.start except [
   batch_picker.BatchPicker,
   controls.NextButtons,
   play.follow_link,
-  play.catch_up,
+  questions.drop_deal_and_rub_out_questions,
 ]
 
 // The page asks before it throws away an unfinished game's trials, even one that's spinning.

@@ -2,6 +2,7 @@
 import ./batch { Batch }
 import ./jars { JarRow }
 import ./play
+import ./questions
 import ./shelving
 
 pub view BatchPicker() {
@@ -12,7 +13,7 @@ pub view BatchPicker() {
         class="plain"
         aria-label="{batch.title}, best {jars} of 3 jars"
         aria-current={batch == play.game.batch}
-        on.click={play.ask_to_start(batch)}
+        on.click={questions.confirm_and_deal(batch)}
       >
         {batch.title}
         <JarRow full={jars}/>

@@ -1,10 +1,10 @@
 // The batch's riddle, the beekeeper's advice, and the buttons that spin the drum.
 import icons { Icon }
-import widgets/dialog
 import ./advice
 import ./asking { AskBeekeeper }
 import ./jars { JarRow }
 import ./play
+import ./questions
 
 pub view Controls() {
   live batch = play.game.batch
@@ -50,7 +50,7 @@ view SpinButtons() {
     class="golden"
     aria-disabled={not play.can_run}
     data-tip={if play.game.trials.is_empty() { some("Make a trial spin first") } else { none }}
-    on.click={ask_to_run()}
+    on.click={questions.confirm_and_run()}
   >
     <Icon name={icons.sparkles}/>
     "Full speed"
@@ -61,35 +61,9 @@ view NextButtons() {
   live batch = play.game.batch
 
   if play.game.stage == :harvested and @batch.next() is some(next) {
-    <button class="green" on.click={play.ask_to_start(@batch)}>"Deal again"</button>
-    <button class="golden" autofocus on.click={play.ask_to_start(next)}>"On to {next.name}"</button>
+    <button class="green" on.click={questions.confirm_and_deal(@batch)}>"Deal again"</button>
+    <button class="golden" autofocus on.click={questions.confirm_and_deal(next)}>"On to {next.name}"</button>
   } else {
-    <button class="golden" autofocus on.click={play.ask_to_start(@batch)}>"Try a new deal"</button>
+    <button class="golden" autofocus on.click={questions.confirm_and_deal(@batch)}>"Try a new deal"</button>
   }
-}
-
-// Another tab can move the frames while the question is open.
-task drop_question_when_the_drum_changes {
-  restart on play.game
-
-  ask_to_run.stop()
-}
-
-action ask_to_run() {
-  skip if running
-
-  if not play.can_run { return }
-  if play.game.wobbled_in() is some(index) {
-    what = if play.game.current_trial() == index { "This load" } else { "These pairs" }
-    is_sure = await dialog.confirm(
-      "{what} wobbled in trial {index + 1}",
-      detail: "At full speed the extractor will walk off, and that's the end of this deal.",
-      accept: "Run it anyway",
-      decline: "Keep testing",
-      is_destructive: true,
-    )
-    if not is_sure { return }
-  }
-
-  play.run_at_full_speed()
 }

@@ -3,13 +3,14 @@ import ./colors
 import ./drum { Frame }
 import ./play
 import ./pull { Weight }
+import ./questions
 
 pub view Notebook() {
   <section class="notebook" aria-label="Notebook">
     <div class="title">
       <h2>"Notebook"</h2>
       if not play.notes.is_blank() {
-        <button class="link" on.click={play.ask_to_rub_out()}>"Rub out"</button>
+        <button class="link" on.click={questions.confirm_and_rub_out()}>"Rub out"</button>
       }
     </div>
     <div class="sheet">

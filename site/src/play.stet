@@ -1,12 +1,12 @@
 // The session that's being played, with its clock, its sounds and its saving.
 import router
 import storage
-import widgets/dialog
 import widgets/toasts
 import ./batch { Batch }
 import ./deal { Seed, seed_count }
 import ./drum { Frame, Load, Slot }
 import ./pull { Weight }
+import ./questions
 import ./session { Session }
 import ./shelving { shelve }
 import ./sitting { Address, Sitting }
@@ -15,6 +15,9 @@ import ./sound
 live saved_sitting = storage.slot<Sitting?>("sitting", none, on.outside_change: catch_up())
 
 pub var current = open_session()
+
+// How many times another tab has changed the game or the notes.
+pub var outside_changes = 0
 
 // How long the drum has been spinning.
 pub var seconds = 0.0
@@ -50,7 +53,7 @@ task follow_link {
 
   match read_address() {
     :no_link => return
-    :link(link) => if not link.names(@game) and await confirm_deal("the link's", link.batch) {
+    :link(link) => if not link.names(@game) and await questions.confirm_link(link.batch) {
       start(link.batch, link.seed)
     }
     :damaged => await own_up_to_damaged_link()
@@ -84,29 +87,10 @@ fn catch_up() {
   if newer == @to_save { return }
   @current = Session(newer)
   cut_spin_short()
-
-  // These questions were about the game as it used to be.
-  ask_to_start.stop()
-  ask_to_rub_out.stop()
+  @outside_changes += 1
 }
 
-pub action ask_to_start(batch: Batch) {
-  skip if running
-
-  if @current.has_work_to_lose() and not await confirm_deal("a new", batch) { return }
-  start(batch, Random.below(seed_count))
-}
-
-fn confirm_deal(which: Str, batch: Batch) -> Bool {
-  await dialog.confirm(
-    "Leave these frames?",
-    detail: "You'll get {which} deal of {batch.name}, and this one's trials and notes will go.",
-    accept: "Deal {batch.name}",
-    decline: "Keep playing",
-  )
-}
-
-fn start(batch: Batch, seed: Seed) {
+pub fn start(batch: Batch, seed: Seed) {
   @current.start(batch, seed)
   cut_spin_short()
 }
@@ -127,25 +111,10 @@ pub fn undo() {
 }
 
 pub fn pencil_in(frame: Frame, weight: Weight) { @current.pencil_in(frame, weight) }
+pub fn clear_notes() { @current.clear_notes() }
 
 pub fn read_loop(index: Int) { @current.read_loop(index) }
 pub fn ask_beekeeper() { @current.ask_beekeeper() }
-
-pub action ask_to_rub_out() {
-  skip if running
-
-  if @current.has_work_to_lose() {
-    is_sure = await dialog.confirm(
-      "Rub out all your notes?",
-      accept: "Rub out",
-      decline: "Keep them",
-      is_destructive: true,
-    )
-    if not is_sure { return }
-  }
-
-  @current.clear_notes()
-}
 
 pub fn trial_spin() {
   @current.trial_spin()

@@ -20,6 +20,7 @@ import ./keys
 import ./notebook { Notebook }
 import ./play
 import ./questions
+import ./saving
 import ./session { Session }
 import ./sitting { Link }
 import ./sound
@@ -30,7 +31,7 @@ import ./trial_log { TrialLog }
 const config = site.Config { base: "./" }
 
 // Every handler has to go through the session, whose claims say what a move may do.
-claim never uses Session.new except [play.open_session, play.catch_up, Session.start]
+claim never uses Session.new except [play.open_session, saving.catch_up, Session.start]
 claim never uses Game.new except [play.open_session, Session.start]
 claim never uses Deal.new except [Game.new]
 

@@ -1,23 +1,18 @@
 // The session that's being played, with its clock, its sounds and its saving.
 import router
-import storage
 import widgets/toasts
 import ./batch { Batch }
 import ./deal { Seed, seed_count }
 import ./drum { Frame, Load, Slot }
 import ./pull { Weight }
 import ./questions
+import ./saving
 import ./session { Session }
 import ./shelving { shelve }
 import ./sitting { Address, Sitting }
 import ./sound
 
-live saved_sitting = storage.slot<Sitting?>("sitting", none, on.outside_change: catch_up())
-
 pub var current = open_session()
-
-// How many times another tab has changed the game or the notes.
-pub var outside_changes = 0
 
 // How long the drum has been spinning.
 pub var seconds = 0.0
@@ -29,7 +24,6 @@ pub live can_move = @current.can_move()
 pub live can_run = @current.can_run()
 pub live can_ask = @current.can_ask()
 pub live can_undo = @current.can_undo()
-live to_save = @current.sitting()
 live is_link_open = read_address() is :link(link) and link.names(@game)
 
 fn read_address() -> Address { Address.read(router.query("batch"), router.query("deal")) }
@@ -37,14 +31,8 @@ fn read_address() -> Address { Address.read(router.query("batch"), router.query(
 fn open_session() -> Session {
   address = read_address()
   Session(
-    sitting.resume(@saved_sitting.value, address) else Sitting(:clover, Random.below(seed_count))
+    sitting.resume(saving.found_on_opening, address) else Sitting(:clover, Random.below(seed_count))
   )
-}
-
-// An earlier version of the page may have been closed before it shelved a win. This comes before
-// `save`, which may put a link's game in that one's place.
-task shelve_saved_win {
-  if @saved_sitting.value is some(left) { shelve(left.game) }
 }
 
 // A link's question outlasts whatever other tabs do to the game, unless they open its very deal.
@@ -74,24 +62,13 @@ fn own_up_to_damaged_link() {
   )
 }
 
-task save {
-  restart on @to_save
-
-  // Saving what another tab has just sent could overwrite that tab's next move.
-  if @saved_sitting.value != @to_save { @saved_sitting.set(@to_save) }
-}
-
-// The browser keeps one game, so every tab follows it. A stale tab's next move would erase it.
-fn catch_up() {
-  newer = @saved_sitting.value else return
-  if newer == @to_save { return }
-  @current = Session(newer)
-  cut_spin_short()
-  @outside_changes += 1
-}
-
 pub fn start(batch: Batch, seed: Seed) {
   @current.start(batch, seed)
+  cut_spin_short()
+}
+
+pub fn switch_to(newer: Sitting) {
+  @current = Session(newer)
   cut_spin_short()
 }
 
@@ -124,7 +101,7 @@ pub fn trial_spin() {
 pub fn run_at_full_speed() {
   if not @can_run { return }
   @current.run_at_full_speed()
-  shelve(@to_save.game)
+  shelve(@current.sitting().game)
   play_out()
 }
 

@@ -9,9 +9,10 @@ import widgets/dialog
 import ./batch { Batch }
 import ./deal { seed_count }
 import ./play
+import ./saving
 
 task drop_deal_and_rub_out_questions {
-  restart on play.outside_changes
+  restart on saving.outside_changes
 
   confirm_and_deal.stop()
   confirm_and_rub_out.stop()

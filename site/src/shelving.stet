@@ -2,6 +2,7 @@
 import storage
 import ./game { Game }
 import ./play
+import ./saving
 import ./shelf { Score, Shelf }
 
 // This can be read as the page opens, and older pages use it too. But a browser that's killed can
@@ -13,6 +14,11 @@ pub var shelf = @saved_shelf.value
 
 pub fn shelve(played: Game) {
   if played.jars() > 0 { @saved_shelf.change(it => it.record(played)) }
+}
+
+// An earlier version of the page may have been closed before it shelved a win.
+task shelve_saved_win {
+  if saving.found_on_opening is some(left) { shelve(left.game) }
 }
 
 task keep_scores {

@@ -1,5 +1,4 @@
 // The page: the extractor on one side, and the beekeeper's bench on the other.
-import browser
 import icons { Icon }
 import router
 import site
@@ -17,6 +16,7 @@ import ./game { Game }
 import ./hand
 import ./help { Help }
 import ./keys
+import ./links
 import ./notebook { Notebook }
 import ./play
 import ./questions
@@ -50,7 +50,7 @@ claim never uses Game.ask_beekeeper except [Session.ask_beekeeper]
 claim never uses Session.start except [
   batch_picker.BatchPicker,
   controls.NextButtons,
-  play.follow_link,
+  links.follow_link,
   questions.drop_deal_and_rub_out_questions,
 ]
 
@@ -78,7 +78,7 @@ claim before Session.run_at_full_speed(session) {
 
 // A link stays in the address until it has been answered, its deal is open or it's called damaged.
 claim before router.replace(_) {
-  dialog.confirm returned _ or Link.names returned true or play.own_up_to_damaged_link returned _
+  dialog.confirm returned _ or Link.names returned true or links.own_up_to_damaged_link returned _
 }
 
 var listener = shortcuts.Listener()
@@ -113,7 +113,7 @@ view Tools() {
       class="icon ghost"
       aria-label="Copy a link to this deal"
       data-tip="Copy a link to this deal"
-      on.click={copy_link()}
+      on.click={links.copy_link()}
     >
       <Icon name={icons.link}/>
     </button>
@@ -135,18 +135,6 @@ view Tools() {
       <Icon name={icons.circle_question_mark}/>
     </button>
   </div>
-}
-
-action copy_link() {
-  skip if running
-
-  link = Link { batch: play.game.batch, seed: play.game.seed }
-  address = "{window.location.origin}{window.location.pathname}{link.query()}"
-  if await Clipboard.write(address) {
-    toasts.show("Link copied. Whoever opens it gets the same frames.", kind: :success)
-  } else {
-    toasts.show("The link couldn't be copied. It's {address}", duration: 0s)
-  }
 }
 
 fn press_key(event: KeyEvent) {

@@ -1,15 +1,13 @@
 // The session that's being played, with its clock, its sounds and its saving.
-import router
-import widgets/toasts
 import ./batch { Batch }
 import ./deal { Seed, seed_count }
 import ./drum { Frame, Load, Slot }
+import ./links
 import ./pull { Weight }
-import ./questions
 import ./saving
 import ./session { Session }
 import ./shelving { shelve }
-import ./sitting { Address, Sitting }
+import ./sitting { Sitting }
 import ./sound
 
 pub var current = open_session()
@@ -24,42 +22,10 @@ pub live can_move = @current.can_move()
 pub live can_run = @current.can_run()
 pub live can_ask = @current.can_ask()
 pub live can_undo = @current.can_undo()
-live is_link_open = read_address() is :link(link) and link.names(@game)
-
-fn read_address() -> Address { Address.read(router.query("batch"), router.query("deal")) }
 
 fn open_session() -> Session {
-  address = read_address()
-  Session(
-    sitting.resume(saving.found_on_opening, address) else Sitting(:clover, Random.below(seed_count))
-  )
-}
-
-// A link's question outlasts whatever other tabs do to the game, unless they open its very deal.
-task follow_link {
-  restart on @is_link_open
-
-  match read_address() {
-    :no_link => return
-    :link(link) => if not link.names(@game) and await questions.confirm_link(link.batch) {
-      start(link.batch, link.seed)
-    }
-    :damaged => await own_up_to_damaged_link()
-  }
-
-  // If the link stayed in the address, a reload would go back to its deal or its notice.
-  router.replace("?")
-}
-
-fn own_up_to_damaged_link() {
-  // A screen reader announces a toast only if it comes after the page has been shown and taken in.
-  _ = await Window.next_frame()
-  await sleep(500ms)
-  toasts.show(
-    "That link is damaged, so this may not be the deal you were sent.",
-    kind: :warning,
-    duration: 0s,
-  )
+  resumed = sitting.resume(saving.found_on_opening, links.read_address())
+  Session(resumed else Sitting(:clover, Random.below(seed_count)))
 }
 
 pub fn start(batch: Batch, seed: Seed) {

@@ -4,7 +4,7 @@
 //   A new deal      Another tab changes the game or the notes.
 //   Rubbing out     Another tab changes the game or the notes.
 //   Full speed      The game changes. A note doesn't count.
-//   A link's deal   Another tab opens that very deal. The task is `follow_link`, which also asks.
+//   A link's deal   Another tab opens that very deal. Its task is `links.follow_link`.
 import widgets/dialog
 import ./batch { Batch }
 import ./deal { seed_count }

@@ -62,8 +62,12 @@ view NextButtons() {
 
   if play.game.stage == :harvested and @batch.next() is some(next) {
     <button class="green" on.click={questions.confirm_and_deal(@batch)}>"Deal again"</button>
-    <button class="golden" autofocus on.click={questions.confirm_and_deal(next)}>"On to {next.name}"</button>
+    <button class="golden" autofocus on.click={questions.confirm_and_deal(next)}>
+      "On to {next.name}"
+    </button>
   } else {
-    <button class="golden" autofocus on.click={questions.confirm_and_deal(@batch)}>"Try a new deal"</button>
+    <button class="golden" autofocus on.click={questions.confirm_and_deal(@batch)}>
+      "Try a new deal"
+    </button>
   }
 }

@@ -1,4 +1,4 @@
-// The session that's being played, with its clock, its sounds and its saving.
+// The session that's being played, and each change that the page can make to it.
 import ./batch { Batch }
 import ./deal { Seed, seed_count }
 import ./drum { Frame, Load, Slot }
@@ -9,15 +9,13 @@ import ./session { Session }
 import ./shelving { shelve }
 import ./sitting { Sitting }
 import ./sound
+import ./spin_clock
 
 pub var current = open_session()
 
-// How long the drum has been spinning.
-pub var seconds = 0.0
-
 pub live game = @current.game
 pub live notes = @current.notes
-pub live spin = @current.spin(@seconds)
+pub live spin = @current.spin(spin_clock.seconds)
 pub live can_move = @current.can_move()
 pub live can_run = @current.can_run()
 pub live can_ask = @current.can_ask()
@@ -30,12 +28,13 @@ fn open_session() -> Session {
 
 pub fn start(batch: Batch, seed: Seed) {
   @current.start(batch, seed)
-  cut_spin_short()
+  spin_clock.cut_short()
 }
 
+// Takes up the game as another tab has left it.
 pub fn switch_to(newer: Sitting) {
   @current = Session(newer)
-  cut_spin_short()
+  spin_clock.cut_short()
 }
 
 pub fn swap(first: Slot, second: Slot) {
@@ -61,36 +60,14 @@ pub fn ask_beekeeper() { @current.ask_beekeeper() }
 
 pub fn trial_spin() {
   @current.trial_spin()
-  play_out()
+  spin_clock.play_out()
 }
 
 pub fn run_at_full_speed() {
   if not @can_run { return }
   @current.run_at_full_speed()
   shelve(@current.sitting().game)
-  play_out()
+  spin_clock.play_out()
 }
 
-action play_out() {
-  skip if running
-
-  @seconds = 0.0
-  first = @spin else return
-  sound.play_spin(first)
-  var last_frame = await Window.next_frame()
-  while @seconds < first.run.seconds {
-    now = await Window.next_frame()
-
-    // A hidden tab gets no frames, so a long gap counts as a short one.
-    @seconds += min(now - last_frame, 250.0) / 1000.0
-    last_frame = now
-  }
-
-  @current.settle()
-}
-
-fn cut_spin_short() {
-  play_out.stop()
-  sound.hush()
-  @current.settle()
-}
+pub fn settle() { @current.settle() }

@@ -9,6 +9,7 @@ import ./paint/picture
 import ./play
 import ./scene { Scene }
 import ./slots { SlotButtons }
+import ./spin_clock
 import ./vector { Vector }
 
 // When the browser's graphics restart, it gives each canvas back blank, in its own time.
@@ -41,7 +42,7 @@ view UndoButton() {
 
 fn current_scene(glide: Glide) -> Scene {
   is_calm = Window.matches_media("(prefers-reduced-motion: reduce)")
-  Scene(play.current, play.seconds, glide, hand.lifted, hand.target, is_calm)
+  Scene(play.current, spin_clock.seconds, glide, hand.lifted, hand.target, is_calm)
 }
 
 fn keep_painted(canvas: HTMLCanvasElement) {

@@ -1,5 +1,5 @@
 import test_tabs { css, open_blank_tab, open_tab, role, wait }
-import ./player { advice_of, color_at, frame, letters, open_deal, trial }
+import ./player { advice_of, color_at, deal_in, frame, letters, open_at, open_deal, trial }
 
 with test_tabs
 
@@ -72,13 +72,10 @@ test "the help explains the hints, and its arrows match their caption" {
 }
 
 test "a copied link gives a friend the same deal" {
-  tab = open_deal("chestnut", 7)
-  tab.click("Copy a link to this deal")
-  (_, query) = (tab.copied() else "").cut('?')
+  query = deal_in(open_deal("chestnut", 7))
   expect query == "batch=chestnut&deal=7"
 
-  friend = open_tab("/?{query else ""}", browser: "friend")
-  friend.set_frame_rate(5)
+  friend = open_at("/?{query}", browser: "friend")
   trial(friend)
   expect advice_of(friend)[0] == "4.43 kg toward H, leaning to G"
 }

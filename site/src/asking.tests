@@ -1,7 +1,7 @@
 import test_tabs { BrowserTab, css, wait }
 import ./player {
-  advice_of, answer_of, full_speed, letters, listed, load, open_again, open_deal, read_loop, swap,
-  tally_of, trial,
+  advice_of, answer_of, full_speed, letters, listed, load, note_count, open_again, open_deal,
+  read_loop, swap, tally_of, trial,
 }
 
 with test_tabs
@@ -57,7 +57,7 @@ test "the beekeeper sees neither the notes nor the deal, and needs just one more
   for i, weight in [3, 2, 2, 1, 3, 1, 4, 4] { tab.click("{"ABCDEFGH"[i..=i]} weighs {weight} kg") }
   load(tab, "ABDGECFH")
   expect ask(tab) == "Try ABCDFGHE next."
-  expect letters(tab) == "ABDGECFH" and tab.count(css(".cell[aria-pressed=true]")) == 8
+  expect letters(tab) == "ABDGECFH" and note_count(tab) == 8
 
   tab.click("Load it")
   expect letters(tab) == "ABCDFGHE" and tab.is_focused("Trial spin")

@@ -1,10 +1,10 @@
-import test_tabs { BrowserTab, css, open_tab, wait }
-import ./player { advice_of, full_speed, open_deal, swap, trial }
+import test_tabs { BrowserTab, css, wait }
+import ./player { advice_of, full_speed, open_again, open_deal, swap, trial }
 
 with test_tabs
 
 // In clover's deal 7, swapping F and H balances the drum.
-fn ready_to_win() -> BrowserTab {
+fn open_balanced_clover() -> BrowserTab {
   tab = open_deal("clover", 7)
   trial(tab)
   swap(tab, "F", "H")
@@ -12,8 +12,8 @@ fn ready_to_win() -> BrowserTab {
 }
 
 test "the shelf keeps the best score, in every tab and after a reload" {
-  tab = ready_to_win()
-  other = open_tab("/")
+  tab = open_balanced_clover()
+  other = open_again()
   tab.click("Full speed")
   wait(1s)
   expect tab.is_visible("Clover, best 0 of 3 jars")
@@ -26,7 +26,7 @@ test "the shelf keeps the best score, in every tab and after a reload" {
 }
 
 test "leaving in the middle of a golden run keeps its jars" {
-  tab = ready_to_win()
+  tab = open_balanced_clover()
   tab.click("Full speed")
   wait(1s)
   tab.click("Chestnut, best 0 of 3 jars")
@@ -36,7 +36,7 @@ test "leaving in the middle of a golden run keeps its jars" {
 }
 
 test "following a link in the middle of a golden run keeps its jars" {
-  tab = ready_to_win()
+  tab = open_balanced_clover()
   tab.click("Full speed")
   wait(1s)
   tab.visit("/?batch=linden&deal=7")
@@ -45,7 +45,7 @@ test "following a link in the middle of a golden run keeps its jars" {
 }
 
 test "a drum that walks off puts nothing on the shelf, even after a balanced trial" {
-  tab = ready_to_win()
+  tab = open_balanced_clover()
   trial(tab)
   swap(tab, "F", "A")
   full_speed(tab)
@@ -56,7 +56,7 @@ test "a drum that walks off puts nothing on the shelf, even after a balanced tri
 }
 
 test "a golden run that another tab cuts short keeps its jars, and so does that tab's win" {
-  tab = ready_to_win()
+  tab = open_balanced_clover()
   tab.click("Full speed")
 
   // In linden's deal 7, C, E, F and H weigh 3 kg.

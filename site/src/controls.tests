@@ -1,5 +1,7 @@
 import test_tabs { css, open_tab, wait }
-import ./player { advice_of, color_at, frame, letters, open_deal, read_loop, swap, tally_of, trial }
+import ./player {
+  advice_of, color_at, confirm_rub_out, frame, letters, open_deal, read_loop, swap, tally_of, trial,
+}
 
 with test_tabs
 
@@ -59,7 +61,7 @@ test "pairs that wobbled get just that advice in other slots, whatever the notes
   }
 
   tab.click("Rub out")
-  tab.click(css("dialog button", text: "Rub out"))
+  confirm_rub_out(tab)
   swap(tab, "A", "B")
   expect advice_of(tab)[1] == "Give it a trial spin, or go to full speed if you're sure."
 }

@@ -1,7 +1,7 @@
 // Addresses that have a batch or a deal, but name no deal.
 import json
-import test_tabs { BrowserTab, css, open_blank_tab, open_tab, wait }
-import ./player { advice_of, open_deal, trial }
+import test_tabs { BrowserTab, css, wait }
+import ./player { advice_of, open_at, open_deal, small_blank_tab, trial }
 import ./sitting { Sitting }
 
 with test_tabs
@@ -10,13 +10,12 @@ const notice = "That link is damaged, so this may not be the deal you were sent.
 
 // The notice comes a moment after the page does.
 fn gives_notice(tab: BrowserTab) -> Bool {
-  tab.set_frame_rate(5)
   wait(1s)
   tab.is_visible(notice)
 }
 
 test "a damaged link opens clover with a notice, which a reload doesn't bring back" {
-  tab = open_tab(
+  tab = open_at(
     each(
       "/?batch=chestnut&deal=7.",
       "/?batch=chestnut",
@@ -32,9 +31,9 @@ test "a damaged link opens clover with a notice, which a reload doesn't bring ba
 }
 
 test "the other parts of an address are ignored" {
-  expect not gives_notice(open_tab("/?utm_source=chat", browser: "no link"))
+  expect not gives_notice(open_at("/?utm_source=chat", browser: "no link"))
 
-  tab = open_tab("/?batch=chestnut&deal=7&utm_source=chat")
+  tab = open_at("/?batch=chestnut&deal=7&utm_source=chat")
   expect not gives_notice(tab)
   trial(tab)
   expect advice_of(tab)[0] == "4.43 kg toward H, leaning to G"
@@ -52,7 +51,7 @@ test "a damaged link asks nothing, and leaves the saved game as it was" {
 }
 
 test "the notice stays until it's dismissed" {
-  tab = open_tab("/?batch=chestnut&deal=7.")
+  tab = open_at("/?batch=chestnut&deal=7.")
   tab.set_frame_rate(1)
   wait(2m)
   for _ in 0..4 { tab.click("Copy a link to this deal") }
@@ -64,7 +63,7 @@ test "the notice stays until it's dismissed" {
 }
 
 test "the notice is added to a live region that's already showing, as a screen reader needs" {
-  tab = open_tab("/?batch=chestnut&deal=7.")
+  tab = open_at("/?batch=chestnut&deal=7.")
   expect tab.count(css(".toasts[aria-live]")) == 1 and not tab.is_visible(notice)
 
   // Nor is it lost to a reload that comes first.
@@ -83,8 +82,7 @@ test "any batch and deal are opened, asked about or called damaged, and then for
   saved.notes.toggle(:a, 3)
   if has_trial { _ = saved.game.trial_spin() }
 
-  tab = open_blank_tab()
-  tab.resize(760, 640)
+  tab = small_blank_tab()
   for batch in batch_parts {
     for deal in deal_parts {
       tab.store(:local, "sitting", json.encode(saved))

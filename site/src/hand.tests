@@ -1,8 +1,7 @@
 import random { Rng }
 import test_tabs { BrowserTab, TestColor, css, open_tab, wait }
-import ./colors
 import ./drum { Frame, Load }
-import ./player { chosen_count, color_at, frame, letters, open_deal, swap }
+import ./player { chosen_count, color_at, frame, frame_colored_at, letters, open_deal, swap }
 
 with test_tabs
 
@@ -148,8 +147,7 @@ test "a dragged frame stays under the pointer and lands there, however the page 
 
       // It's held by the same spot, so it covers that slot. This is beside the letter on its tag.
       center = layout.slot_center(to)
-      seen = color_at(tab, center.x - 27.0, center.y)
-      expect "#{seen.r.hex(2)}{seen.g.hex(2)}{seen.b.hex(2)}" == colors.tag_color(held)
+      expect frame_colored_at(tab, center.x - 27.0, center.y) == held
     }
 
     tab.pointer_up()

@@ -1,5 +1,5 @@
 import test_tabs { css, wait }
-import ./player { advice_of, frame, open_deal }
+import ./player { advice_of, chosen_count, frame, open_deal }
 
 with test_tabs
 
@@ -15,7 +15,7 @@ test "capitals pick frames and spin, and Ctrl+A picks none" {
   expect tab.texts(css(".comparison")) == ["A is 1 kg heavier than B."]
 
   tab.press("ctrl+a")
-  expect tab.count(css(".slot[aria-pressed=true]")) == 0
+  expect chosen_count(tab) == 0
 }
 
 test "every letter works with Shift or without, and none does with Ctrl, Alt or Meta" {

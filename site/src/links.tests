@@ -4,20 +4,14 @@ import random { Rng }
 import test_tabs { BrowserTab, css, wait }
 import ./batch { Batch }
 import ./player {
-  advice_of, frame, full_speed, letters, open_again, open_deal, swap, tally_of, trial,
+  advice_of, deal_in, frame, full_speed, letters, note_count, open_again, open_deal, swap, tally_of,
+  trial,
 }
 import ./sitting { Sitting }
 
 with test_tabs
 
 const question = "Leave these frames?"
-
-// Batches look alike from one deal to the next, but their links don't.
-fn deal_in(tab: BrowserTab) -> Text {
-  tab.click("Copy a link to this deal")
-  (_, query) = (tab.copied() else "").cut('?')
-  query else ""
-}
 
 fn clover_with_a_trial() -> BrowserTab {
   tab = open_deal("clover", 7)
@@ -106,7 +100,7 @@ test "a link replays the deal that has just ended" {
 fn expect_fresh_clover(tab: BrowserTab) {
   expect not tab.is_visible(question) and tally_of(tab) == "0 trials · par 2"
   expect letters(tab) == "ABCDEFGH" and tab.is_disabled("Undo")
-  expect tab.count(css(".cell[aria-pressed=true]")) == 0
+  expect note_count(tab) == 0
   expect tab.count(css(".slot[aria-label*=kg]")) == 0
 }
 

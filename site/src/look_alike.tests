@@ -1,21 +1,16 @@
-import test_tabs { BrowserTab, css, open_tab, wait }
+import test_tabs { BrowserTab, css, wait }
 import ./batch { Batch }
 import ./deal { Deal }
 import ./drum { Frame }
 import ./layout
-import ./player { frame, full_speed, read_loop, swap, tally_of, trial }
+import ./player { frame, full_speed, open_deal, read_loop, swap, tally_of, trial }
 import ./vector { Vector }
 
 with test_tabs
 
 // Each has a browser of its own, and they share a clock.
 fn open_apart(batch: Str, seeds: [Int]) -> List<BrowserTab> {
-  seeds.map(seed => {
-    tab = open_tab("/?batch={batch}&deal={seed}", browser: "deal {seed}")
-    tab.resize(760, 640)
-    tab.set_frame_rate(5)
-    tab
-  })
+  seeds.map(seed => open_deal(batch, seed, browser: "deal {seed}"))
 }
 
 // The text and the labels, and then the shapes and the classes that might give a weight away.

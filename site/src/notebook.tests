@@ -1,5 +1,5 @@
 import test_tabs { BrowserTab, css, wait }
-import ./player { advice_of, color_at, open_deal, swap, trial }
+import ./player { advice_of, color_at, confirm_rub_out, open_deal, swap, trial }
 
 with test_tabs
 
@@ -25,7 +25,7 @@ test "the log says which trials the notes fit" {
   expect tab.texts(css(".too-many")) == ["4 of 2"]
 
   tab.click("Rub out")
-  tab.click(css("dialog button", text: "Rub out"))
+  confirm_rub_out(tab)
   expect verdicts(tab).is_empty()
   expect tab.texts(css(".weight small")) == ["0 of 6", "0 of 2"]
 }

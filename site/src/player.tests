@@ -1,5 +1,5 @@
 // Steps and questions that the page's tests share.
-import test_tabs { BrowserTab, TestColor, css, open_tab, wait }
+import test_tabs { BrowserTab, TestColor, css, open_blank_tab, wait }
 import ./colors
 import ./drum { Frame }
 
@@ -7,19 +7,36 @@ const places = [
   "top", "top right", "right", "bottom right", "bottom", "bottom left", "left", "top left",
 ]
 
-// A small window and few frames keep the tests quick, and the page moves by the clock anyway.
-pub fn open_deal(batch: Str, seed: Int) -> BrowserTab {
-  tab = open_tab("/?batch={batch}&deal={seed}")
+// A small window and few frames keep the tests quick, and the page moves by the clock anyway. Tabs
+// of one `browser` share what's saved.
+pub fn small_blank_tab(browser: Str = "tab") -> BrowserTab {
+  tab = open_blank_tab(browser: browser)
   tab.resize(760, 640)
   tab.set_frame_rate(5)
   tab
 }
 
+pub fn open_at(address: Str, browser: Str = "tab") -> BrowserTab {
+  tab = small_blank_tab(browser: browser)
+  tab.visit(address)
+  tab
+}
+
+pub fn open_deal(batch: Str, seed: Int, browser: Str = "tab") -> BrowserTab {
+  open_at("/?batch={batch}&deal={seed}", browser: browser)
+}
+
 // Another tab of the same browser.
-pub fn open_again() -> BrowserTab {
-  tab = open_tab("/")
-  tab.resize(760, 640)
-  tab.set_frame_rate(5)
+pub fn open_again() -> BrowserTab { open_at("/") }
+
+// The texts that the browser keeps for the game and the best scores.
+pub data Saved { sitting: Text? = none, shelf: Text? = none }
+
+pub fn open_saved(saved: Saved, address: Str = "/") -> BrowserTab {
+  tab = small_blank_tab()
+  tab.store(:local, "sitting", saved.sitting)
+  tab.store(:local, "shelf", saved.shelf)
+  tab.visit(address)
   tab
 }
 
@@ -53,6 +70,18 @@ pub fn answer_of(tab: BrowserTab) -> Text {
 }
 
 pub fn listed(tab: BrowserTab) -> List<Text> { tab.texts(css(".answers li")) }
+
+pub fn note_count(tab: BrowserTab) -> Int { tab.count(css(".cell[aria-pressed=true]")) }
+
+// The notebook has a button with the same words.
+pub fn confirm_rub_out(tab: BrowserTab) { tab.click(css("dialog button", text: "Rub out")) }
+
+// Copies the link, and returns what follows its "?". Only that tells a batch's deals apart.
+pub fn deal_in(tab: BrowserTab) -> Text {
+  tab.click("Copy a link to this deal")
+  (_, query) = (tab.copied() else "").cut('?')
+  query else ""
+}
 
 // The button of the frame with this letter.
 pub fn frame(letter: Str) -> Text { css(".slot[aria-label^='{letter},']") }
@@ -89,13 +118,17 @@ pub fn color_at(tab: BrowserTab, x: F64, y: F64) -> TestColor {
   tab.color_at(css("canvas"), canvas.width / 2.0 + x * scale, canvas.height / 2.0 + y * scale)
 }
 
+// The frame whose color is at this point of the picture.
+pub fn frame_colored_at(tab: BrowserTab, x: F64, y: F64) -> Frame? {
+  seen = color_at(tab, x, y)
+  hex = "#{seen.r.hex(2)}{seen.g.hex(2)}{seen.b.hex(2)}"
+  Frame.all.first_where(tagged => colors.tag_color(tagged) == hex)
+}
+
 // The frames whose colors are where the arrows of chestnut 7's first trial go. A kilogram is 44.8
 // units.
 pub fn arrows_on(tab: BrowserTab) -> List<Frame> {
   wait(1s)
-  [(16.0, -16.0), (-10.0, -31.7), (-100.0, -74.0)].filter_map(((x, y)) => {
-    seen = color_at(tab, x, y)
-    hex = "#{seen.r.hex(2)}{seen.g.hex(2)}{seen.b.hex(2)}"
-    Frame.all.first_where(tagged => colors.tag_color(tagged) == hex)
-  })
+  points = [(16.0, -16.0), (-10.0, -31.7), (-100.0, -74.0)]
+  points.filter_map(((x, y)) => frame_colored_at(tab, x, y))
 }

@@ -1,14 +1,9 @@
-import test_tabs { BrowserTab, css, wait }
-import ./player { advice_of, open_deal, swap, trial }
+import test_tabs { wait }
+import ./player { advice_of, confirm_rub_out, note_count, open_deal, swap, trial }
 
 with test_tabs
 
 const question = "Rub out all your notes?"
-
-fn note_count(tab: BrowserTab) -> Int { tab.count(css(".cell[aria-pressed=true]")) }
-
-// The notebook has a button with the same words.
-fn accept(tab: BrowserTab) { tab.click(css("dialog button", text: "Rub out")) }
 
 test "notes are rubbed out at once before a trial, and after one only when that's confirmed" {
   tab = open_deal("chestnut", 7)
@@ -25,7 +20,7 @@ test "notes are rubbed out at once before a trial, and after one only when that'
   expect note_count(tab) == 2 and tab.stored(:local, "sitting") == saved
 
   tab.click("Rub out")
-  accept(tab)
+  confirm_rub_out(tab)
   expect note_count(tab) == 0 and tab.is_visible("1 trial · par 3")
   tab.reload()
   expect note_count(tab) == 0 and tab.is_visible("1 trial · par 3")
@@ -36,7 +31,7 @@ test "the page asks during the first trial, and the question outlasts the spin" 
   for target in ["A weighs 3 kg", "Trial spin", "Rub out"] { tab.click(target) }
   expect tab.is_visible(question)
   wait(3.5s)
-  accept(tab)
+  confirm_rub_out(tab)
   expect note_count(tab) == 0 and tab.is_visible("1 trial · par 3")
 }
 

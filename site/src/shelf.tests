@@ -1,13 +1,13 @@
 // The best scores, through crashes, upgrades and tabs that run an older page.
 import random
-import test_tabs { BrowserTab, css, open_blank_tab, wait }
-import ./player { open_again }
+import test_tabs { BrowserTab, css, wait }
+import ./player { Saved, open_again, open_saved }
 import ./sitting { Sitting }
 
 with test_tabs
 
 // A game that's balanced, and has had enough trials to earn just this many jars.
-fn ready_to_win(batch: Batch, jars: Jars) -> Sitting {
+fn balanced_sitting(batch: Batch, jars: Jars) -> Sitting {
   var sitting = Sitting(batch, 7)
   var ended = copy sitting.game
   _ = ended.run_at_full_speed()
@@ -27,7 +27,7 @@ fn ready_to_win(batch: Batch, jars: Jars) -> Sitting {
 }
 
 fn won(batch: Batch, jars: Jars) -> Sitting {
-  var sitting = ready_to_win(batch, jars)
+  var sitting = balanced_sitting(batch, jars)
   _ = sitting.game.run_at_full_speed()
   sitting
 }
@@ -40,7 +40,7 @@ fn win_in_older_page(tab: BrowserTab, batch: Batch, jars: Jars) {
 }
 
 fn win(tab: BrowserTab, batch: Batch, jars: Jars) {
-  tab.store(:local, "sitting", json.encode(ready_to_win(batch, jars)))
+  tab.store(:local, "sitting", json.encode(balanced_sitting(batch, jars)))
   tab.click("Full speed")
 
   // A new deal cuts the run short.
@@ -48,20 +48,8 @@ fn win(tab: BrowserTab, batch: Batch, jars: Jars) {
 }
 
 // A crash takes these back to an earlier moment, and leaves the browser's files.
-data Texts { sitting: Text? = none, shelf: Text? = none }
-
-fn texts_of(tab: BrowserTab) -> Texts {
-  Texts { sitting: tab.stored(:local, "sitting"), shelf: tab.stored(:local, "shelf") }
-}
-
-fn open_after_crash(texts: Texts) -> BrowserTab {
-  tab = open_blank_tab()
-  tab.store(:local, "sitting", texts.sitting)
-  tab.store(:local, "shelf", texts.shelf)
-  tab.resize(760, 640)
-  tab.set_frame_rate(5)
-  tab.visit("/")
-  tab
+fn texts_of(tab: BrowserTab) -> Saved {
+  Saved { sitting: tab.stored(:local, "sitting"), shelf: tab.stored(:local, "shelf") }
 }
 
 fn best_scores(tab: BrowserTab) -> List<Int> {
@@ -72,7 +60,7 @@ test "each batch shows its best win, whichever tab or page made it and whatever 
   set_time_limit(120s)
   var rng = random.new(each(1, 2, 3))
   var tabs = [open_again(), open_again()]
-  var history: List<Texts> = [Texts {}]
+  var history: List<Saved> = [Saved {}]
   var best = List.filled(5, 0)
   for _ in 0..14 {
     (place, jars, tab) = (rng.below(5), 1 + rng.below(3), tabs[rng.below(2)])
@@ -88,7 +76,7 @@ test "each batch shows its best win, whichever tab or page made it and whatever 
     if rng.below(3) == 0 {
       for open in tabs { open.close() }
       history.truncate(1 + rng.below(history.size))
-      tabs = [open_after_crash(history[history.size - 1]), open_again()]
+      tabs = [open_saved(history[history.size - 1]), open_again()]
       for open in tabs { expect best_scores(open) == best }
     }
   }
@@ -97,16 +85,16 @@ test "each batch shows its best win, whichever tab or page made it and whatever 
 test "scores and a game that an older page saved are kept, even through a crash" {
   var linden = Sitting(:linden, 7)
   _ = linden.game.trial_spin()
-  tab = open_after_crash(Texts { sitting: json.encode(linden), shelf: `{"best":[["clover",3]]}` })
+  tab = open_saved(Saved { sitting: json.encode(linden), shelf: `{"best":[["clover",3]]}` })
   expect best_scores(tab) == [3, 0, 0, 0, 0]
   expect tab.is_visible("Linden honey") and tab.is_visible("1 trial · par 2")
 
   tab.close()
-  expect best_scores(open_after_crash(Texts {})) == [3, 0, 0, 0, 0]
+  expect best_scores(open_saved(Saved {})) == [3, 0, 0, 0, 0]
 }
 
 test "jars that can't be saved are still shown, and the page says so" {
-  tab = open_after_crash(Texts { sitting: json.encode(ready_to_win(:linden, 2)) })
+  tab = open_saved(Saved { sitting: json.encode(balanced_sitting(:linden, 2)) })
   tab.set_storage_full(true)
   tab.click("Full speed")
   wait(8s)

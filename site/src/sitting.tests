@@ -1,7 +1,8 @@
 import test_tabs { css, open_blank_tab }
 import ./drum { Frame, Slot }
 import ./player {
-  advice_of, answer_of, frame, letters, open_deal, reading_of, swap, tally_of, trial,
+  Saved, advice_of, answer_of, deal_in, frame, letters, open_deal, open_saved, reading_of, swap,
+  tally_of, trial,
 }
 
 test "a sitting reads back as it was saved" (
@@ -109,8 +110,7 @@ test "a link to another deal asks before it throws trials away" with test_tabs {
 
   tab.visit("/?batch=clover&deal=7")
   tab.click("Deal clover")
-  tab.click("Copy a link to this deal")
-  expect (tab.copied() else "").ends_with("?batch=clover&deal=7")
+  expect deal_in(tab) == "batch=clover&deal=7"
   expect tab.is_visible("0 trials · par 2")
 }
 
@@ -120,9 +120,8 @@ test "a saved win that never reached the shelf is put there, even if a link repl
   _ = sitting.game.trial_spin()
   sitting.game.swap(5, 7)
   _ = sitting.game.run_at_full_speed()
-  tab = open_blank_tab()
-  tab.store(:local, "sitting", json.encode(sitting))
-  tab.visit(each("/", "/?batch=clover&deal=7", "/?batch=linden&deal=7"))
+  address = each("/", "/?batch=clover&deal=7", "/?batch=linden&deal=7")
+  tab = open_saved(Saved { sitting: json.encode(sitting) }, address: address)
   expect tab.is_visible("Clover, best 3 of 3 jars")
 }
 
@@ -140,10 +139,7 @@ test "the game can be played with storage that's damaged or full" with test_tabs
 const full_save = `{"game":{"batch":"chestnut","seed":7,"deal":{"weights":{"kilograms":[3,2,2,1,3,1,4,4]},"solution":{"frames":["f","b","a","h","d","c","e","g"]}},"load":{"frames":["b","a","c","d","e","f","g","h"]},"trials":[{"load":{"frames":["a","b","c","d","e","f","g","h"]},"pull":{"north":0,"north_east":1,"east":-2,"south_east":-3}}],"stage":"testing","readings":[0],"answers":[{"try_next":{"frames":["a","b","c","d","f","g","h","e"]}}],"fresh_answer":{"try_next":{"frames":["a","b","c","d","f","g","h","e"]}},"earlier_loads":[{"frames":["a","b","c","d","e","f","g","h"]}]},"notes":{"guesses":[3,null,null,null,null,null,null,null]}}`
 
 test "a save opens with its jars, its hints, its note and its move" with test_tabs {
-  tab = open_blank_tab()
-  tab.store(:local, "sitting", full_save)
-  tab.store(:local, "shelf", `{"best":[["clover",3]]}`)
-  tab.visit("/")
+  tab = open_saved(Saved { sitting: full_save, shelf: `{"best":[["clover",3]]}` })
   expect tab.is_visible("Clover, best 3 of 3 jars")
   expect letters(tab) == "BACDEFGH" and tally_of(tab) == "1 trial + 2 hints · par 3"
   expect reading_of(tab, 1).size == 4 and answer_of(tab) == "Try ABCDFGHE next."

@@ -5,7 +5,8 @@ import ./advice
 import ./batch { Batch }
 import ./drum { Frame }
 import ./player {
-  advice_of, full_speed, letters, open_again, open_deal, read_loop, swap, tally_of, trial,
+  advice_of, answer_of, confirm_rub_out, full_speed, letters, listed, note_count, open_again,
+  open_deal, read_loop, swap, tally_of, trial,
 }
 import ./session { Session }
 import ./sitting { Sitting }
@@ -169,10 +170,8 @@ fn make(move: Move, tab: BrowserTab, edit model: Session) {
     :rub_out(is_sure) => if not model.notes.is_blank() {
       tab.click("Rub out")
       asks = model.game.stage == :testing and model.game.trials.size > 0
-      if asks {
-        tab.click(css("dialog button", text: if is_sure { "Rub out" } else { "Keep them" }))
-      }
-
+      if asks and is_sure { confirm_rub_out(tab) }
+      if asks and not is_sure { tab.click("Keep them") }
       if is_sure or not asks { model.clear_notes() }
     }
     :trial => {
@@ -219,12 +218,12 @@ fn expect_shows(tab: BrowserTab, model: Session) {
   expect letters(tab) == model.game.load.letters()
   expect tab.texts(css(".log text")).join("")
     == model.game.trials.reversed().map(logged => logged.load.letters()).join("")
-  expect tab.count(css(".cell[aria-pressed=true]")) == model.notes.count(3)
+  expect note_count(tab) == model.notes.count(3)
   expect tab.is_visible("Trial spin") == not model.game.is_over()
   expect tab.is_disabled("Undo") == not model.can_undo()
   expect tally_of(tab) == "{advice.spent(model.game, "+")} · par {model.game.batch.par}"
-  expect tab.texts(css(".answers li")) == model.game.answers.keys().map(said => said.sentence())
-  expect tab.texts(css(".answer")).join("") == (model.game.fresh_answer?.sentence() else "")
+  expect listed(tab) == model.game.answers.keys().map(said => said.sentence())
+  expect answer_of(tab) == (model.game.fresh_answer?.sentence() else "")
 }
 
 // Tabs are too slow to open for hundreds of generated games, so this plays a few long ones.

@@ -1,7 +1,7 @@
-import test_tabs { BrowserTab, css, open_blank_tab, wait }
+import test_tabs { BrowserTab, css, wait }
 import ./player {
-  advice_of, answer_of, arrows_on, chosen_count, color_at, frame, letters, listed, open_again,
-  open_deal, read_loop, swap, tally_of, trial,
+  Saved, advice_of, answer_of, arrows_on, chosen_count, frame, frame_colored_at, letters, listed,
+  open_again, open_deal, open_saved, read_loop, swap, tally_of, trial,
 }
 
 with test_tabs
@@ -172,9 +172,10 @@ test "the frames glide back" {
 
   // A's red tag passes over the chart on its way to the top.
   wait(70ms)
-  expect List.filled_by(41, i => F64(i * 10 - 200)).any(y => color_at(tab, -27.0, y).g == 0x3b)
+  heights = List.filled_by(41, i => F64(i * 10 - 200))
+  expect heights.any(y => frame_colored_at(tab, -27.0, y) == :a)
   wait(1s)
-  expect color_at(tab, -27.0, -345.0).g == 0x3b
+  expect frame_colored_at(tab, -27.0, -345.0) == :a
 }
 
 test "on a phone, Undo is in view by the drum, and clear of the frames and of full speed" {
@@ -196,9 +197,7 @@ test "on a phone, Undo is in view by the drum, and clear of the frames and of fu
 const old_save = `{"game":{"batch":"chestnut","seed":7,"deal":{"weights":{"kilograms":[3,2,2,1,3,1,4,4]},"solution":{"frames":["f","b","a","h","d","c","e","g"]}},"load":{"frames":["b","a","c","d","e","f","g","h"]},"trials":[{"load":{"frames":["a","b","c","d","e","f","g","h"]},"pull":{"north":0,"north_east":1,"east":-2,"south_east":-3}}],"stage":"testing","readings":[0],"answers":[]},"notes":{"guesses":[null,null,null,null,null,null,null,null]}}`
 
 test "an old save opens with no moves" {
-  tab = open_blank_tab()
-  tab.store(:local, "sitting", old_save)
-  tab.visit("/")
+  tab = open_saved(Saved { sitting: old_save })
   expect letters(tab) == "BACDEFGH" and tally_of(tab) == "1 trial + 1 hint · par 3"
   expect_no_undo(tab)
   swap(tab, "C", "D")

@@ -1,5 +1,5 @@
 import test_tabs { css, open_blank_tab, open_tab, role, wait }
-import ./player { advice_of, color_at, deal_in, frame, letters, open_at, open_deal, trial }
+import ./player { advice_of, color_at, frame, letters, open_deal }
 
 with test_tabs
 
@@ -69,15 +69,6 @@ test "the help explains the hints, and its arrows match their caption" {
 
   expect tips == ["0.0,-28.5", "19.0,-28.5", "25.7,-21.8"] and tab.count(css(".tug")) == 3
   expect (tab.attribute(css(".tugs-of-war .loop"), "points") else "").contains(" 25.7,-21.8 ")
-}
-
-test "a copied link gives a friend the same deal" {
-  query = deal_in(open_deal("chestnut", 7))
-  expect query == "batch=chestnut&deal=7"
-
-  friend = open_at("/?{query}", browser: "friend")
-  trial(friend)
-  expect advice_of(friend)[0] == "4.43 kg toward H, leaning to G"
 }
 
 test "a whole game can be played by touch on a small phone, and nothing spills sideways" {

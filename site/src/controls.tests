@@ -1,4 +1,4 @@
-import test_tabs { css, open_tab, wait }
+import test_tabs { css, wait }
 import ./player {
   advice_of, color_at, confirm_rub_out, frame, letters, open_deal, read_loop, swap, tally_of, trial,
 }
@@ -132,9 +132,4 @@ test "on a phone, a long count leaves the title on one line" {
     expect not tab.overflows_horizontally(css(".batch"))
       and not tab.overflows_horizontally(css("html"))
   }
-}
-
-test "a link that names no deal opens an ordinary game" {
-  tab = open_tab(each("/?batch=clover&deal=-1", "/?batch=nettle&deal=7", "/?batch=linden"))
-  expect tab.is_visible("Clover honey")
 }

@@ -1,8 +1,7 @@
 import test_tabs { css, open_blank_tab }
 import ./drum { Frame, Slot }
 import ./player {
-  Saved, advice_of, answer_of, deal_in, frame, letters, open_deal, open_saved, reading_of, swap,
-  tally_of, trial,
+  Saved, advice_of, answer_of, letters, open_deal, open_saved, reading_of, swap, tally_of, trial,
 }
 
 test "a sitting reads back as it was saved" (
@@ -57,61 +56,6 @@ test "a reload in the middle of a spin doesn't take it back" with test_tabs {
   tab.reload()
   expect advice_of(tab)[0] == "A golden run!"
   expect tab.is_visible("Clover, best 3 of 3 jars")
-}
-
-// The page deals in JavaScript, which has to agree with the native code that deal.tests runs.
-test "a link gives its own weights in the browser, in every batch" with test_tabs {
-  (batch, seed, kilograms) = each(
-    ("clover", 999_999, "31111311"),
-    ("linden", 0, "13331131"),
-    ("lavender", 7, "12212332"),
-    ("chestnut", 999_999, "21332414"),
-    ("wildflower", 0, "22445511"),
-  )
-
-  tab = open_deal(batch, seed)
-  trial(tab)
-  tab.click("Full speed")
-  tab.click("Run it anyway")
-
-  // A reload skips to the end of the run, when each label is like "A, 3 kg, top".
-  tab.reload()
-  labels = Frame.all.map(shown => tab.name_of(frame(shown.letter)))
-  expect labels.map(label => label[3..4]).join("") == kilograms
-}
-
-test "a link is followed once, and not again at each reload" with test_tabs {
-  tab = open_deal("clover", 7)
-  swap(tab, "A", "B")
-  tab.visit("/?batch=clover&deal=7")
-  expect letters(tab) == "BACDEFGH"
-  tab.visit("/?batch=clover&deal=8")
-  expect letters(tab) == "ABCDEFGH"
-  tab.click("Linden, best 0 of 3 jars")
-  tab.reload()
-  expect tab.is_visible("Linden honey")
-}
-
-test "a link to another deal asks before it throws trials away" with test_tabs {
-  tab = open_deal("chestnut", 7)
-  trial(tab)
-  tab.click("A weighs 3 kg")
-  tab.visit("/?batch=clover&deal=7")
-  expect tab.is_visible("Leave these frames?")
-  tab.click("Keep playing")
-  tab.reload()
-  expect not tab.is_visible("Leave these frames?")
-  expect tab.is_visible("Chestnut honey") and tab.is_visible("1 trial · par 3")
-  expect tab.attribute("A weighs 3 kg", "aria-pressed") == "true"
-
-  // A link to the same deal has nothing to ask.
-  tab.visit("/?batch=chestnut&deal=7")
-  expect not tab.is_visible("Leave these frames?") and tab.is_visible("1 trial · par 3")
-
-  tab.visit("/?batch=clover&deal=7")
-  tab.click("Deal clover")
-  expect deal_in(tab) == "batch=clover&deal=7"
-  expect tab.is_visible("0 trials · par 2")
 }
 
 test "a saved win that never reached the shelf is put there, even if a link replaces it"

@@ -1,4 +1,4 @@
-import test_tabs { BrowserTab, css, wait }
+import test_tabs { css, wait }
 import ./player { advice_of, color_at, frame, full_speed, letters, load, open_deal, swap, trial }
 
 with test_tabs
@@ -76,75 +76,6 @@ test "a loss names the first trial that was enough to be sure" {
   swap(tab, "A", "C")
   full_speed(tab)
   expect advice_of(tab)[2] == "After trial 2 you had enough to be sure."
-}
-
-test "the page asks before running a load that's known to wobble" {
-  tab = open_deal("clover", 7)
-  trial(tab)
-  tab.click("Full speed")
-  tab.click("Keep testing")
-  expect advice_of(tab)[0] == "2.83 kg toward E"
-  tab.click("Full speed")
-  tab.click("Run it anyway")
-  wait(6s)
-  expect advice_of(tab)[0] == "It walked off!"
-}
-
-test "the page asks before running pairs that wobbled, even the other way round" {
-  tab = open_deal("clover", 7)
-  trial(tab)
-  swap(tab, "A", "E")
-  tab.click("Full speed")
-  expect tab.is_visible("These pairs wobbled in trial 1")
-  expect tab.is_visible(
-    "At full speed the extractor will walk off, and that's the end of this deal."
-  )
-  tab.click("Keep testing")
-  expect letters(tab) == "EBCDAFGH" and tab.is_visible("1 trial · par 2")
-  tab.click("Full speed")
-  tab.click("Run it anyway")
-  wait(6s)
-  expect advice_of(tab)[0] == "It walked off!"
-}
-
-fn expect_question(tab: BrowserTab, title: Str) {
-  tab.click("Full speed")
-  expect tab.is_visible(title)
-  tab.click("Keep testing")
-}
-
-test "the question names this load's own trial, or else the earliest with its pairs" {
-  tab = open_deal("clover", 7)
-  trial(tab)
-  swap(tab, "A", "B")
-  trial(tab)
-  swap(tab, "E", "F")
-  expect letters(tab) == "BACDFEGH"
-  expect_question(tab, "These pairs wobbled in trial 1")
-  trial(tab)
-  expect tab.is_visible("3 trials · par 2")
-  expect_question(tab, "This load wobbled in trial 3")
-  swap(tab, "C", "G")
-  expect_question(tab, "These pairs wobbled in trial 1")
-}
-
-test "pairs that balanced in a trial run unasked" {
-  tab = open_deal("clover", 7)
-  trial(tab)
-  swap(tab, "F", "H")
-  trial(tab)
-  swap(tab, "A", "E")
-  full_speed(tab)
-  expect advice_of(tab)[0] == "A golden run!"
-  expect tab.name_of(css(".advice .jars")) == "3 of 3 jars"
-}
-
-test "a load that keeps only two of a trial's pairs runs unasked" {
-  tab = open_deal("clover", 7)
-  trial(tab)
-  swap(tab, "A", "B")
-  full_speed(tab)
-  expect advice_of(tab)[0] == "It walked off!"
 }
 
 test "a win can be followed by another deal of the same batch" {

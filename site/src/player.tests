@@ -111,6 +111,20 @@ pub fn letters(tab: BrowserTab) -> Text {
   found
 }
 
+// Returns the load that Undo gives.
+pub fn undo(tab: BrowserTab) -> Text {
+  tab.click("Undo")
+  letters(tab)
+}
+
+pub fn expect_no_undo(tab: BrowserTab) {
+  before = (letters(tab), chosen_count(tab), tab.stored(:local, "sitting"))
+  expect tab.is_disabled("Undo")
+  tab.fire_event("Undo", "click")
+  tab.press("u")
+  expect (letters(tab), chosen_count(tab), tab.stored(:local, "sitting")) == before
+}
+
 // The canvas's color at a point of the picture, which is 1,020 units across with the hub at 0, 0.
 pub fn color_at(tab: BrowserTab, x: F64, y: F64) -> TestColor {
   canvas = tab.bounding_box(css("canvas"))

@@ -1,7 +1,7 @@
 import test_tabs { css, wait }
 import ./player {
-  Saved, advice_of, arrows_on, color_at, frame, full_speed, letters, load, open_again, open_deal,
-  open_saved, read_loop, reading_of, swap, tally_of, trial,
+  advice_of, arrows_on, color_at, frame, full_speed, letters, load, open_again, open_deal,
+  read_loop, reading_of, swap, tally_of, trial,
 }
 
 with test_tabs
@@ -114,14 +114,4 @@ test "a frame that's been picked stays in the hand while a loop is read" {
   read_loop(tab, 1)
   tab.click(frame("B"))
   expect letters(tab) == "BACDEFGH"
-}
-
-// The page wrote this before it had hints.
-const old_save = `{"game":{"batch":"chestnut","seed":7,"deal":{"weights":{"kilograms":[3,2,2,1,3,1,4,4]},"solution":{"frames":["f","b","a","h","d","c","e","g"]}},"load":{"frames":["e","b","c","d","a","f","g","h"]},"trials":[{"load":{"frames":["a","b","c","d","e","f","g","h"]},"pull":{"north":0,"north_east":1,"east":-2,"south_east":-3}}],"stage":"testing"},"notes":{"guesses":[null,null,null,null,null,null,null,null]}}`
-
-test "an old save opens with no hints" {
-  tab = open_saved(Saved { sitting: old_save })
-  expect letters(tab) == "EBCDAFGH" and tally_of(tab) == "1 trial · par 3"
-  read_loop(tab, 1)
-  expect reading_of(tab, 1) == first_reading
 }

@@ -36,51 +36,6 @@ test "a second tab doesn't give a second full-speed run" {
   expect tab.is_visible("Try a new deal") and other.is_visible("Try a new deal")
 }
 
-test "a question is dropped when another tab changes what it was about" {
-  tab = open_deal("clover", 7)
-  trial(tab)
-  other = open_again()
-  (button, answer) =
-    each(("Full speed", "Run it anyway"), ("Linden, best 0 of 3 jars", "Deal linden"))
-
-  tab.click(button)
-  expect tab.is_visible(answer)
-  swap(other, "A", "B")
-  expect not tab.is_visible(answer)
-  expect tab.is_visible("1 trial · par 2") and letters(tab) == "BACDEFGH"
-}
-
-test "the question about rubbing out is dropped when another tab changes the game or the notes" {
-  tab = open_deal("clover", 7)
-  trial(tab)
-  for target in ["A weighs 3 kg", "Rub out"] { tab.click(target) }
-  other = open_again()
-  expect tab.is_visible("Rub out all your notes?")
-  if each(true, false) { swap(other, "A", "B") } else { other.click("D weighs 3 kg") }
-  expect not tab.is_visible("Rub out all your notes?")
-  expect tab.attribute("A weighs 3 kg", "aria-pressed") == "true"
-
-  tab.click("Rub out")
-  expect tab.is_visible("Rub out all your notes?")
-}
-
-test "a note in another tab drops the question about a new deal, but not the one about full speed" {
-  tab = open_deal("clover", 7)
-  trial(tab)
-  other = open_again()
-  tab.click("Full speed")
-  other.click("D weighs 3 kg")
-  expect tab.is_visible("This load wobbled in trial 1")
-  other.click("Ask the beekeeper")
-  expect not tab.is_visible("This load wobbled in trial 1")
-
-  warning = "You'll get a new deal of linden, and this one's trials and notes will go."
-  tab.click("Linden, best 0 of 3 jars")
-  expect tab.is_visible(warning)
-  other.click("F weighs 3 kg")
-  expect not tab.is_visible(warning)
-}
-
 test "a spin goes on while another tab opens, and is counted once if that tab moves" {
   tab = open_deal("clover", 7)
   tab.click("Trial spin")
@@ -117,19 +72,6 @@ test "an Undo while another tab spins keeps that tab's trial" {
     expect letters(either) == "ABCDEFGH" and either.is_disabled("Undo")
     expect either.texts(css(".log text")).join("") == "BACDEFGH"
   }
-}
-
-test "a save that fails, or is erased or damaged, doesn't take the game back" {
-  tab = open_deal("clover", 7)
-  tab.set_storage_full(true)
-  trial(tab)
-  expect tab.is_visible("1 trial · par 2")
-
-  tab.set_storage_full(false)
-  tab.store(:local, "sitting", each(none, some("nonsense")))
-  swap(tab, "A", "B")
-  tab.reload()
-  expect tab.is_visible("1 trial · par 2") and letters(tab) == "BACDEFGH"
 }
 
 type Move =

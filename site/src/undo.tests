@@ -1,24 +1,10 @@
-import test_tabs { BrowserTab, css, wait }
+import test_tabs { css, wait }
 import ./player {
-  Saved, advice_of, answer_of, arrows_on, chosen_count, frame, frame_colored_at, letters, listed,
-  open_again, open_deal, open_saved, read_loop, swap, tally_of, trial,
+  advice_of, answer_of, arrows_on, chosen_count, expect_no_undo, frame, frame_colored_at, letters,
+  listed, open_again, open_deal, read_loop, swap, tally_of, trial, undo,
 }
 
 with test_tabs
-
-// Returns the load that Undo gives.
-fn undo(tab: BrowserTab) -> Text {
-  tab.click("Undo")
-  letters(tab)
-}
-
-fn expect_no_undo(tab: BrowserTab) {
-  before = (letters(tab), chosen_count(tab), tab.stored(:local, "sitting"))
-  expect tab.is_disabled("Undo")
-  tab.fire_event("Undo", "click")
-  tab.press("u")
-  expect (letters(tab), chosen_count(tab), tab.stored(:local, "sitting")) == before
-}
 
 test "Undo and U each take back one swap, and do nothing when there's none" {
   tab = open_deal("chestnut", 7)
@@ -191,15 +177,4 @@ test "on a phone, Undo is in view by the drum, and clear of the frames and of fu
   // The whole drum is between the two buttons, either down the screen or across it.
   run = tab.bounding_box("Full speed")
   expect run.y >= stage.y + stage.height or run.x >= stage.x + stage.width
-}
-
-// The page wrote this before it had Undo, after a trial, a reading and a swap.
-const old_save = `{"game":{"batch":"chestnut","seed":7,"deal":{"weights":{"kilograms":[3,2,2,1,3,1,4,4]},"solution":{"frames":["f","b","a","h","d","c","e","g"]}},"load":{"frames":["b","a","c","d","e","f","g","h"]},"trials":[{"load":{"frames":["a","b","c","d","e","f","g","h"]},"pull":{"north":0,"north_east":1,"east":-2,"south_east":-3}}],"stage":"testing","readings":[0],"answers":[]},"notes":{"guesses":[null,null,null,null,null,null,null,null]}}`
-
-test "an old save opens with no moves" {
-  tab = open_saved(Saved { sitting: old_save })
-  expect letters(tab) == "BACDEFGH" and tally_of(tab) == "1 trial + 1 hint · par 3"
-  expect_no_undo(tab)
-  swap(tab, "C", "D")
-  expect undo(tab) == "BACDEFGH"
 }

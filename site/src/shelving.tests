@@ -1,10 +1,81 @@
-// The best scores, through crashes, upgrades and tabs that run an older page.
+// The best scores, through reloads, new deals, crashes and tabs that run an older page.
+import json
 import random
 import test_tabs { BrowserTab, css, wait }
-import ./player { Saved, open_again, open_saved }
+import ./batch { Batch }
+import ./game { Jars }
+import ./player { Saved, advice_of, full_speed, open_again, open_deal, open_saved, swap, trial }
 import ./sitting { Sitting }
 
 with test_tabs
+
+// In clover's deal 7, swapping F and H balances the drum.
+fn open_balanced_clover() -> BrowserTab {
+  tab = open_deal("clover", 7)
+  trial(tab)
+  swap(tab, "F", "H")
+  tab
+}
+
+test "the shelf keeps the best score, in every tab and after a reload" {
+  tab = open_balanced_clover()
+  other = open_again()
+  tab.click("Full speed")
+  wait(1s)
+  expect tab.is_visible("Clover, best 0 of 3 jars")
+  wait(7s)
+  expect tab.is_visible("Clover, best 3 of 3 jars") and tab.is_visible("Linden, best 0 of 3 jars")
+  expect tab.count(css("nav .full")) == 3
+  expect other.is_visible("Clover, best 3 of 3 jars")
+  tab.reload()
+  expect tab.is_visible("Clover, best 3 of 3 jars")
+}
+
+test "leaving in the middle of a golden run keeps its jars" {
+  tab = open_balanced_clover()
+  tab.click("Full speed")
+  wait(1s)
+  tab.click("Chestnut, best 0 of 3 jars")
+  wait(8s)
+  expect tab.is_visible("Clover, best 3 of 3 jars")
+  expect tab.is_visible("Chestnut honey") and tab.is_visible("0 trials · par 3")
+}
+
+test "following a link in the middle of a golden run keeps its jars" {
+  tab = open_balanced_clover()
+  tab.click("Full speed")
+  wait(1s)
+  tab.visit("/?batch=linden&deal=7")
+  expect tab.is_visible("Linden honey")
+  expect tab.is_visible("Clover, best 3 of 3 jars") and tab.count(css("nav .full")) == 3
+}
+
+test "a drum that walks off puts nothing on the shelf, even after a balanced trial" {
+  tab = open_balanced_clover()
+  trial(tab)
+  swap(tab, "F", "A")
+  full_speed(tab)
+  expect advice_of(tab)[0] == "It walked off!"
+  expect tab.is_visible("Clover, best 0 of 3 jars")
+  tab.reload()
+  expect tab.is_visible("Clover, best 0 of 3 jars")
+}
+
+test "a golden run that another tab cuts short keeps its jars, and so does that tab's win" {
+  tab = open_balanced_clover()
+  tab.click("Full speed")
+
+  // In linden's deal 7, C, E, F and H weigh 3 kg.
+  other = open_deal("linden", 7)
+  trial(other)
+  swap(other, "B", "C")
+  swap(other, "D", "E")
+  full_speed(other)
+  for either in [tab, other] {
+    expect either.is_visible("Clover, best 3 of 3 jars")
+    expect either.is_visible("Linden, best 3 of 3 jars")
+  }
+}
 
 // A game that's balanced, and has had enough trials to earn just this many jars.
 fn balanced_sitting(batch: Batch, jars: Jars) -> Sitting {
@@ -34,9 +105,9 @@ fn won(batch: Batch, jars: Jars) -> Sitting {
 
 // An older page keeps its scores here alone.
 fn win_in_older_page(tab: BrowserTab, batch: Batch, jars: Jars) {
-  var shelf = json.try_decode<Shelf>(tab.stored(:local, "shelf") else "") else Shelf.empty()
-  shelf.record(won(batch, jars).game)
-  tab.store(:local, "shelf", json.encode(shelf))
+  var older = json.try_decode<Shelf>(tab.stored(:local, "shelf") else "") else Shelf.empty()
+  older.record(won(batch, jars).game)
+  tab.store(:local, "shelf", json.encode(older))
 }
 
 fn win(tab: BrowserTab, batch: Batch, jars: Jars) {
@@ -80,6 +151,16 @@ test "each batch shows its best win, whichever tab or page made it and whatever 
       for open in tabs { expect best_scores(open) == best }
     }
   }
+}
+
+test "a saved win that never reached the shelf is put there, even if a link replaces it" {
+  var sitting = Sitting(:clover, 7)
+  _ = sitting.game.trial_spin()
+  sitting.game.swap(5, 7)
+  _ = sitting.game.run_at_full_speed()
+  address = each("/", "/?batch=clover&deal=7", "/?batch=linden&deal=7")
+  tab = open_saved(Saved { sitting: json.encode(sitting) }, address: address)
+  expect tab.is_visible("Clover, best 3 of 3 jars")
 }
 
 test "scores and a game that an older page saved are kept, even through a crash" {

@@ -83,10 +83,12 @@ type Move =
   | reload
   | link(is_sure: Bool)
   | damaged_link
+  | hint(index: Int)
+  | undo
 
 fn draw_move(edit rng: Rng) -> Move {
   (one, other) = (Frame.all[rng.below(8)], Frame.all[rng.below(8)])
-  match rng.below(14) {
+  match rng.below(22) {
     0..=2 => :swap(one, other)
     3 | 4 => :note(one)
     5 | 6 => :rub_out(rng.below(2) == 0)
@@ -94,7 +96,9 @@ fn draw_move(edit rng: Rng) -> Move {
     9 => :full_speed
     10 => :reload
     11 => :damaged_link
-    else => :link(rng.below(2) == 0)
+    12 | 13 => :link(rng.below(2) == 0)
+    14..=18 => :hint(rng.below(3))
+    else => :undo
   }
 }
 
@@ -139,20 +143,20 @@ fn make(move: Move, tab: BrowserTab, edit model: Session) {
 
       if is_sure or not asks { model.start(batch, 7) }
     }
+    :hint(index) => if model.game.can_read(index) {
+      read_loop(tab, index + 1)
+      model.read_loop(index)
+    } else if model.can_ask() {
+      tab.click("Ask the beekeeper")
+      model.ask_beekeeper()
+    }
+    :undo => {
+      tab.press("u")
+      model.undo()
+    }
   }
 
   model.settle()
-}
-
-fn take_hint(tab: BrowserTab, edit model: Session, edit rng: Rng) {
-  index = rng.below(3)
-  if model.game.can_read(index) {
-    read_loop(tab, index + 1)
-    model.read_loop(index)
-  } else if model.can_ask() {
-    tab.click("Ask the beekeeper")
-    model.ask_beekeeper()
-  }
 }
 
 fn expect_shows(tab: BrowserTab, model: Session) {
@@ -171,22 +175,12 @@ fn expect_shows(tab: BrowserTab, model: Session) {
 // Tabs are too slow to open for hundreds of generated games, so this plays a few long ones.
 test "whichever tab a move is made in, both show the one game" {
   set_time_limit(300s)
-  seed = each(1, 2, 3)
-  var rng = random.new(seed), hint_rng = random.stream(seed, 1), undo_rng = random.stream(seed, 2)
+  var rng = random.new(each(1, 2, 3))
   tabs = [open_deal("clover", 7), open_again()]
   var model = Session(Sitting(:clover, 7))
-  for _ in 0..42 {
+  for _ in 0..100 {
     move = draw_move(edit rng)
     make(move, tabs[rng.below(2)], edit model)
-    if hint_rng.below(3) == 0 {
-      take_hint(tabs[hint_rng.below(2)], edit model, edit hint_rng)
-    }
-
     for tab in tabs { expect_shows(tab, model) }
-    if undo_rng.below(5) == 0 {
-      tabs[undo_rng.below(2)].press("u")
-      model.undo()
-      for tab in tabs { expect_shows(tab, model) }
-    }
   }
 }

@@ -32,7 +32,6 @@ test "the beekeeper can't be asked before the first trial, or while the drum spi
   }
 }
 
-// In clover's deal 7, D and F weigh 3 kg and the rest weigh 1.
 test "an answer is paid for once, and gives up the third jar" {
   tab = open_deal("clover", 7)
   trial(tab)
@@ -49,7 +48,6 @@ test "an answer is paid for once, and gives up the third jar" {
   expect listed(tab) == ["Put B opposite H."] and not tab.is_visible(ask_button)
 }
 
-// In chestnut's deal 7, A to H weigh 3, 2, 2, 1, 3, 1, 4 and 4 kg.
 test "the beekeeper sees neither the notes nor the deal, and needs just one more trial" {
   set_time_limit(120s)
   tab = open_deal("chestnut", 7)
@@ -69,7 +67,6 @@ test "the beekeeper sees neither the notes nor the deal, and needs just one more
   expect ask(tab) == "ABDGECFH will balance."
 }
 
-// In wildflower's deal 0, A to H weigh 2, 2, 4, 4, 5, 5, 1 and 1 kg.
 test "the beekeeper can be sure of the matches without knowing the weights" {
   tab = open_deal("wildflower", 0)
   trial(tab)

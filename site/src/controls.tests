@@ -5,7 +5,6 @@ import ./player {
 
 with test_tabs
 
-// In clover's deal 7, D and F weigh 3 kg and the rest weigh 1.
 test "a trial says how hard the drum pulled and which way, once it has stopped" {
   tab = open_deal("clover", 7)
   expect tab.is_visible("0 trials · par 2")

@@ -3,7 +3,6 @@ import ./player { advice_of, color_at, frame, full_speed, letters, load, open_de
 
 with test_tabs
 
-// In clover's deal 7, D and F weigh 3 kg and the rest weigh 1.
 test "a balanced run gives up all the honey, and three jars within par" {
   tab = open_deal("clover", 7)
   expect tab.is_disabled("Full speed")

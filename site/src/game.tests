@@ -1,4 +1,3 @@
-// In this deal D and F weigh 3 kg, and the rest weigh 1.
 fn clover() -> Game { Game(:clover, 7) }
 
 test "a trial records the load and its pull, and a repeat isn't counted" {

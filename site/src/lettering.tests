@@ -5,7 +5,7 @@ import ./drum { Load, Slot }
 import ./game { Game, Trial }
 import ./notes { Notes }
 import ./player { color_at, open_deal, swap, trial }
-import ./pull { Pull }
+import ./samples { pulls_of }
 import ./scene { Trace }
 import ./tugs
 
@@ -50,15 +50,7 @@ test "no number or label hides another, in any game" (
 test "there's room for a full chart of three-digit trials that all have the same pull" {
   set_time_limit(120s)
   size = each(22, 32, 42)
-  for number in 0..625 {
-    excesses = [1, 5, 25, 125].map(unit => 2 * (number / unit % 5 - 2))
-    pull = Pull {
-      north: excesses[0],
-      north_east: excesses[1],
-      east: excesses[2],
-      south_east: excesses[3],
-    }
-
+  for pull in pulls_of([-4, -2, 0, 2, 4]) {
     arrows = tugs.arrows_for(Trial { load: Load.alphabetical(), pull })
     farthest = arrows.map(arrow => arrow.to.length()).max() else 0.0
     chart = Chart {
@@ -92,10 +84,11 @@ test "the scale doesn't settle inside a loop that's wider than its labels" {
   expect scale[0].center.turns().is_near(1.0 / 16.0, 0.001)
 }
 
-// In clover's deal 7, A and E weigh the same, so swapping them leaves the pull as it was.
 test "two trials with the same pull both have their numbers painted" with test_tabs {
   tab = open_deal("clover", 7)
   trial(tab)
+
+  // These two weigh the same.
   swap(tab, "A", "E")
   trial(tab)
   wait(1s)

@@ -5,7 +5,6 @@ with test_tabs
 
 fn verdicts(tab: BrowserTab) -> List<Text> { tab.texts(css(".verdict")) }
 
-// In clover's deal 7, D and F weigh 3 kg and the rest weigh 1.
 test "the log says which trials the notes fit" {
   tab = open_deal("clover", 7)
   trial(tab)

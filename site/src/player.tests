@@ -1,4 +1,4 @@
-// Steps and questions that the page's tests share.
+// Steps and checks that the page's tests share. samples.tests has the weights of their deals.
 import test_tabs { BrowserTab, TestColor, css, open_blank_tab, wait }
 import ./colors
 import ./drum { Frame }

@@ -13,7 +13,6 @@ const first_reading: List<Text> = [
   "H is 3 kg heavier than D.",
 ]
 
-// In chestnut's deal 7, A to H weigh 3, 2, 2, 1, 3, 1, 4 and 4 kg.
 test "a loop is read as four sentences, for good, at the price that was shown" {
   tab = open_deal("chestnut", 7)
   expect not tab.is_visible("Read this loop")
@@ -86,7 +85,6 @@ test "a win counts the loops that were paid for, and shows the rest read for fre
   expect tally_of(tab) == "2 trials + 1 hint · par 3" and not tab.is_visible("Read this loop")
 }
 
-// In clover's deal 7, D and F weigh 3 kg and the rest weigh 1.
 test "a reading can cost a jar, and a trial with no wobble has none to sell" {
   tab = open_deal("clover", 7)
   trial(tab)

@@ -1,13 +1,8 @@
 import math { tau }
 import ./pull { Weight }
+import ./samples { every_pull }
 
 fn spin(weights: Weights, load: Load) -> Trial { Trial { load, pull: weights.pull(load) } }
-
-fn swapped(load: Load, first: Slot, second: Slot) -> Load {
-  var changed = copy load
-  changed.swap(first, second)
-  changed
-}
 
 fn described(kilograms: [Weight; 8]) -> Text {
   describe(spin(Weights { kilograms }, Load.alphabetical()))
@@ -43,17 +38,10 @@ fn plain_words(excesses: [Int; 4], letters: Str) -> Text {
 }
 
 test "every pull that there can be is put in the right words" {
-  load = swapped(swapped(swapped(Load.alphabetical(), 0, 5), 1, 3), 2, 7)
-  excesses = [-4, -3, -2, -1, 0, 1, 2, 3, 4]
-  for north in excesses {
-    for north_east in excesses {
-      for east in excesses {
-        for south_east in excesses {
-          expect describe(Trial { load, pull: Pull { north, north_east, east, south_east } })
-            == plain_words([north, north_east, east, south_east], "FDHBEAGC")
-        }
-      }
-    }
+  load = Load.alphabetical().swapped(0, 5).swapped(1, 3).swapped(2, 7)
+  for pull in every_pull() {
+    expect describe(Trial { load, pull })
+      == plain_words([pull.north, pull.north_east, pull.east, pull.south_east], "FDHBEAGC")
   }
 }
 
@@ -69,17 +57,7 @@ test "a comparison's sentence names the heavier frame first" {
 }
 
 test "no wobble is so small that it reads as zero" {
-  excesses = [-4, -3, -2, -1, 0, 1, 2, 3, 4]
-  for north in excesses {
-    for north_east in excesses {
-      for east in excesses {
-        for south_east in excesses {
-          pull = Pull { north, north_east, east, south_east }
-          expect pull.is_balanced() or pull.arrow().length() > 0.1
-        }
-      }
-    }
-  }
+  for pull in every_pull() { expect pull.is_balanced() or pull.arrow().length() > 0.1 }
 }
 
 test "every single swap is read" (
@@ -90,7 +68,7 @@ test "every single swap is read" (
 ) {
   var load = Load.alphabetical()
   for (first, second) in swaps { load.swap(first, second) }
-  found = compare(spin(weights, load), spin(weights, swapped(load, from, to)))
+  found = compare(spin(weights, load), spin(weights, load.swapped(from, to)))
   expect (found is none) == (from == to)
 }
 
@@ -99,10 +77,10 @@ test "a trial is compared with each earlier one that's a single swap away" {
   start = Load.alphabetical()
   loads = [
     start,
-    swapped(start, 3, 7),
-    swapped(start, 1, 2),
-    swapped(swapped(start, 0, 4), 5, 6),
-    swapped(swapped(start, 1, 2), 3, 7),
+    start.swapped(3, 7),
+    start.swapped(1, 2),
+    start.swapped(0, 4).swapped(5, 6),
+    start.swapped(1, 2).swapped(3, 7),
   ]
   trials = loads.map(load => spin(weights, load))
   readings = [0, 1, 2, 3, 4].map(index => {

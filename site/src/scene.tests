@@ -2,7 +2,6 @@ import ./batch { Batch }
 import ./deal { Seed }
 import ./drum { Load, Slot }
 
-// In chestnut's deal 7, A to H weigh 3, 2, 2, 1, 3, 1, 4 and 4 kg.
 fn after_one_swap() -> Game {
   var game = Game(:chestnut, 7)
   _ = game.trial_spin()
@@ -36,7 +35,6 @@ test "the chart has room for the arrows of a loop that's been read" (
   }
 }
 
-// In wildflower's deal 0, A to H weigh 2, 2, 4, 4, 5, 5, 1 and 1 kg.
 test "the chart zooms out for arrows that swing out past their loop, and stays there" {
   var game = Game(:wildflower, 0)
   game.swap(3, 7)

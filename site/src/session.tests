@@ -140,7 +140,6 @@ test "a session agrees with a plain model" (batch: Batch, seed: Seed, steps: Lis
   }
 }
 
-// In clover's deal 7, D and F weigh 3 kg and the rest weigh 1.
 test "each spin plays the run that its outcome calls for, with its own pull" {
   var session = Session(Sitting(:clover, 7))
   session.trial_spin()

@@ -9,7 +9,6 @@ import ./sitting { Sitting }
 
 with test_tabs
 
-// In clover's deal 7, swapping F and H balances the drum.
 fn open_balanced_clover() -> BrowserTab {
   tab = open_deal("clover", 7)
   trial(tab)
@@ -65,7 +64,6 @@ test "a golden run that another tab cuts short keeps its jars, and so does that 
   tab = open_balanced_clover()
   tab.click("Full speed")
 
-  // In linden's deal 7, C, E, F and H weigh 3 kg.
   other = open_deal("linden", 7)
   trial(other)
   swap(other, "B", "C")

@@ -3,7 +3,6 @@ import ./player { advice_of, letters, open_deal, swap, trial }
 
 with test_tabs
 
-// In chestnut's deal 7, A to H weigh 3, 2, 2, 1, 3, 1, 4 and 4 kg.
 test "the log keeps each trial's load, pull and comparison, newest first" {
   tab = open_deal("chestnut", 7)
   expect tab.is_visible("Each spin's loop will be kept here.")

@@ -1,19 +1,12 @@
 import ./drum { Load }
-import ./pull { Pull }
+import ./samples { every_pull }
 
 fn is_at(point: Vector, other: Vector) -> Bool { (point - other).length() < 0.000001 }
 
 test "for every pull, each unequal pair pulls toward its heavier frame, from the center to the tip" {
   load = Load.alphabetical().swapped(0, 5).swapped(1, 3).swapped(2, 7)
-  for number in 0..6561 {
-    excesses = [1, 9, 81, 729].map(unit => number / unit % 9 - 4)
-    pull = Pull {
-      north: excesses[0],
-      north_east: excesses[1],
-      east: excesses[2],
-      south_east: excesses[3],
-    }
-
+  for pull in every_pull() {
+    excesses = [pull.north, pull.north_east, pull.east, pull.south_east]
     arrows = arrows_for(Trial { load, pull })
     expect arrows.size == excesses.count(excess => excess != 0)
 

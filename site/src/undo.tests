@@ -113,7 +113,6 @@ test "Undo is dimmed until a spin has stopped" {
   expect undo(tab) == "ABCDEFGH" and tally_of(tab) == "1 trial · par 2"
 }
 
-// In clover's deal 7, D and F weigh 3 kg and the rest weigh 1.
 test "Undo can't stop a full-speed run, or reopen a deal that has ended" {
   (other, ending) = each(("H", "A golden run!"), ("A", "It walked off!"))
   tab = open_deal("clover", 7)

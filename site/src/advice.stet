@@ -1,11 +1,11 @@
-// What the beekeeper says about the load that's in the drum.
+// The free advice about the load that's in the drum.
 import ./drum { Load, opposite, slot_count }
+import ./findings
 import ./game { Game, Trial }
 import ./matches
 import ./motion { Run }
 import ./notes { Notes }
 import ./pull { Weights }
-import ./reading
 
 pub data Advice { headline: Text, detail: Text, hindsight: Text? = none }
 
@@ -30,7 +30,7 @@ pub fn advice_for(game: Game, notes: Notes) -> Advice {
   index = game.current_trial()
     else return Advice { headline: "This load hasn't been tried", detail: prediction(game, notes) }
 
-  Advice { headline: reading.describe(game.trials[index]), detail: next_step(game, index) }
+  Advice { headline: findings.describe(game.trials[index]), detail: next_step(game, index) }
 }
 
 fn prediction(game: Game, notes: Notes) -> Text {
@@ -40,7 +40,7 @@ fn prediction(game: Game, notes: Notes) -> Text {
   }
 
   imagined = Trial { load: game.load, pull: notes.predict(game.load) }
-  if not imagined.pull.is_balanced() { return "Your notes predict {reading.describe(imagined)}." }
+  if not imagined.pull.is_balanced() { return "Your notes predict {findings.describe(imagined)}." }
   if game.trials.find_where(trial => not notes.fit(trial)) is some(index) {
     return "Your notes predict no wobble at all. But they don't fit trial {index + 1}, so mend them first."
   }
@@ -53,7 +53,7 @@ fn next_step(game: Game, index: Int) -> Text {
     return "The drum is balanced. Take it up to full speed!"
   }
 
-  compared = reading.comparisons(game.trials, index)
+  compared = findings.comparisons(game.trials, index)
   sentences = compared.map(((_, comparison)) => comparison.sentence()).join(" ")
   match compared {
     [] => "The loop points to the heavy side. Pick two frames, or drag one, to swap them."

@@ -1,4 +1,4 @@
-// The page: the extractor on one side, and the beekeeper's bench on the other.
+// The page: the extractor on one side, and the bench on the other.
 import icons { Icon }
 import router
 import site
@@ -41,7 +41,7 @@ claim never uses Game.run_at_full_speed except [Session.run_at_full_speed]
 claim never uses Session.trial_spin except [play.trial_spin]
 claim never uses Session.run_at_full_speed except [play.run_at_full_speed]
 
-// The beekeeper answers only a question that's paid for.
+// The beekeeper gives only an answer that's paid for.
 claim never uses beekeeper.answer_for except [Game.ask_beekeeper]
 claim never uses Game.ask_beekeeper except [Session.ask_beekeeper]
 

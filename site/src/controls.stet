@@ -1,4 +1,4 @@
-// The batch's riddle, the beekeeper's advice, and the buttons that spin the drum.
+// The batch's riddle, the advice, and the buttons that spin the drum.
 import icons { Icon }
 import ./advice
 import ./asking { AskBeekeeper }

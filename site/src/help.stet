@@ -3,9 +3,9 @@ import widgets/dialog
 import widgets/shortcuts { KeyCaps }
 import ./dial { Dial }
 import ./drum { Load }
+import ./findings
 import ./game { Trial, spare_trials, undo_limit }
 import ./pull { Weight, Weights }
-import ./reading
 
 pub view Help(on.close) {
   <dialog.Dialog class="help" aria-label="How to play" on.close={on.close()}>
@@ -95,7 +95,7 @@ view TugsOfWar() {
   <figure class="tugs-of-war">
     <Dial trial={@trial} reach={4} shows_tugs={true}/>
     <figcaption>
-      for slot, tug in reading.tugs_of_war(@trial) key slot { <p>{tug.sentence()}</p> }
+      for slot, tug in findings.tugs_of_war(@trial) key slot { <p>{tug.sentence()}</p> }
     </figcaption>
   </figure>
 }

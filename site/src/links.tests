@@ -86,17 +86,17 @@ test "a link to another deal asks before it throws trials away" {
 
 test "a link waits while another tab finishes the game" {
   tab = clover_with_a_trial()
-  asking = open_deal("chestnut", 7)
+  linked = open_deal("chestnut", 7)
   swap(tab, "F", "H")
-  expect asking.is_visible(question)
+  expect linked.is_visible(question)
   tab.click("Full speed")
   wait(6s)
   expect tab.is_visible("Trial spin")
   wait(2s)
-  expect advice_of(tab)[0] == "A golden run!" and asking.is_visible(question)
+  expect advice_of(tab)[0] == "A golden run!" and linked.is_visible(question)
 
-  asking.click("Deal chestnut")
-  for either in [tab, asking] {
+  linked.click("Deal chestnut")
+  for either in [tab, linked] {
     expect deal_in(either) == "batch=chestnut&deal=7" and tally_of(either) == "0 trials · par 3"
     expect either.is_visible("Clover, best 3 of 3 jars")
   }

@@ -72,7 +72,7 @@
   background: var(--pencil);
 }
 
-.hint {
+.caption {
   font-size: 0.85rem;
   color: var(--faint-ink);
 }

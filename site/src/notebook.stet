@@ -22,11 +22,11 @@ pub view Notebook() {
       </div>
       for weight in play.game.batch.possible_weights() { <Line weight={weight}/> }
     </div>
-    <p class="hint" aria-live="polite">{hint()}</p>
+    <p class="caption" aria-live="polite">{caption()}</p>
   </section>
 }
 
-fn hint() -> Text {
+fn caption() -> Text {
   trials = play.game.trials
   if play.notes.is_blank() or trials.is_empty() {
     return "Pencil in your guesses, and a dashed loop shows the pull that they'd give. A blank counts as 1 kg."

@@ -20,7 +20,7 @@ test "the log says which trials the notes fit" {
   swap(tab, "A", "B")
   trial(tab)
   expect verdicts(tab) == ["Your notes don't fit", "Your notes fit"]
-  expect tab.has_text(css(".hint"), "Your notes fit 1 of 2 trials.")
+  expect tab.has_text(css(".caption"), "Your notes fit 1 of 2 trials.")
   expect tab.texts(css(".too-many")) == ["4 of 2"]
 
   tab.click("Rub out")

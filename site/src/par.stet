@@ -2,9 +2,9 @@
 import ./batch { Batch }
 import ./deal { Seed }
 import ./drum { Load }
+import ./findings
 import ./game { Game }
 import ./notes { Notes }
-import ./reading
 import ./session { Session }
 import ./sitting { Sitting }
 
@@ -29,7 +29,7 @@ pub fn notes_that_fit_win(batch: Batch, seed: Seed, notes: Notes, last_load: Loa
   if trials.size != 2 { return false }
   if not notes.fit(trials[0]) or not notes.fit(trials[1]) { return true }
   if not notes.predict(last_load).is_balanced() { return true }
-  proof reading.two_trials_are_enough(
+  proof findings.two_trials_are_enough(
     session.game.hidden_deal().weights,
     notes.weights(),
     second_load(),

@@ -8,7 +8,7 @@ fn third_load() -> Load { Load.alphabetical().swapped(4, 6).swapped(5, 7) }
 fn words_for(kilograms: [Weight; 8], trial_count: Int) -> List<Text> {
   loads = [Load.alphabetical(), second_load(), third_load()]
   loads[..trial_count].map(load => {
-    reading.describe(Trial { load, pull: Weights { kilograms }.pull(load) })
+    findings.describe(Trial { load, pull: Weights { kilograms }.pull(load) })
   })
 }
 

@@ -1,11 +1,11 @@
 // All that one picture shows. The canvas is painted again only when this changes.
 import ./drum { Frame, Load, Slot }
+import ./findings
 import ./game { Game }
 import ./glide { Glide }
 import ./motion { Pose, Spin }
 import ./notes { Notes }
 import ./pull { Weight, Weights }
-import ./reading
 import ./session { Session }
 import ./tugs { Arrow }
 import ./vector { Vector }
@@ -119,7 +119,7 @@ pub fn chart_for(game: Game, notes: Notes, spin: Spin?) -> Chart {
 }
 
 fn compared_trial(game: Game) -> Int? {
-  (earlier, _) = try reading.comparisons(game.trials, try game.current_trial()).first()
+  (earlier, _) = try findings.comparisons(game.trials, try game.current_trial()).first()
   earlier
 }
 

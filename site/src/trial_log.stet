@@ -1,9 +1,9 @@
 // Every trial so far, with the newest first.
 import icons { Icon }
 import ./dial { Dial }
+import ./findings
 import ./game { Trial }
 import ./play
-import ./reading
 import ./scene
 
 pub view TrialLog() {
@@ -29,14 +29,14 @@ view Entry(index: Int, trial: Trial) {
     <Dial trial={trial} reach={scene.reach_for(play.game, none)} predicted={@predicted}/>
     <div class="findings">
       <strong id="trial-{index}">
-        <span class="ordinal">"{index + 1}"</span>" {reading.describe(trial)}"
+        <span class="ordinal">"{index + 1}"</span>" {findings.describe(trial)}"
       </strong>
-      for (earlier, comparison) in reading.comparisons(play.game.trials, index) key earlier {
+      for (earlier, comparison) in findings.comparisons(play.game.trials, index) key earlier {
         <p class="comparison">{comparison.sentence()}</p>
       }
       if play.game.is_read(index) {
         <div class="tugs" id="tugs-{index}" tabindex="-1">
-          for slot, tug in reading.tugs_of_war(trial) key slot { <p>{tug.sentence()}</p> }
+          for slot, tug in findings.tugs_of_war(trial) key slot { <p>{tug.sentence()}</p> }
         </div>
       } else if play.game.can_read(index) {
         <ReadButton index={index}/>

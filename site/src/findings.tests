@@ -60,7 +60,7 @@ test "no wobble is so small that it reads as zero" {
   for pull in every_pull() { expect pull.is_balanced() or pull.arrow().length() > 0.1 }
 }
 
-test "every single swap is read" (
+test "every single swap gives a comparison" (
   weights: Weights,
   swaps: List<(Slot, Slot)>,
   from: Slot,
@@ -83,11 +83,11 @@ test "a trial is compared with each earlier one that's a single swap away" {
     start.swapped(1, 2).swapped(3, 7),
   ]
   trials = loads.map(load => spin(weights, load))
-  readings = [0, 1, 2, 3, 4].map(index => {
+  found_in_log = [0, 1, 2, 3, 4].map(index => {
     comparisons(trials, index).map(((earlier, found)) => "{earlier}: {found.sentence()}").join(" ")
   })
 
-  expect readings == [
+  expect found_in_log == [
     "",
     "0: H is 3 kg heavier than D.",
     "0: B and C weigh the same.",

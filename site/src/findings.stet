@@ -1,4 +1,5 @@
-// What the beekeeper can tell from the trials. None of it looks at the hidden weights.
+// What the trials show: each pull in words, and how frames compare. None of it looks at the hidden
+// weights.
 import ./drum { Frame, Load, Slot, opposite, slot_count }
 import ./game { Trial }
 import ./pull { Pull, Weights }
@@ -83,7 +84,8 @@ pub fn comparisons(trials: [Trial], index: Int) -> List<(Int, Comparison)> {
   all
 }
 
-// A loop is four tugs of war, one for each opposite pair, clockwise from the top.
+// A loop is four tugs of war, one for each opposite pair, clockwise from the top. They're what a
+// reading shows.
 pub fn tugs_of_war(trial: Trial) -> List<Comparison> {
   claim result.size == 4 and every slot in 0..4 {
     result[slot].first == trial.load.frames[slot]

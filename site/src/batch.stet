@@ -2,7 +2,7 @@
 import json { Json }
 import ./pull { Weight, Weights, heaviest, lightest }
 
-// - `par` is the most trial spins that still earn three jars.
+// - `par` is the most trials and hints, counted together, that can still earn three jars.
 // - `odd_pairs` is the fewest pairs of opposite frames that start out unequal.
 pub table Batch | title: Str   | par: Int | odd_pairs: Int {
   clover        | "Clover"     | 2        | 2

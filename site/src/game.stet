@@ -268,16 +268,19 @@ pub fn Game.hint_count(self) -> Int { @readings.size + @answers.size }
 
 pub type Jars = Int where 0 <= it <= 3
 
-// How many trials over par still earn two jars.
+// How many trials and hints over par still earn two jars.
 pub const spare_trials = 3
 
-pub fn jars_for(batch: Batch, trial_count: Int) -> Jars {
-  // A win within par earns three jars, within three more trials two, and after that one.
-  claim (result == 3) == (trial_count <= batch.par)
-  claim (result >= 2) == (trial_count <= batch.par + 3)
+// `spent` counts each trial and each hint.
+fn jars_for_win(batch: Batch, spent: Int, has_asked: Bool) -> Jars {
+  // A win within par earns three jars, within three more trials two, and after that one. Asking the
+  // beekeeper gives up the third.
+  claim (result == 3) == (spent <= batch.par and not has_asked)
+  claim (result >= 2) == (spent <= batch.par + 3)
   claim result >= 1
 
-  if trial_count <= batch.par { 3 } else if trial_count <= batch.par + spare_trials { 2 } else { 1 }
+  if spent <= batch.par and not has_asked { return 3 }
+  if spent <= batch.par + spare_trials { 2 } else { 1 }
 }
 
 pub fn Game.jars(self) -> Jars {
@@ -289,6 +292,5 @@ pub fn Game.jars(self) -> Jars {
   claim (result >= 2) == (@stage == :harvested and spent <= @batch.par + 3)
 
   if @stage != :harvested { return 0 }
-  earned = jars_for(@batch, @trials.size + @hint_count())
-  if @has_asked() { min(earned, 2) } else { earned }
+  jars_for_win(@batch, @trials.size + @hint_count(), @has_asked())
 }

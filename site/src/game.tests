@@ -57,6 +57,7 @@ test "every deal can be won" (batch: Batch, seed: Seed) {
   expect game.stage == :harvested
 }
 
-expect [0, 2, 3, 5, 6, 40].map(count => jars_for(:clover, count)) == [3, 3, 2, 2, 1, 1]
-expect [4, 5, 7, 8].map(count => jars_for(:wildflower, count)) == [3, 2, 2, 1]
+expect [0, 2, 3, 5, 6, 40].map(spent => jars_for_win(:clover, spent, false)) == [3, 3, 2, 2, 1, 1]
+expect [2, 5, 6].map(spent => jars_for_win(:clover, spent, true)) == [2, 2, 1]
+expect [4, 5, 7, 8].map(spent => jars_for_win(:wildflower, spent, false)) == [3, 2, 2, 1]
 expect Batch.all.map(batch => batch.par) == [2, 2, 3, 3, 4]

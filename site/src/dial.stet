@@ -47,7 +47,7 @@ pub view Dial(trial: Trial, reach: Int, predicted: Pull? = none, shows_tugs: Boo
 }
 
 fn loop_points(pull: Pull, reach: Int) -> Text {
-  svg_points(wobble.loop_to(pull.arrow() * (face_radius / F64(reach))))
+  svg_points(wobble.loop_to(pull.vector() * (face_radius / F64(reach))))
 }
 
 fn svg_points(points: [Vector]) -> Text {

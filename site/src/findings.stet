@@ -118,11 +118,11 @@ pub fn Comparison.sentence(self) -> Text {
 // How strongly the drum pulled and which way, as in "2.83 kg toward E".
 pub fn describe(trial: Trial) -> Text {
   if trial.pull.is_balanced() { return "No wobble at all" }
-  "{trial.pull.arrow().length().to_fixed(2)} kg {direction(trial)}"
+  "{trial.pull.vector().length().to_fixed(2)} kg {direction(trial)}"
 }
 
 fn direction(trial: Trial) -> Text {
-  place = trial.pull.arrow().turns() * F64(slot_count)
+  place = trial.pull.vector().turns() * F64(slot_count)
   letter_at = trial.load.frames.map(frame => frame.letter)
   nearest = place.round().to_int_clamped(0, slot_count)
   offset = place - F64(nearest)

@@ -57,7 +57,7 @@ test "a comparison's sentence names the heavier frame first" {
 }
 
 test "no wobble is so small that it reads as zero" {
-  for pull in every_pull() { expect pull.is_balanced() or pull.arrow().length() > 0.1 }
+  for pull in every_pull() { expect pull.is_balanced() or pull.vector().length() > 0.1 }
 }
 
 test "every single swap gives a comparison" (

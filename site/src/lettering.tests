@@ -55,8 +55,8 @@ test "there's room for a full chart of three-digit trials that all have the same
     farthest = arrows.map(arrow => arrow.to.length()).max() else 0.0
     chart = Chart {
       reach: (farthest * 1.08).ceil().to_int_clamped(low: 4),
-      current: Trace { number: 500, tip: pull.arrow() },
-      others: List.filled_by(6, i => Trace { number: 494 + i, tip: pull.arrow() }),
+      current: Trace { number: 500, tip: pull.vector() },
+      others: List.filled_by(6, i => Trace { number: 494 + i, tip: pull.vector() }),
       arrows,
     }
 

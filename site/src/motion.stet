@@ -10,14 +10,14 @@ pub table Run | seconds: F64 | turns: Int {
   harvest     | 7.0          | 15
 }
 
-// `pull` is the arrow of the load that's being spun.
+// `pull` is that of the load that's being spun.
 pub data Spin { run: Run, pull: Vector, seconds: F64 = 0.0 }
 
 // The last moment of a finished game's full-speed run, which stays on the screen.
 pub fn finale(game: Game) -> Spin? {
   deal = try game.revealed()
   run = if game.stage == :harvested { Run.harvest } else { Run.walk }
-  Spin { run, pull: deal.weights.pull(game.load).arrow(), seconds: run.seconds }
+  Spin { run, pull: deal.weights.pull(game.load).vector(), seconds: run.seconds }
 }
 
 // - `turns` is how far the basket has gone round, and `speed` runs from 0 to 1.

@@ -74,8 +74,8 @@ pub fn Pull.toward(self, slot: Slot) -> Int {
   if slot < 4 { excess } else { -excess }
 }
 
-// The pull as an arrow. One kilogram too many in one slot gives an arrow of length 1.
-pub fn Pull.arrow(self) -> Vector {
+// One kilogram too many in one slot gives a vector of length 1.
+pub fn Pull.vector(self) -> Vector {
   slant = (0.5).sqrt()
   Vector { x: F64(@east) + F64(@slant_x()) * slant, y: F64(-@north) + F64(@slant_y()) * slant }
 }

@@ -28,14 +28,15 @@ pub data ShownFrame {
 // Everything on the chart is measured in kilograms of pull.
 // - `reach` is the outermost ring.
 // - `current` is the loop of the load that's in the drum, and `others` are those of other loads.
-// - `compared` is the tip of the latest trial that's one swap from the current one.
+// - `change_from` is the tip of the latest trial that's one swap from the current one. The *change
+//   line* runs from there to the current tip.
 // - `predicted` is the pull that the player's notes give for the load.
 // - `arrows` are the current loop's tugs of war, once it has been read.
 pub data Chart {
   reach: Int,
   current: Trace? = none,
   others: List<Trace> = [],
-  compared: Vector? = none,
+  change_from: Vector? = none,
   predicted: Vector? = none,
   arrows: List<Arrow> = [],
 }
@@ -102,8 +103,8 @@ pub fn chart_for(game: Game, notes: Notes, spin: Spin?) -> Chart {
   compared = if spin is none { compared_trial(game) } else { none }
   reach = max(reach_for(game, spin), reach_for_arrows(game))
   var chart = Chart { reach, current: current_trace(game, spin) }
-  chart.compared = compared.map(earlier => trace_of(game, earlier).tip)
-  if not notes.is_blank() { chart.predicted = notes.predict(game.load).arrow() }
+  chart.change_from = compared.map(earlier => trace_of(game, earlier).tip)
+  if not notes.is_blank() { chart.predicted = notes.predict(game.load).vector() }
   if index is some(shown) and game.is_read(shown) {
     chart.arrows = tugs.arrows_for(game.trials[shown])
   }
@@ -135,7 +136,7 @@ const least_reach = 4
 // The chart zooms out only as far as it has to, to hold every loop with its number beyond it.
 pub fn reach_for(game: Game, spin: Spin?) -> Int {
   var strongest = spin?.pull.length() else 0.0
-  for trial in game.trials { strongest = max(strongest, trial.pull.arrow().length()) }
+  for trial in game.trials { strongest = max(strongest, trial.pull.vector().length()) }
   reach_beyond(strongest)
 }
 
@@ -156,5 +157,5 @@ fn reach_beyond(kilograms: F64) -> Int {
 }
 
 fn trace_of(game: Game, index: Int) -> Trace {
-  Trace { number: index + 1, tip: game.trials[index].pull.arrow() }
+  Trace { number: index + 1, tip: game.trials[index].pull.vector() }
 }

@@ -15,7 +15,7 @@ test "the chart has room for every trial" (batch: Batch, seed: Seed, swaps: List
   for (first, second) in swaps {
     game.swap(first, second)
     pull = game.trial_spin()
-    expect pull.arrow().length() < F64(reach_for(game, none))
+    expect pull.vector().length() < F64(reach_for(game, none))
   }
 }
 
@@ -54,11 +54,11 @@ test "the chart zooms out for a strong pull as soon as it's being drawn" {
   expect reach_for(game, Spin { run: :trial, pull: Vector { x: 8.0 } }) == 9
 }
 
-test "the arrow starts at the trial that's one swap away" {
+test "the change line starts at the trial that's one swap away" {
   chart = chart_for(after_one_swap(), Notes.blank(), none)
   expect chart.current?.number == 2
   expect chart.others.map(trace => trace.number else 0) == [1]
-  from = chart.compared else panic("there's no arrow")
+  from = chart.change_from else panic("there's no change line")
   expect (from - Vector { x: -3.414, y: -2.828 }).length() < 0.001
 }
 
@@ -69,7 +69,7 @@ test "a load that hasn't been tried has no loop of its own" {
   expect chart.current is none and chart.predicted is none and chart.others.size == 2
 }
 
-test "old loops drop off the chart, apart from the one that the arrow starts at" {
+test "old loops drop off the chart, apart from the one that the change line starts at" {
   var game = Game(:chestnut, 7)
   _ = game.trial_spin()
   for slot in 1..=7 {

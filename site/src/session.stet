@@ -109,7 +109,7 @@ pub fn Session.spin(self, seconds: F64) -> Spin? {
     :walked_off => Run.walk
   }
 
-  Spin { run, pull: running.pull.arrow(), seconds }
+  Spin { run, pull: running.pull.vector(), seconds }
 }
 
 pub fn Session.start(edit self, batch: Batch, seed: Seed) {

@@ -18,6 +18,6 @@ test "for every pull, each unequal pair pulls toward its heavier frame, from the
       expect is_at(arrow.to, reached)
     }
 
-    expect is_at(reached, pull.arrow())
+    expect is_at(reached, pull.vector())
   }
 }

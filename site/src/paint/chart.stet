@@ -31,8 +31,8 @@ pub fn paint(pen: Pen, chart: Chart, letter_size: Int) {
   if chart.predicted is some(tip) { paint_predicted(pen, tip * kilogram) }
 
   has_stopped = chart.current is some(trace) and trace.drawn >= 1.0
-  if has_stopped and chart.current is some(trace) and chart.compared is some(from) {
-    paint_change(pen, from * kilogram, trace.tip * kilogram)
+  if has_stopped and chart.current is some(trace) and chart.change_from is some(from) {
+    paint_change_line(pen, from * kilogram, trace.tip * kilogram)
   }
 
   paint_lettering(pen, Lettering(chart, letter_size), has_stopped)
@@ -101,8 +101,8 @@ fn paint_stylus(pen: Pen, nib: Vector) {
   disc(pen, nib, 8.0, colors.ink)
 }
 
-// An arrow shows how one swap moved the pull.
-fn paint_change(pen: Pen, from: Vector, to: Vector) {
+// This shows how one swap moved the pull.
+fn paint_change_line(pen: Pen, from: Vector, to: Vector) {
   if from == to { return }
   along = Vector.toward((to - from).turns())
   line(pen, from, to, colors.ink, 3.0)

@@ -1,10 +1,10 @@
 // What the beekeeper answers when asked. It's given neither the deal nor the notes.
 import json { Json }
 import ./batch { Batch }
-import ./drum { Frame, Load, opposite }
+import ./drum { Frame, Load, are_linked, opposite }
 import ./game { Trial }
 import ./matches { Matches, is_possible }
-import ./pairing { are_linked }
+import ./pairing
 import ./pull { Weights }
 
 pub type Answer = will_balance(Load) | put_opposite(Frame, Frame) | try_next(Load)
@@ -89,15 +89,14 @@ spec fn are_next_pair(sure: Matches, load: Load, first: Frame, second: Frame) ->
     }
 }
 
-// In a load that's been tried, the last four frames each move back a slot among themselves. The
-// two trials then link every frame to every other, so all the differences are known.
+// After a trial of a load that's linked to one that's been tried, all the differences are known.
 fn linking_load(trials: [Trial]) -> Load {
   require not trials.is_empty()
   claim any trial in trials { are_linked(trial.load, result) }
 
   // Going by the letters gives the same load in whatever order the trials were made.
   tried = trials.min_by(trial => trial.load.letters()) else panic("there's a trial")
-  tried.load.swapped(4, 5).swapped(5, 6).swapped(6, 7)
+  tried.load.linked()
 }
 
 pub table Answer.sentence(self) -> Text {

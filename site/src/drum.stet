@@ -76,5 +76,22 @@ pub fn Load.has_pairs_of(self, other: Load) -> Bool {
   Frame.all.all(frame => @partner(frame) == other.partner(frame))
 }
 
+// The last four frames have each moved back a slot among themselves.
+pub spec fn are_linked(one: Load, other: Load) -> Bool {
+  every slot in 0..4 {
+    other.frames[slot] == one.frames[slot]
+      and other.frames[4 + slot] == one.frames[4 + (slot + 1) % 4]
+  }
+}
+
+// A trial compares only opposite frames. This load gives each of the first four a new partner, so
+// that trials of the two make one chain through all eight: from ABCDEFGH and ABCDFGHE, that's
+// E-A-F-B-G-C-H-D. Every frame's difference from every other is then known.
+pub fn Load.linked(self) -> Load {
+  claim are_linked(self, result)
+
+  @swapped(4, 5).swapped(5, 6).swapped(6, 7)
+}
+
 // The letters, clockwise from the top.
 pub fn Load.letters(self) -> Text { @frames.map(frame => frame.letter).join("") }

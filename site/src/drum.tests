@@ -14,3 +14,5 @@ test "no run of swaps loses or repeats a frame" (swaps: List<(Slot, Slot)>) {
 }
 
 expect opposite(0) == 4 and opposite(3) == 7 and opposite(5) == 1
+
+expect Load.alphabetical().linked().letters() == "ABCDFGHE"

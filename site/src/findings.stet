@@ -137,14 +137,3 @@ fn direction(trial: Trial) -> Text {
 }
 
 const rounding = 0.000001
-
-// Two well-chosen trials link every frame to every other. Any two sets of weights that give the
-// same exact pulls in both differ by the same amount in every frame. par.stet builds on this.
-pub proof fn two_trials_are_enough(real: Weights, guessed: Weights, second: Load) {
-  require second.frames == [Frame.a, Frame.b, Frame.c, Frame.d, Frame.f, Frame.g, Frame.h, Frame.e]
-  require real.pull(Load.alphabetical()) == guessed.pull(Load.alphabetical())
-  require real.pull(second) == guessed.pull(second)
-  claim every frame: Frame {
-    real.of(frame) - guessed.of(frame) == real.of(:a) - guessed.of(:a)
-  }
-}

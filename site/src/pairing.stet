@@ -1,17 +1,9 @@
 // Why the beekeeper is never stuck: the lemmas about when sure matches pair up.
 import ./batch { Batch }
-import ./drum { Frame, Load, Slot, opposite }
+import ./drum { Frame, Load, Slot, are_linked, opposite }
 import ./game { Trial }
 import ./matches { Matches, is_possible, surely_match }
 import ./pull { Weight, Weights }
-
-// The last four frames have each moved back a slot among themselves.
-pub spec fn are_linked(one: Load, other: Load) -> Bool {
-  every slot in 0..4 {
-    other.frames[slot] == one.frames[slot]
-      and other.frames[4 + slot] == one.frames[4 + (slot + 1) % 4]
-  }
-}
 
 // Two linked trials give every frame's difference from every other, so all the real matches are
 // sure ones, and the real weights come in pairs.
@@ -44,7 +36,9 @@ pub proof fn linked_trials_pair_up(
   real_matches_pair_up(Matches(batch, trials), real)
 }
 
-proof fn differences_agree(
+// Any two sets of weights that give the same pulls in two linked trials differ by the same amount
+// in every frame. par.stet builds on this too.
+pub proof fn differences_agree(
   real: Weights,
   guessed: Weights,
   first: Load,

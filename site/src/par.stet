@@ -1,27 +1,22 @@
 // A way to earn three jars from any deal, with no luck. Nothing on the page calls this.
 import ./batch { Batch }
 import ./deal { Seed }
-import ./drum { Load }
-import ./findings
+import ./drum { Frame, Load }
 import ./game { Game }
 import ./notes { Notes }
+import ./pairing
 import ./session { Session }
 import ./sitting { Sitting }
 
-// E, F, G and H each move back a slot among themselves, so they face other frames.
-fn second_load() -> Load {
-  Load.alphabetical().swapped(4, 5).swapped(5, 6).swapped(6, 7)
-}
-
-// Spin the first load and the second. Then any notes that the log says fit both trials, and any
-// load that they say will balance, win three jars.
+// Spin the first load and the one that's linked to it. Then any notes that the log says fit both
+// trials, and any load that they say will balance, win three jars.
 pub fn notes_that_fit_win(batch: Batch, seed: Seed, notes: Notes, last_load: Load) -> Bool {
   claim result
 
   var session = Session(Sitting(batch, seed))
   session.trial_spin()
   session.settle()
-  session.rearrange(second_load())
+  session.rearrange(Load.alphabetical().linked())
   session.trial_spin()
   session.settle()
 
@@ -29,11 +24,15 @@ pub fn notes_that_fit_win(batch: Batch, seed: Seed, notes: Notes, last_load: Loa
   if trials.size != 2 { return false }
   if not notes.fit(trials[0]) or not notes.fit(trials[1]) { return true }
   if not notes.predict(last_load).is_balanced() { return true }
-  proof findings.two_trials_are_enough(
-    session.game.hidden_deal().weights,
-    notes.weights(),
-    second_load(),
-  )
+
+  // The notes are out by the same amount for every frame.
+  spec real = session.game.hidden_deal().weights
+  spec guessed = notes.weights()
+  prove every frame: Frame {
+    guessed.of(frame) - guessed.of(:a) == real.of(frame) - real.of(:a)
+  } by {
+    pairing.differences_agree(real, guessed, trials[0].load, trials[1].load, frame, :a)
+  }
 
   // The load really balances, so the run is a harvest. These steps also keep the proof quick.
   prove session.game.hidden_deal().weights.pull(last_load).is_balanced()

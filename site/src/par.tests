@@ -1,4 +1,4 @@
-import ./drum { Frame }
+import ./findings
 import ./game { Trial }
 import ./pull { Weight, Weights }
 
@@ -6,7 +6,7 @@ fn third_load() -> Load { Load.alphabetical().swapped(4, 6).swapped(5, 7) }
 
 // What the log says of the first few of the three loads.
 fn words_for(kilograms: [Weight; 8], trial_count: Int) -> List<Text> {
-  loads = [Load.alphabetical(), second_load(), third_load()]
+  loads = [Load.alphabetical(), Load.alphabetical().linked(), third_load()]
   loads[..trial_count].map(load => {
     findings.describe(Trial { load, pull: Weights { kilograms }.pull(load) })
   })

@@ -122,7 +122,7 @@ pub fn Session.start(edit self, batch: Batch, seed: Seed) {
 pub fn Session.swap(edit self, first: Slot, second: Slot) {
   claim if old @can_move() { @game.load == (old @game).load.swapped(first, second) }
   claim @game.trials == old @game.trials and @game.stage == old @game.stage
-  claim @notes == old @notes and identical(@running, old @running)
+  claim identical(@running, old @running)
 
   if @can_move() { @game.swap(first, second) }
 }
@@ -130,14 +130,14 @@ pub fn Session.swap(edit self, first: Slot, second: Slot) {
 pub fn Session.rearrange(edit self, load: Load) {
   claim if old @can_move() { @game.load == load }
   claim @game.trials == old @game.trials and @game.stage == old @game.stage
-  claim @notes == old @notes and identical(@running, old @running)
+  claim identical(@running, old @running)
 
   if @can_move() { @game.rearrange(load) }
 }
 
 pub fn Session.undo(edit self) {
   claim @game.trials == old @game.trials and @game.stage == old @game.stage
-  claim @notes == old @notes and identical(@running, old @running)
+  claim identical(@running, old @running)
   claim if old @can_undo() {
     @game.earlier_loads + [@game.load] == (old @game).earlier_loads and @game.fresh_answer is none
   } else {
@@ -165,8 +165,7 @@ pub fn Session.clear_notes(edit self) {
 
 pub fn Session.read_loop(edit self, index: Int) {
   claim @game.load == old @game.load and @game.trials == old @game.trials
-  claim @game.stage == old @game.stage
-  claim @notes == old @notes and identical(@running, old @running)
+  claim @game.stage == old @game.stage and identical(@running, old @running)
   claim if old @can_move() and (old @game).can_read(index) {
     @game.is_read(index) and @game.hint_count() == (old @game).hint_count() + 1
   } else {
@@ -178,8 +177,7 @@ pub fn Session.read_loop(edit self, index: Int) {
 
 pub fn Session.ask_beekeeper(edit self) {
   claim @game.load == old @game.load and @game.trials == old @game.trials
-  claim @game.stage == old @game.stage
-  claim @notes == old @notes and identical(@running, old @running)
+  claim @game.stage == old @game.stage and identical(@running, old @running)
   claim if old @can_ask() {
     answer = beekeeper.answer_for(@game.batch, @game.trials, @game.load)
     price = if (old @game).answers.has(answer) { 0 } else { 1 }
@@ -192,7 +190,7 @@ pub fn Session.ask_beekeeper(edit self) {
 }
 
 pub fn Session.trial_spin(edit self) {
-  claim identical(@game, old @game) and @notes == old @notes
+  claim identical(@game, old @game)
   claim if not old @can_move() { identical(@running, old @running) }
 
   // The load goes in the log, unless it's there already.
@@ -212,7 +210,7 @@ pub fn Session.trial_spin(edit self) {
 }
 
 pub fn Session.run_at_full_speed(edit self) {
-  claim identical(@game, old @game) and @notes == old @notes
+  claim identical(@game, old @game)
   claim if old @can_run() {
     @is_spinning() and @latest().is_over() and @latest().trials == @game.trials
   } else {
@@ -227,7 +225,7 @@ pub fn Session.run_at_full_speed(edit self) {
 
 // Stops the drum, and shows the spin's outcome.
 pub fn Session.settle(edit self) {
-  claim identical(@game, old @latest()) and @notes == old @notes and not @is_spinning()
+  claim identical(@game, old @latest()) and not @is_spinning()
 
   @game = @latest()
   @running = none

@@ -47,16 +47,16 @@ pub fn resume(saved: Sitting?, address: Address) -> Sitting? {
   spec is_under_way =
     saved is some(kept) and kept.game.stage == :testing and kept.game.trials.size > 0
   claim if address is not :link(_) or is_under_way { result == saved }
-  claim if address is :link(named) and not is_under_way {
-    result is some(opened) and opened.game.batch == named.batch and opened.game.seed == named.seed
-  }
 
   // A link resumes its own deal only if that's unfinished, and otherwise starts from nothing.
   claim if address is :link(named) and not is_under_way {
-    if saved is some(kept) and kept.game.stage == :testing and named.names(kept.game) {
+    if saved is some(kept)
+        and kept.game.stage == :testing
+        and kept.game.batch == named.batch
+        and kept.game.seed == named.seed {
       result == saved
     } else {
-      result == Sitting(named.batch, named.seed)
+      result == Sitting { game: Game(named.batch, named.seed), notes: Notes.blank() }
     }
   }
 

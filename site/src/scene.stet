@@ -1,4 +1,4 @@
-// All that one picture shows. The canvas is painted again only when this changes.
+// All that one picture shows of the game.
 import ./drum { Frame, Load, Slot }
 import ./findings
 import ./game { Game }

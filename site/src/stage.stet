@@ -4,16 +4,19 @@ import icons { Icon }
 import ./glide { Glide }
 import ./hand
 import ./lettering
-import ./paint/floor { Floor }
-import ./paint/picture
+import ./paint/camera { Camera }
+import ./paint/picture { Picture }
 import ./play
 import ./scene { Scene }
 import ./slots { SlotButtons }
 import ./spin_clock
 import ./vector { Vector }
 
-// When the browser's graphics restart, it gives each canvas back blank, in its own time.
-var is_wiped = false
+// All that's remembered so as not to paint it again: the picture that's on the page's canvas, and
+// the camera whose floor is on the spare one. A graphics restart makes all of it untrue.
+data Painted { picture: Picture? = none, floor: Camera? = none }
+
+var painted = Painted {}
 
 pub view Stage() {
   <div class="stage">
@@ -40,35 +43,24 @@ view UndoButton() {
   </button>
 }
 
-fn current_scene(glide: Glide) -> Scene {
-  is_calm = Window.matches_media("(prefers-reduced-motion: reduce)")
-  Scene(play.current, spin_clock.seconds, glide, hand.lifted, hand.target, is_calm)
-}
-
 fn keep_painted(canvas: HTMLCanvasElement) {
   pen = canvas.get_context("2d") else return
   spare = OffscreenCanvas(1, 1)
-  canvas.on_contextrestored(_ => @is_wiped = true)
-  spare.on_contextrestored(_ => @is_wiped = true)
+
+  // Both canvases start blank. When the browser's graphics restart, it gives each one back blank,
+  // in its own time.
+  forget_painting()
+  canvas.on_contextrestored(_ => forget_painting())
+  spare.on_contextrestored(_ => forget_painting())
 
   var glide = Glide(play.game.load)
-  var boards = Floor(spare)
-  var painted: (Scene, Vector, Int)? = none
   var last_frame = await Window.next_frame()
   loop {
-    if @is_wiped {
-      boards = Floor(spare)
-      painted = none
-      @is_wiped = false
+    wanted = picture_for(canvas, glide)
+    if @painted.picture != wanted {
+      picture.paint(pen, wanted, spare, edit @painted.floor)
+      @painted.picture = wanted
     }
-
-    (shown, size) = (current_scene(glide), fit_to_screen(canvas))
-    letter_size = lettering.size_for(min(canvas.client_width, canvas.client_height))
-    if painted != (shown, size, letter_size) {
-      picture.paint(pen, shown, size, letter_size, edit boards)
-    }
-
-    painted = (shown, size, letter_size)
 
     now = await Window.next_frame()
     glide.advance(play.game.load, (now - last_frame) / 1000.0)
@@ -76,6 +68,17 @@ fn keep_painted(canvas: HTMLCanvasElement) {
     if hand.grip is some(grip) and grip.position is some(position) {
       glide.hold(play.game.load.frames[grip.slot], position)
     }
+  }
+}
+
+fn forget_painting() { @painted = Painted {} }
+
+fn picture_for(canvas: HTMLCanvasElement, glide: Glide) -> Picture {
+  is_calm = Window.matches_media("(prefers-reduced-motion: reduce)")
+  Picture {
+    scene: Scene(play.current, spin_clock.seconds, glide, hand.lifted, hand.target, is_calm),
+    size: fit_to_screen(canvas),
+    letter_size: lettering.size_for(min(canvas.client_width, canvas.client_height)),
   }
 }
 

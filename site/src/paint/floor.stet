@@ -7,26 +7,23 @@ import ./shapes { Pen, disc, scatter, stroke }
 const plank_width = 132.0
 const plank_length = 760.0
 
-// The floor is slow to paint and seldom changes, so a copy is kept until the camera moves.
-pub type Floor { kept: OffscreenCanvas, kept_for: Camera? = none }
-
-pub fn Floor.new(spare: OffscreenCanvas) -> Floor { Floor { kept: spare } }
-
-pub fn Floor.paint(edit self, pen: Pen, camera: Camera) {
-  if @kept_for != camera {
+// The floor is slow to paint and seldom changes, so a copy is kept on `spare` until the camera
+// moves. `copied_for` is the camera that the copy was made for, if there's a copy.
+pub fn paint(pen: Pen, camera: Camera, spare: OffscreenCanvas, edit copied_for: Camera?) {
+  if copied_for != camera {
     wipe(pen)
     camera.aim(pen)
     paint_boards(pen, camera.corner())
-    @kept.width = pen.canvas.width
-    @kept.height = pen.canvas.height
-    copier = @kept.get_context("2d") else return
+    spare.width = pen.canvas.width
+    spare.height = pen.canvas.height
+    copier = spare.get_context("2d") else return
     copier.draw_image(pen.canvas, 0, 0)
-    @kept_for = camera
+    copied_for = camera
   }
 
   // Even new boards give way to their copy, since paint on the two can come out a shade apart.
   wipe(pen)
-  pen.draw_image(@kept, 0, 0)
+  pen.draw_image(spare, 0, 0)
 }
 
 // Whatever was on the canvas would show through the cracks between the boards.

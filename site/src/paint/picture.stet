@@ -5,17 +5,22 @@ import ../vector { Vector }
 import ./bees
 import ./camera { Camera }
 import ./chart
-import ./floor { Floor }
+import ./floor
 import ./frames
 import ./honey
 import ./machine
 import ./shapes { Pen, origin, placed }
 import ./tracks
 
-// `size` is the canvas's, in its own pixels, and `letter_size` is for the chart.
-pub fn paint(pen: Pen, scene: Scene, size: Vector, letter_size: Int, edit boards: Floor) {
-  camera = Camera(scene, size)
-  boards.paint(pen, camera)
+// All that decides how the canvas looks. `size` is the canvas's, in its own pixels, and
+// `letter_size` is for the chart.
+pub data Picture { scene: Scene, size: Vector, letter_size: Int }
+
+// `spare` and `floor_copied_for` are for the copy that floor.stet keeps.
+pub fn paint(pen: Pen, picture: Picture, spare: OffscreenCanvas, edit floor_copied_for: Camera?) {
+  scene = picture.scene
+  camera = Camera(scene, picture.size)
+  floor.paint(pen, camera, spare, edit floor_copied_for)
   camera.aim(pen)
   if scene.spin is some(spin) {
     tracks.paint(pen, spin)
@@ -23,7 +28,12 @@ pub fn paint(pen: Pen, scene: Scene, size: Vector, letter_size: Int, edit boards
   }
 
   pose = scene.pose
-  placed(pen, pose.stand + pose.sway, pose.twist, () => paint_extractor(pen, scene, letter_size))
+  placed(
+    pen,
+    pose.stand + pose.sway,
+    pose.twist,
+    () => paint_extractor(pen, scene, picture.letter_size),
+  )
 }
 
 fn paint_extractor(pen: Pen, scene: Scene, letter_size: Int) {

@@ -1,5 +1,5 @@
 import test_tabs { css, open_blank_tab, open_tab, role, wait }
-import ./player { advice_of, color_at, frame, letters, open_deal }
+import ./player { advice_of, color_at, frame, full_speed, letters, open_deal, swap, trial }
 
 with test_tabs
 
@@ -7,6 +7,21 @@ test "the page opens on the first batch" {
   tab = open_tab("/")
   expect tab.is_visible("Clover honey")
   expect tab.is_visible("Two heavy frames hide among six light ones.")
+}
+
+test "the first game in README.md plays as it's shown" {
+  tab = open_deal("clover", 7)
+  expect tab.is_visible("Two heavy frames hide among six light ones.")
+  trial(tab)
+  expect advice_of(tab)[0] == "2.83 kg toward E"
+  swap(tab, "F", "H")
+  trial(tab)
+  expect advice_of(tab)[0] == "No wobble at all"
+  expect tab.texts(css(".log .comparison")) == ["F is 2 kg heavier than H."]
+  full_speed(tab)
+  expect advice_of(tab)
+    == ["A golden run!", "You spun out 12 kg of honey after 2 trials. That's as good as it gets."]
+  expect tab.is_visible("Clover, best 3 of 3 jars")
 }
 
 test "sound can be turned off in the middle of a spin, and stays off" {
